@@ -1,0 +1,176 @@
+// Compiles the text of a slot map into an action table for each of its maps.
+//
+//   rate 50              # frames in a second
+//   slots 4              # 16-bit words in a frame
+//   sensor sway i16
+//   sensor strain u32
+//   map 1 turns 2
+//     sway 0 2           # slots 0 and 2 of every frame
+//     strain 1@0+1@1     # slot 1: the high half in turn 0, and the low half in turn 1
+import ./actions { Reading, SensorId, Table, TurnCount, max_turns }
+import ./clock { Rate, SlotCount, Timing, max_rate, max_slots }
+
+pub type MapId = u8
+
+pub table Encoding | is_split: Bool {
+  u16              | false
+  i16              | false
+  u32              | true
+  i32              | true
+}
+
+pub data Sensor { name: Text, encoding: Encoding }
+
+// A SensorId is an index into `sensors`.
+pub data SlotMap { timing: Timing, sensors: List<Sensor>, tables: Map<MapId, Table> }
+
+// `line` is none if the mistake is something that the whole file lacks.
+pub data Invalid { line: Int?, problem: Text }
+
+type Mistake { problem: Text }
+
+// What the lines so far have said.
+type Compiler {
+  rate: Rate? = none,
+  slots: SlotCount? = none,
+  sensors: List<Sensor> = [],
+  ids: Map<Text, SensorId> = Map(),
+  tables: Map<MapId, Table> = Map(),
+  open_map: Shape? = none,
+}
+
+// The map that lines are being added to.
+type Shape { id: MapId, turns: TurnCount, slots: SlotCount }
+
+pub fn compile(text: Str) -> SlotMap {
+  var compiler = Compiler {}
+  for index, line in text.trim_prefix("\u{feff}").lines() {
+    (code, _) = line.cut('#')
+    compiler.add_line(code.words().list()) catch e {
+      fail Invalid { line: index + 1, problem: e.problem }
+    }
+  }
+
+  rate = compiler.rate else fail Invalid { line: none, problem: "there's no rate line" }
+  shape = compiler.open_map else fail Invalid { line: none, problem: "there's no map line" }
+  SlotMap {
+    timing: Timing { rate, slots: shape.slots },
+    sensors: compiler.sensors,
+    tables: compiler.tables,
+  }
+}
+
+fn Compiler.add_line(edit self, words: [Str]) {
+  match words {
+    [] => {}
+    ["rate", rate] => {
+      if @rate is not none { fail mistake("the rate is already set") }
+      @rate = number(rate, "the rate", 1, max_rate)
+    }
+    ["slots", slots] => {
+      if @slots is not none { fail mistake("the number of slots is already set") }
+      @slots = number(slots, "the number of slots", 1, max_slots)
+    }
+    ["sensor", name, encoding] => @declare_sensor(name, encoding)
+    ["map", id] => @begin_map(id, 1)
+    ["map", id, "turns", turns] =>
+      @begin_map(id, number(turns, "the number of turns", 1, max_turns))
+    ["rate", ..] => fail mistake("expected: rate FRAMES_PER_SECOND")
+    ["slots", ..] => fail mistake("expected: slots WORDS_PER_FRAME")
+    ["sensor", ..] => fail mistake("expected: sensor NAME TYPE")
+    ["map", ..] => fail mistake("expected: map NUMBER [turns COUNT]")
+    else => @place_sensor(words[0], words[1..])
+  }
+}
+
+fn Compiler.declare_sensor(edit self, name: Str, encoding_name: Str) {
+  if not is_name(name) {
+    fail mistake("a sensor's name is up to {max_name_size} of a-z, 0-9 and _")
+  }
+
+  if name is "rate" | "slots" | "sensor" | "map" { fail mistake("a sensor can't be called {name}") }
+  if @ids.has(name) { fail mistake("{name} is already declared") }
+  encoding = Encoding.from_name(encoding_name) else fail mistake("a type is u16, i16, u32 or i32")
+
+  @ids[name] = SensorId.of(@sensors.size) else fail mistake("there are over 65536 sensors")
+  @sensors.push(Sensor { name, encoding })
+}
+
+const max_name_size = 200
+
+// A name has to be safe as a CSV field and as a file's name, even on a disk that ignores case.
+fn is_name(word: Str) -> Bool {
+  word.size <= max_name_size and word.bytes.all(byte => byte is 'a'..='z' | '0'..='9' | '_')
+}
+
+fn Compiler.begin_map(edit self, id_word: Str, turns: TurnCount) {
+  slots = @slots else fail mistake("a slots line has to come before the first map")
+  id = MapId(number(id_word, "a map's number", 0, 255))
+  if @tables.has(id) { fail mistake("map {id} is already defined") }
+
+  @tables[id] = Table.new(turns, slots)
+  @open_map = Shape { id, turns, slots }
+}
+
+fn Compiler.place_sensor(edit self, name: Str, places: [Str]) {
+  sensor = @ids.get(name) else fail mistake("{name} isn't a declared sensor")
+  shape = @open_map else fail mistake("a map line has to come before a sensor's slots")
+  edit table = @tables.get(shape.id) else panic("the open map has a table")
+  if table.readings.has(sensor) { fail mistake("{name} is already in map {shape.id}") }
+  if places.is_empty() { fail mistake("{name} needs at least one slot") }
+
+  readings = places.flat_map(place => shape.readings_at(place, @sensors[sensor]))
+  table.assign(sensor, readings) catch conflict {
+    fail mistake(match conflict {
+      :taken(at) => "{shape.describe(at)} is used twice"
+      :low_first(at) => "the low half in {shape.describe(at)} comes before its high half"
+      :interleaved(at) => "{shape.describe(at)} is between the halves of another reading of {name}"
+    })
+  }
+}
+
+// Reads a place such as "3", "3@1", "3+4" or "3@0+3@1".
+fn Shape.readings_at(self, place: Str, sensor: Sensor) -> List<Reading> {
+  (high, rest) = place.cut('+')
+  if not sensor.encoding.is_split {
+    if rest is not none {
+      fail mistake("{sensor.name} has 16 bits, so it takes one word")
+    }
+
+    return @positions_of(place).map(at => Reading { first: at, last: at })
+  }
+
+  low = rest else fail mistake("{sensor.name} has 32 bits, so it takes two words, as in 3+4")
+  highs = @positions_of(high)
+  lows = @positions_of(low)
+  if highs.size != lows.size {
+    fail mistake("either both halves name a turn, or neither does")
+  }
+
+  if highs == lows { fail mistake("both halves are in the same word") }
+  List.filled_by(highs.size, i => Reading { first: highs[i], last: lows[i] })
+}
+
+// Reads SLOT@TURN, or a slot by itself, which means that slot in every turn.
+fn Shape.positions_of(self, word: Str) -> List<u32> {
+  (slot_word, turn_word) = word.cut('@')
+  slot = number(slot_word, "a slot", 0, @slots - 1)
+  if turn_word is some(turn) {
+    return [u32(number(turn, "a turn", 0, @turns - 1) * @slots + slot)]
+  }
+
+  List.filled_by(@turns, turn => u32(turn * @slots + slot))
+}
+
+fn Shape.describe(self, position: Int) -> Text {
+  "slot {position % @slots} of turn {position / @slots}"
+}
+
+fn number(word: Str, what: Str, least: Int, most: Int) -> Int {
+  claim if succeeds { least <= result <= most }
+
+  if word.parse_digits(10) is some(value) and least <= value <= most { return value }
+  fail mistake("{what} has to be a whole number from {least} to {most}")
+}
+
+fn mistake(problem: Str) -> Mistake { Mistake { problem } }

@@ -1,0 +1,81 @@
+// It has five lines.
+const preamble = "rate 50\nslots 4\nsensor sway i16\nsensor strain u32\nsensor heat u16\n"
+
+test "fast, shared and split sensors compile into one table for each map" {
+  compiled = compile(
+    preamble + """
+      map 1 turns 2  # a comment
+        sway 0 2
+        strain 1@0+1@1
+        heat 3@1
+
+      map 7
+        strain 2+3 0+1
+      """
+  )
+
+  expect compiled.timing == Timing { rate: 50, slots: 4 }
+  expect compiled.sensors[1] == Sensor { name: "strain", encoding: :u32 }
+  expect compiled.tables.keys() == [1, 7]
+  tables = compiled.tables.values()
+  expect tables[0].actions[..4] == [:whole(0), :high(1), :whole(0), :skip]
+  expect tables[0].actions[4..] == [:whole(0), :low(1, 4), :whole(0), :whole(2)]
+  expect tables[1].actions == [:high(1), :low(1, 1), :high(1), :low(1, 1)]
+}
+
+test "a file from Windows compiles" {
+  expect compile("\u{feff}rate 1\r\nslots 2\r\nmap 0\r\n").timing == Timing { rate: 1, slots: 2 }
+}
+
+fn complaint(text: Str) -> Text {
+  _ = compile(text) catch e {
+    return if e.line is some(n) { "{n}: {e.problem}" } else { e.problem }
+  }
+
+  "no complaint"
+}
+
+test "mistakes in declarations" {
+  expect complaint("") == "there's no rate line"
+  expect complaint(preamble) == "there's no map line"
+  expect complaint("rate 0") == "1: the rate has to be a whole number from 1 to 500000"
+  expect complaint("slots 1025") == "1: the number of slots has to be a whole number from 1 to 1024"
+  expect complaint("rate 5 Hz") == "1: expected: rate FRAMES_PER_SECOND"
+  expect complaint("map 1") == "1: a slots line has to come before the first map"
+  expect complaint("sensor ../x u16") == "1: a sensor's name is up to 200 of a-z, 0-9 and _"
+  expect complaint("sensor map u16") == "1: a sensor can't be called map"
+  expect complaint("sensor x f32") == "1: a type is u16, i16, u32 or i32"
+  expect complaint(preamble + "rate 9") == "6: the rate is already set"
+  expect complaint(preamble + "slots 9") == "6: the number of slots is already set"
+  expect complaint(preamble + "sensor heat u16") == "6: heat is already declared"
+  expect complaint(preamble + "heat 0") == "6: a map line has to come before a sensor's slots"
+}
+
+fn complaint_in_map(lines: Str) -> Text { complaint("{preamble}map 1 turns 2\n{lines}") }
+
+test "mistakes in a map" {
+  expect complaint_in_map("map 1") == "7: map 1 is already defined"
+  expect complaint_in_map("wind 0") == "7: wind isn't a declared sensor"
+  expect complaint_in_map("sway") == "7: sway needs at least one slot"
+  expect complaint_in_map("sway 4") == "7: a slot has to be a whole number from 0 to 3"
+  expect complaint_in_map("sway 0@2") == "7: a turn has to be a whole number from 0 to 1"
+  expect complaint_in_map("sway 0\nsway 1") == "8: sway is already in map 1"
+  expect complaint_in_map("sway 2\nheat 2@1") == "8: slot 2 of turn 1 is used twice"
+  expect complaint_in_map("sway 0+1") == "7: sway has 16 bits, so it takes one word"
+  expect complaint_in_map("strain 0") == "7: strain has 32 bits, so it takes two words, as in 3+4"
+  expect complaint_in_map("strain 0+0") == "7: both halves are in the same word"
+  expect complaint_in_map("strain 0+1@1") == "7: either both halves name a turn, or neither does"
+  expect complaint_in_map("strain 0@1+3@0")
+    == "7: the low half in slot 3 of turn 0 comes before its high half"
+  expect complaint_in_map("strain 0+2 1+3")
+    == "7: slot 1 of turn 0 is between the halves of another reading of strain"
+}
+
+const vocabulary: List<Text> = [
+  "\nsway", "\nstrain", "\nheat", "\nmap", "turns", "0", "1", "3", "0@1", "0+1", "1+0", "0@0+0@1",
+  "+", "@", "-1", "256", "99999999999999999999", "#",
+]
+
+test "no jumble of words makes the compiler panic" (choices: List<u8>) {
+  _ = complaint_in_map(choices.map(choice => vocabulary[choice % vocabulary.size]).join(" "))
+}
