@@ -1,0 +1,57 @@
+// Finds the intact frames in a bit stream. Bits come highest first, and a frame can begin at any of
+// them, since the link may gain or lose a few.
+import ./clock { SlotCount }
+import ./frame { Frame, sync_pattern }
+
+// A frame whose checksum is right, and the bit of the stream at which it began.
+pub data Arrival { frame: Frame, bit: Size }
+
+pub type Framer {
+  slots: SlotCount,
+  window: List<u8> = [],
+  cursor: Size = 0,  // The bit of the window at which the search goes on.
+  bits_before_window: Size = 0,
+}
+
+pub fn Framer.new(slots: SlotCount) -> Framer { Framer { slots } }
+
+// Adds the stream's next bytes. Then call `next_arrival` until it returns none.
+pub fn Framer.push(edit self, bytes: [u8]) { @window.extend(bytes) }
+
+pub fn Framer.bits_pushed(self) -> Int { @bits_before_window + 8 * @window.size }
+
+pub fn Framer.next_arrival(edit self) -> Arrival? {
+  // While it waits for more input, it holds no more than one frame's bytes.
+  claim if result is none { @window.size <= frame.size_in_bytes(@slots) }
+
+  frame_bits = 8 * frame.size_in_bytes(@slots)
+  while @cursor + frame_bits <= 8 * @window.size {
+    if has_sync_at(@window, @cursor) and frame_at(@window, @cursor, @slots) is some(found) {
+      bit = @bits_before_window + @cursor
+      @cursor += frame_bits
+      return Arrival { frame: found, bit }
+    }
+
+    // A damaged frame may be short, so the next one can begin anywhere inside it.
+    @cursor += 1
+  }
+
+  searched = @cursor / 8
+  @window.remove_range(0, searched)
+  @bits_before_window += 8 * searched
+  @cursor %= 8
+  none
+}
+
+fn has_sync_at(bytes: [u8], bit: Size) -> Bool {
+  (bytes.load_be64(bit / 8) <<% (bit % 8)) >> 32 == u64(sync_pattern)
+}
+
+fn frame_at(bytes: [u8], bit: Size, slots: SlotCount) -> Frame? {
+  size = frame.size_in_bytes(slots)
+  rest = bytes[bit / 8..]
+  if bit % 8 == 0 { return frame.decode(rest[..size], slots) }
+
+  shift = 8 - bit % 8
+  frame.decode(List.filled_by(size, i => u8.wrap(rest.load_be16(i) >> shift)), slots)
+}
