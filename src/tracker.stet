@@ -1,0 +1,75 @@
+// Decides when a frame's counter can be believed.
+//
+// A checksum only shows that a frame arrived as it was sent, and a transmitter's counter can
+// glitch. But the stream has a fixed cycle, so the distance between two frames says how far apart
+// their counters should be. A counter is confirmed when another frame agrees with it in that way.
+import ./clock { Counter, SlotCount }
+import ./frame { Frame }
+import ./framer { Arrival }
+
+// A counter, and the bit of the stream at which its frame began.
+type Sighting { counter: Counter, bit: Size }
+
+// Only this module can make one, and the splitter takes nothing else.
+pub type Confirmed {
+  pub readonly frame: Frame,
+  // Whether an intact frame was discarded, for its counter, since the last confirmed one.
+  pub readonly follows_doubt: Bool,
+}
+
+// The counter has started again, so there's no telling when the frames from `bit` on were sent.
+pub data WentBack { from: Counter, to: Counter, bit: Size }
+
+pub type Tracker {
+  slots: SlotCount,
+  latest: Sighting? = none,  // The last frame that was confirmed.
+  waiting: Arrival? = none,  // A frame that didn't agree with it. This is the only one that's held.
+  has_discarded: Bool = false,
+}
+
+pub fn Tracker.new(slots: SlotCount) -> Tracker { Tracker { slots } }
+
+// Returns the frames that this arrival confirms, in order: none, itself, or the waiting one too.
+pub fn Tracker.admit(edit self, take arrival: Arrival) -> List<Confirmed> {
+  seen = sighting_of(arrival)
+  var confirmed = List<Confirmed>()
+  if @latest is some(latest) and agree(latest, seen, @slots) {
+    @discard_waiting()
+  } else if @waiting is some(waiting) and agree(sighting_of(waiting), seen, @slots) {
+    if @latest is some(latest) and seen.counter <= latest.counter {
+      fail WentBack { from: latest.counter, to: waiting.frame.counter, bit: waiting.bit }
+    }
+
+    // A frame that was sent twice can confirm the next, but isn't used again.
+    is_repeat = @latest is some(latest) and waiting.frame.counter <= latest.counter
+    if not is_repeat { confirmed.push(@confirm(waiting)) }
+    @waiting = none
+  } else {
+    @discard_waiting()
+    @waiting = arrival
+    return confirmed
+  }
+
+  confirmed.push(@confirm(arrival))
+  confirmed
+}
+
+fn Tracker.discard_waiting(edit self) {
+  if @waiting.take() is not none { @has_discarded = true }
+}
+
+fn Tracker.confirm(edit self, take arrival: Arrival) -> Confirmed {
+  @latest = sighting_of(arrival)
+  Confirmed { frame: arrival.frame, follows_doubt: replace(edit @has_discarded, false) }
+}
+
+fn sighting_of(arrival: Arrival) -> Sighting {
+  Sighting { counter: arrival.frame.counter, bit: arrival.bit }
+}
+
+// The distance is rounded to whole frames, so a slip of a few bits raises no doubt.
+fn agree(earlier: Sighting, later: Sighting, slots: SlotCount) -> Bool {
+  frame_bits = 8 * frame.size_in_bytes(slots)
+  frames_apart = (later.bit - earlier.bit + frame_bits / 2) / frame_bits
+  frames_apart > 0 and later.counter - earlier.counter == frames_apart
+}
