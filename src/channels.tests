@@ -1,0 +1,55 @@
+import ./slot_map
+
+const sway: SensorId = 0
+const strain: SensorId = 1
+const heat: SensorId = 2
+
+// A cycle is nine ticks.
+fn three_turns() -> Table {
+  text = """
+    rate 1
+    slots 3
+    sensor sway i16
+    sensor strain u32
+    sensor heat u16
+    map 1 turns 3
+      sway 0 2
+      strain 1@0+1@2
+      heat 1@1
+    """
+  slot_map.compile(text).tables.values()[0]
+}
+
+fn samples_of(output: Output, sensor: SensorId) -> List<(Int, u32)> {
+  output.samples.filter(one => one.sensor == sensor).map(one => (Int(one.tick), one.bits))
+}
+
+test "fast, shared and split readings go to their sensors" {
+  var channels = Channels.new(3), output = Output {}
+  channels.split(three_turns(), 9, [1, 0x1234, 2], edit output)
+  channels.split(three_turns(), 12, [3, 77, 4], edit output)
+  channels.split(three_turns(), 15, [5, 0x5678, 6], edit output)
+  channels.finish(edit output)
+
+  expect samples_of(output, sway) == [(9, 1), (11, 2), (12, 3), (14, 4), (15, 5), (17, 6)]
+  expect samples_of(output, strain) == [(10, 0x1234_5678)]
+  expect samples_of(output, heat) == [(13, 77)]
+  expect output.gaps.is_empty()
+}
+
+test "a half at either end of the stream is a gap" {
+  var channels = Channels.new(3), output = Output {}
+  channels.split(three_turns(), 6, [0, 0, 0], edit output)
+  channels.split(three_turns(), 9, [0, 0, 0], edit output)
+  channels.finish(edit output)
+
+  expect samples_of(output, strain).is_empty()
+  expect output.gaps == [missing_half(strain, 1), missing_half(strain, 10)]
+}
+
+test "halves from different cycles aren't joined" {
+  var channels = Channels.new(3), output = Output {}
+  channels.split(three_turns(), 0, [0, 0x1234, 0], edit output)
+  channels.split(three_turns(), 15, [0, 0x5678, 0], edit output)
+  expect samples_of(output, strain).is_empty()
+}
