@@ -1,6 +1,6 @@
 // Runs an action table over a stretch of the stream that uses one map, and gives each sensor its
 // samples and its gaps.
-import ./actions { Action, SensorId, Table }
+import ./actions { Action, Reading, SensorId, Table }
 import ./clock { Tick }
 
 // A reading's time is that of its first word.
@@ -46,6 +46,39 @@ fn Channels.apply(edit self, action: Action, tick: Tick, word: u16, edit output:
   }
 }
 
+// Lists the readings that would have ended in the ticks `from..to`, whose frames can't be used. It
+// takes the same time however many frames that is.
+pub fn Channels.skip(
+  edit self,
+  table: Table,
+  from: Tick,
+  to: Tick,
+  reason: Reason,
+  edit output: Output,
+) {
+  for sensor, readings in table.readings {
+    schedule = Schedule { readings, cycle: table.actions.size }
+    var first = schedule.count_ended_before(from)
+    end = schedule.count_ended_before(to)
+    if first == end { continue }
+
+    if @halves[sensor].take() is some(high) {
+      output.gaps.push(missing_half(sensor, high.tick))
+      first += 1
+    }
+
+    if first < end {
+      output.gaps.push(Gap {
+        sensor,
+        first: schedule.tick_of(first),
+        last: schedule.tick_of(end - 1),
+        count: end - first,
+        reason,
+      })
+    }
+  }
+}
+
 // Ends the stretch. Any half that's still waiting becomes a gap.
 pub fn Channels.finish(edit self, edit output: Output) {
   for sensor, edit half in @halves {
@@ -55,4 +88,16 @@ pub fn Channels.finish(edit self, edit output: Output) {
 
 fn missing_half(sensor: SensorId, tick: Tick) -> Gap {
   Gap { sensor, first: tick, last: tick, count: 1, reason: :missing_half }
+}
+
+// One sensor's readings, repeated in every cycle since tick 0, and numbered from 0.
+type Schedule { readings: [Reading], cycle: Int }
+
+fn Schedule.count_ended_before(self, tick: Tick) -> Int {
+  in_last_cycle = @readings.partition_point(reading => reading.last < tick % @cycle)
+  tick / @cycle * @readings.size + in_last_cycle
+}
+
+fn Schedule.tick_of(self, number: Int) -> Tick {
+  number / @readings.size * @cycle + @readings[number % @readings.size].first
 }

@@ -53,3 +53,32 @@ test "halves from different cycles aren't joined" {
   channels.split(three_turns(), 15, [0, 0x5678, 0], edit output)
   expect samples_of(output, strain).is_empty()
 }
+
+fn lost(sensor: SensorId, first: Tick, last: Tick, count: Int) -> Gap {
+  Gap { sensor, first, last, count, reason: :lost_frames }
+}
+
+test "a lost frame between two halves doesn't spoil their reading" {
+  var channels = Channels.new(3), output = Output {}
+  channels.split(three_turns(), 0, [0, 0x1234, 0], edit output)
+  channels.skip(three_turns(), 3, 6, :lost_frames, edit output)
+  channels.split(three_turns(), 6, [0, 0x5678, 0], edit output)
+
+  expect samples_of(output, strain) == [(1, 0x1234_5678)]
+  expect output.gaps == [lost(sway, 3, 5, 2), lost(heat, 4, 4, 1)]
+}
+
+test "an outage of a trillion cycles is counted exactly" {
+  cycles = 1_000_000_000_000
+  end = 9 * cycles
+  var channels = Channels.new(3), output = Output {}
+  channels.split(three_turns(), 0, [0, 0, 0], edit output)
+  channels.skip(three_turns(), 3, end, :lost_frames, edit output)
+
+  expect output.gaps == [
+    lost(sway, 3, end - 1, 6 * cycles - 2),
+    missing_half(strain, 1),
+    lost(strain, 10, end - 8, cycles - 1),
+    lost(heat, 4, end - 5, cycles),
+  ]
+}
