@@ -6,10 +6,11 @@ import ./clock { Tick }
 // A reading's time is that of its first word.
 pub data Sample { sensor: SensorId, tick: Tick, bits: u32 }
 
-pub type Reason = missing_half | lost_frames
+pub type Reason = missing_half | lost_frames | uncertain_counter | unknown_map
 
-// `first` and `last` are the times of the first and last readings that are missing.
-pub data Gap { sensor: SensorId, first: Tick, last: Tick, count: Int, reason: Reason }
+// `first` and `last` are the times of the first and last readings that are missing. If the map is
+// unknown, they're the first and last ticks of the stretch instead, and there's no count.
+pub data Gap { sensor: SensorId, first: Tick, last: Tick, count: Int?, reason: Reason }
 
 pub data Output { samples: List<Sample> = [], gaps: List<Gap> = [] }
 
@@ -18,11 +19,15 @@ type Half { tick: Tick, word: u16 }
 
 pub type Channels {
   halves: List<Half?>,  // By sensor.
+  since: Tick = 0,      // When this map took effect. It has no reading that began before then.
 }
 
 pub fn Channels.new(sensor_count: Size) -> Channels {
   Channels { halves: List.filled_by(sensor_count, _ => none) }
 }
+
+// Begins a stretch, once any earlier one is finished.
+pub fn Channels.begin(edit self, since: Tick) { @since = since }
 
 // Hands out the words of the frame that begins at `start`.
 pub fn Channels.split(edit self, table: Table, start: Tick, words: [u16], edit output: Output) {
@@ -39,7 +44,7 @@ fn Channels.apply(edit self, action: Action, tick: Tick, word: u16, edit output:
       began = tick - distance
       if @halves[sensor].take() is some(high) and high.tick == began {
         output.samples.push(Sample { sensor, tick: began, bits: (u32(high.word) << 16) + word })
-      } else {
+      } else if began >= @since {
         output.gaps.push(missing_half(sensor, began))
       }
     }
@@ -64,6 +69,8 @@ pub fn Channels.skip(
 
     if @halves[sensor].take() is some(high) {
       output.gaps.push(missing_half(sensor, high.tick))
+      first += 1
+    } else if schedule.tick_of(first) < @since {
       first += 1
     }
 

@@ -20,6 +20,10 @@ pub data Announcement { serial: u16, at: Counter, from: MapId, to: MapId }
 
 pub data Frame { counter: Counter, announcement: Announcement, words: List<u16> }
 
+pub fn Frame.map_id(self) -> MapId {
+  if @counter < @announcement.at { @announcement.from } else { @announcement.to }
+}
+
 pub fn size_in_bytes(slots: SlotCount) -> Int { header_size + 2 * slots + crc_size }
 
 pub fn Frame.encode(self) -> List<u8> {

@@ -1,0 +1,90 @@
+import ./frame { Frame }
+
+// A frame has one slot, so a tick is a frame's counter.
+const maps = """
+  rate 1
+  slots 1
+  sensor a u16
+  sensor b u16
+  sensor wide u32
+  map 1
+    a 0
+  map 2
+    b 0
+  map 3 turns 2
+    wide 0@0+0@1
+  map 4 turns 2
+    wide 0@0+0@1
+  """
+
+fn change(serial: u16, from: MapId, to: MapId, at: Int) -> Announcement {
+  Announcement { serial, at, from, to }
+}
+
+fn frames(announcement: Announcement, counters: [Int]) -> List<u8> {
+  counters.flat_map(counter => Frame { counter, announcement, words: [0] }.encode())
+}
+
+// Returns the samples, as sensor@tick, and then each gap.
+fn outcome(stream: [u8]) -> List<Text> {
+  compiled = slot_map.compile(maps)
+  var splitter = Splitter.new(compiled), output = Output {}
+  splitter.push(stream, edit output)
+  splitter.finish(edit output)
+
+  names = compiled.sensors.map(sensor => sensor.name)
+  var lines: List<Text> = [output.samples.map(one => "{names[one.sensor]}@{one.tick}").join(" ")]
+  for gap in output.gaps {
+    lines.push("{names[gap.sensor]} {gap.first}-{gap.last} {gap.reason.name}")
+  }
+
+  lines
+}
+
+test "the map changes at the announced frame" {
+  expect outcome(frames(change(1, 1, 2, 2), [0, 1, 2, 3])) == ["a@0 a@1 b@2 b@3"]
+}
+
+test "a change in an outage is placed exactly, even if its warning was lost too" {
+  warning = each(change(1, 1, 2, 5), change(0, 1, 1, 0))
+  expect outcome(frames(warning, [0, 1]) + frames(change(1, 1, 2, 5), [8, 9]))
+    == ["a@0 a@1 b@8 b@9", "a 2-4 lost_frames", "b 5-7 lost_frames"]
+}
+
+test "two changes in one outage, as the serial wraps" {
+  expect outcome(frames(change(0xffff, 1, 2, 3), [0, 1]) + frames(change(0, 2, 1, 6), [8, 9]))
+    == ["a@0 a@1 a@8 a@9", "a 2-2 lost_frames", "b 3-5 lost_frames", "a 6-7 lost_frames"]
+}
+
+test "an announcement that was never heard leaves a gap for every sensor" {
+  expect outcome(frames(change(0, 1, 1, 0), [0, 1]) + frames(change(2, 2, 1, 6), [8, 9])) == [
+    "a@0 a@1 a@8 a@9",
+    "a 2-5 unknown_map",
+    "b 2-5 unknown_map",
+    "wide 2-5 unknown_map",
+    "a 6-7 lost_frames",
+  ]
+}
+
+test "nothing is assigned under a map that isn't defined" {
+  expect outcome(frames(change(1, 9, 1, 4), [2, 3, 4]))
+    == ["a@4", "a 2-3 unknown_map", "b 2-3 unknown_map", "wide 2-3 unknown_map"]
+  expect outcome(frames(change(1, 1, 9, 3), [2, 3, 4]))
+    == ["a@2", "a 3-4 unknown_map", "b 3-4 unknown_map", "wide 3-4 unknown_map"]
+}
+
+test "halves aren't joined across a change of map" {
+  expect outcome(frames(change(1, 3, 4, 3), [1, 2, 3, 4, 5]))
+    == ["wide@4", "wide 0-0 missing_half", "wide 2-2 missing_half"]
+}
+
+test "a glitch in the counter costs one frame" {
+  expect outcome(frames(change(0, 1, 1, 0), [0, 1, 77, 3]))
+    == ["a@0 a@1 a@3", "a 2-2 uncertain_counter"]
+}
+
+test "the counter can jump to its very last value" {
+  last = clock.counter_limit - 1
+  expect outcome(frames(change(0, 1, 1, 0), [0, 1, last - 1, last]))
+    == ["a@0 a@1 a@{last - 1} a@{last}", "a 2-{last - 2} lost_frames"]
+}
