@@ -2,17 +2,29 @@
 import cli
 import io
 import system
+import ./channels { Output }
+import ./frame
 import ./listing
+import ./recorder { Recorder }
 import ./slot_map { SlotMap }
+import ./splitter { Splitter }
+import ./tracker { WentBack }
 
 // Unweaves a tower's fixed-cycle sensor stream into separate timed channels.
 type Command =
+  // write each sensor's series, and the gaps
+  | split(map: cli.File, stream: cli.FileOrDash?, Split)
   | actions(map: cli.File)  // print the action tables that a slot map compiles to
 
+data Split {
+  out: cli.File,  // the folder to write, which has to be new or empty
+}
+
 Command is cli.Cli
+Split is cli.Cli { out as "-o --out FOLDER" }
 
 // The ways that a run can fail. Each holds the message for the user.
-type Failure = bad_input(Text) | write_failed(Text)
+type Failure = bad_stream(Text) | bad_input(Text) | write_failed(Text)
 
 fn load_slot_map(file: cli.File) -> SlotMap {
   text = io.read_text(file.path()) catch e { fail Failure.bad_input("{e}") }
@@ -22,8 +34,96 @@ fn load_slot_map(file: cli.File) -> SlotMap {
   }
 }
 
+fn split(compiled: SlotMap, stream: Path?, folder: Path) {
+  var input = io.reader_or_stdin(stream) catch e { fail Failure.bad_input("{e}") }
+  require_empty(folder) catch e { fail Failure.bad_input("{e}") }
+  var recorder = Recorder.create(folder, compiled) catch e { fail write_failed(e) }
+  var splitter = Splitter.new(compiled), output = Output {}
+
+  // Whatever stops the stream, the output is completed up to that point.
+  var stop: Failure? = none
+  frame_size = frame.size_in_bytes(compiled.timing.slots)
+  pump(edit input, frame_size, edit splitter, edit output, edit recorder) catch e {
+    match e {
+      io.Error(error) => fail write_failed(error)
+      WentBack(restart) => stop = went_back(restart)
+      Failure(failure) => stop = failure
+    }
+  }
+
+  splitter.finish(edit output)
+  {
+    recorder.drain(edit output)
+    recorder.flush()
+    io.sync_tree(folder)
+  } catch e {
+    fail write_failed(e)
+  }
+
+  Console.print(summary(splitter, recorder))
+  if (stop else stream_problem(splitter)) is some(failure) { fail failure }
+}
+
+// A series left by another run could be taken for one of this run's.
+fn require_empty(folder: Path) {
+  names = io.list_names(folder) catch io.Error { reason: :missing, .. } { return }
+  if not names.is_empty() { fail io.error(folder, :not_empty) }
+}
+
+// Works a frame's worth at a time, and writes every row before it waits for more input.
+fn pump(
+  edit input: io.Reader,
+  frame_size: Int,
+  edit splitter: Splitter,
+  edit output: Output,
+  edit recorder: Recorder,
+) {
+  while read_block(edit input) is some(block) {
+    for piece in block.chunks(frame_size) {
+      splitter.push(piece, edit output)
+      recorder.drain(edit output)
+    }
+
+    recorder.flush()
+  }
+}
+
+fn read_block(edit input: io.Reader) -> List<u8>? {
+  input.next() catch e { fail Failure.bad_input("{e}") }
+}
+
+fn summary(splitter: Splitter, recorder: Recorder) -> Text {
+  totals = splitter.totals
+  """
+    frames used:      {totals.confirmed}
+    frames missing:   {totals.missing}
+    frames discarded: {totals.intact - totals.confirmed}
+    stray bytes:      {splitter.stray_bytes()}
+    samples:          {recorder.sample_count}
+    gaps:             {recorder.gap_count}
+    """
+}
+
+fn stream_problem(splitter: Splitter) -> Failure? {
+  if splitter.totals.intact == 0 {
+    return :bad_stream("found no frame with the slot map's number of slots")
+  }
+
+  if splitter.totals.confirmed == 0 { return :bad_stream("the frame counter was never confirmed") }
+  if splitter.undefined_maps.is_empty() { return none }
+
+  maps = splitter.undefined_maps.map(id => "map {id}").join(", ")
+  :bad_stream("the stream uses {maps}, which the slot map doesn't define")
+}
+
+fn went_back(restart: WentBack) -> Failure {
+  WentBack { from, to, bit } = restart
+  :bad_stream("stopped at byte {bit / 8}, where the frame counter goes back from {from} to {to}")
+}
+
 fn run(command: Command) {
   match command {
+    :split(map, stream, options) => split(load_slot_map(map), stream?.path(), options.out.path())
     :actions(map) => {
       compiled = load_slot_map(map)
       io.with_stdout(add => listing.write(compiled, add)) catch e { fail write_failed(e) }
@@ -41,6 +141,7 @@ fn main() -> u8 {
   command = cli.read<Command>("towersplit") catch e { return cli.report(e) }
   run(command) catch failure {
     return match failure {
+      :bad_stream(message) => report(1, message)
       :bad_input(message) => report(2, message)
       :write_failed(message) => report(3, message)
     }

@@ -1,5 +1,6 @@
 // These tests run the real main on a simulated machine.
-import server/scenarios { CommandResult, run_command }
+import server/scenarios { CommandResult, main_host, read_file, run_command, write_file }
+import ./frame { Announcement, Frame }
 
 const small_map = """
   rate 10
@@ -41,5 +42,106 @@ test "a slot map that's missing or wrong is refused" with scenarios {
     expect run_command("actions x") == failure(2, "\"x\": no such file or folder")
     expect run_command("actions bad.map")
       == failure(2, "bad.map:2: the number of slots has to be a whole number from 1 to 1024")
+  })
+}
+
+// Frame n holds the sways n and -n, and the half n.
+fn stream(counters: [Int], map: u8 = 1) -> List<u8> {
+  announcement = Announcement { serial: 0, at: 0, from: map, to: map }
+  counters.flat_map(counter => {
+    words: List<u16> = [u16(counter), u16(counter), u16.wrap(-counter), 0]
+    Frame { counter, announcement, words }.encode()
+  })
+}
+
+fn split_stream(bytes: [u8], out: Str = "out") -> CommandResult {
+  write_file("in", bytes)
+  run_command("split small.map in --out {out}")
+}
+
+test "split writes each series and the gaps" with scenarios {
+  with_tool(() => {
+    stdout = """
+      frames used:      5
+      frames missing:   4
+      frames discarded: 0
+      stray bytes:      3
+      samples:          11
+      gaps:             5
+
+      """
+    expect split_stream(stream([0, 1, 2, 7, 8]) + [1, 2, 3]) == CommandResult { stdout }
+    expect read_file("out/series/strain.csv") == "time,value\n0.025000000,1\n"
+    expect read_file("out/series/sway.csv") == """
+      time,value
+      0.000000000,0
+      0.050000000,0
+      0.100000000,1
+      0.150000000,-1
+      0.200000000,2
+      0.250000000,-2
+      0.700000000,7
+      0.750000000,-7
+      0.800000000,8
+      0.850000000,-8
+
+      """
+    expect read_file("out/gaps.csv") == """
+      sensor,first,last,readings,reason
+      sway,0.300000000,0.650000000,8,lost_frames
+      strain,0.225000000,0.225000000,1,missing_half
+      strain,0.425000000,0.425000000,1,lost_frames
+      strain,0.625000000,0.625000000,1,missing_half
+      strain,0.825000000,0.825000000,1,missing_half
+
+      """
+  })
+}
+
+fn complaint(result: CommandResult) -> CommandResult { CommandResult { ..result, stdout: "" } }
+
+test "a counter that starts again stops the run, and what came before is kept" with scenarios {
+  with_tool(() => {
+    expect complaint(split_stream(stream([4, 5, 6, 0, 1, 2, 3, 4, 5, 6, 7, 8])))
+      == failure(1, "stopped at byte 96, where the frame counter goes back from 6 to 0")
+    expect read_file("out/series/strain.csv") == "time,value\n0.425000000,262149\n"
+    expect read_file("out/gaps.csv")
+      == "sensor,first,last,readings,reason\nstrain,0.625000000,0.625000000,1,missing_half\n"
+  })
+}
+
+test "a stream that doesn't fit the slot map isn't a success" with scenarios {
+  with_tool(() => {
+    expect complaint(split_stream([], "a"))
+      == failure(1, "found no frame with the slot map's number of slots")
+    expect complaint(split_stream(stream([1, 5]), "b"))
+      == failure(1, "the frame counter was never confirmed")
+    expect complaint(split_stream(stream([0, 1], 9), "c"))
+      == failure(1, "the stream uses map 9, which the slot map doesn't define")
+    expect read_file("c/gaps.csv") == """
+      sensor,first,last,readings,reason
+      sway,0.000000000,0.175000000,,unknown_map
+      strain,0.000000000,0.175000000,,unknown_map
+
+      """
+  })
+}
+
+test "an earlier run's output is left alone" with scenarios {
+  with_tool(() => {
+    write_file("out/gaps.csv", "precious")
+    expect split_stream(stream([0, 1])) == failure(2, "\"out\": the folder isn't empty")
+    expect read_file("out/gaps.csv") == "precious"
+  })
+}
+
+test "a missing stream and a full disk are reported" with scenarios {
+  with_tool(() => {
+    expect run_command("split small.map x -o out") == failure(2, "\"x\": no such file or folder")
+
+    write_file("in", stream(List.filled_by(200, n => n)))
+    main_host().edit_disk(disk => { disk.free_bytes = 1000 })
+    result = run_command("split small.map in -o out")
+    expect result.exit_code == 3 and result.stderr.contains("the output is incomplete")
   })
 }

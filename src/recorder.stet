@@ -1,0 +1,79 @@
+// Writes the output folder: series/NAME.csv for each sensor, and gaps.csv.
+import io
+import ./channels { Output }
+import ./clock { Timing }
+import ./rows
+import ./slot_map { Sensor, SlotMap }
+
+// Some systems allow a program only 256 open files, so any others are opened for each write.
+const max_open_series = 200
+
+// One lost frame can add a gap for every sensor, so gaps don't always wait for a flush.
+const max_unwritten_gap_bytes = 1 << 16
+
+pub type Recorder {
+  timing: Timing,
+  sensors: List<Sensor>,
+  series: List<CsvFile>,  // By sensor.
+  gaps: CsvFile,
+  pub readonly sample_count: Size = 0,
+  pub readonly gap_count: Size = 0,
+}
+
+// It never replaces a file.
+pub fn Recorder.create(folder: Path, slot_map: SlotMap) -> Recorder {
+  io.make_folders("{folder}/series")
+  gaps = CsvFile.create("{folder}/gaps.csv", rows.gaps_header, true)
+  series = List.filled_by(slot_map.sensors.size, id => {
+    name = slot_map.sensors[id].name
+    CsvFile.create("{folder}/series/{name}.csv", rows.series_header, id < max_open_series)
+  })
+
+  Recorder { timing: slot_map.timing, sensors: slot_map.sensors, series, gaps }
+}
+
+// Turns the output into rows, and empties it.
+pub fn Recorder.drain(edit self, edit output: Output) {
+  for sample in output.samples {
+    encoding = @sensors[sample.sensor].encoding
+    rows.put_sample(edit @series[sample.sensor].unwritten, sample, encoding, @timing)
+  }
+
+  for gap in output.gaps {
+    rows.put_gap(edit @gaps.unwritten, gap, @sensors[gap.sensor].name, @timing)
+  }
+
+  if @gaps.unwritten.size > max_unwritten_gap_bytes { @gaps.flush() }
+
+  @sample_count += output.samples.size
+  @gap_count += output.gaps.size
+  output.samples.clear()
+  output.gaps.clear()
+}
+
+pub fn Recorder.flush(edit self) {
+  // The gaps go first, so that a run that's killed never leaves a series with an unlisted hole.
+  @gaps.flush()
+  for edit file in @series { file.flush() }
+}
+
+type CsvFile { path: Path, handle: io.File?, size: Size, unwritten: List<u8> = [] }
+
+fn CsvFile.create(path: Path, header: Str, stays_open: Bool) -> CsvFile {
+  file = io.create_new(path, replacing: none)
+  file.write_at(0, header)
+  CsvFile { path, handle: if stays_open { file } else { none }, size: header.size }
+}
+
+fn CsvFile.flush(edit self) {
+  if @unwritten.is_empty() { return }
+
+  if @handle is some(file) {
+    file.write_at(@size, @unwritten)
+  } else {
+    io.open_to_write(@path, create: false).write_at(@size, @unwritten)
+  }
+
+  @size += @unwritten.size
+  @unwritten.clear()
+}

@@ -1,0 +1,52 @@
+// Formats samples and gaps as rows of CSV.
+import ./channels { Gap, Sample }
+import ./clock { Time, Timing }
+import ./slot_map { Encoding }
+
+pub const series_header = "time,value\n"
+pub const gaps_header = "sensor,first,last,readings,reason\n"
+
+pub fn put_sample(edit out: List<u8>, sample: Sample, encoding: Encoding, timing: Timing) {
+  put_time(edit out, timing.time_of(sample.tick))
+  out.push(',')
+  out.extend_number(value_of(sample.bits, encoding), 10)
+  out.push('\n')
+}
+
+pub fn put_gap(edit out: List<u8>, gap: Gap, sensor_name: Str, timing: Timing) {
+  out.extend("{sensor_name},")
+  put_time(edit out, timing.time_of(gap.first))
+  out.push(',')
+  put_time(edit out, timing.time_of(gap.last))
+  out.push(',')
+  if gap.count is some(count) { out.extend_number(count, 10) }
+  out.extend(",{gap.reason.name}\n")
+}
+
+fn value_of(bits: u32, encoding: Encoding) -> Int {
+  match encoding {
+    :u16 | :u32 => bits
+    :i16 => i16.wrap(bits)
+    :i32 => i32.wrap(bits)
+  }
+}
+
+// Writes seconds, to nine places.
+fn put_time(edit out: List<u8>, time: Time) {
+  out.extend_number(time.seconds, 10)
+
+  // A leading 1 keeps the fraction's zeros, and the point then takes its place.
+  point = out.size
+  out.extend_number(1_000_000_000 + time.nanos, 10)
+  out[point] = '.'
+}
+
+expect value_of(0xffff, :u16) == 65_535 and value_of(0xffff_ffff, :u32) == 4_294_967_295
+expect value_of(0x7fff, :i16) == 32_767 and value_of(0x8000, :i16) == -32_768
+expect value_of(0xffff, :i32) == 65_535 and value_of(0x8000_0000, :i32) == -2_147_483_648
+
+test "a time is written as the plain way would write it" (seconds: Size, nanos: clock.Nanos) {
+  var out = List<u8>()
+  put_time(edit out, Time { seconds, nanos })
+  expect out.utf8() == "{seconds}.{nanos.zero_pad(9)}"
+}
