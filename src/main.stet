@@ -3,9 +3,11 @@ import cli
 import io
 import system
 import ./channels { Output }
+import ./clock { Counter }
 import ./frame
 import ./listing
 import ./recorder { Recorder }
+import ./simulator { Chance, Change, Faults, Plan }
 import ./slot_map { SlotMap }
 import ./splitter { Splitter }
 import ./tracker { WentBack }
@@ -14,14 +16,27 @@ import ./tracker { WentBack }
 type Command =
   // write each sensor's series, and the gaps
   | split(map: cli.File, stream: cli.FileOrDash?, Split)
-  | actions(map: cli.File)  // print the action tables that a slot map compiles to
+  | actions(map: cli.File)             // print the action tables that a slot map compiles to
+  | simulate(map: cli.File, Simulate)  // make a stream
 
 data Split {
   out: cli.File,  // the folder to write, which has to be new or empty
 }
 
+data Simulate {
+  frames: Counter,       // how many frames to send
+  out: cli.File?,        // the file to write, in place of standard output
+  changes: List<Text>,   // change to this map at this frame
+  drop: Chance = 0.0,    // the chance that a frame is lost
+  flip: Chance = 0.0,    // the chance that a frame has a bit flipped
+  slip: Chance = 0.0,    // the chance that a frame gains or loses a few bits
+  glitch: Chance = 0.0,  // the chance that a frame is sent with a wrong counter
+  seed: Int = 1,         // the same seed gives the same faults
+}
+
 Command is cli.Cli
 Split is cli.Cli { out as "-o --out FOLDER" }
+Simulate is cli.Cli { out as "-o --out", changes as "--change FRAME:MAP" }
 
 // The ways that a run can fail. Each holds the message for the user.
 type Failure = bad_stream(Text) | bad_input(Text) | write_failed(Text)
@@ -121,8 +136,46 @@ fn went_back(restart: WentBack) -> Failure {
   :bad_stream("stopped at byte {bit / 8}, where the frame counter goes back from {from} to {to}")
 }
 
+fn plan_for(compiled: SlotMap, options: Simulate) -> Plan {
+  var changes = List<Change>()
+  for text in options.changes {
+    change = simulator.parse_change(text) else fail bad_change(text, "expected FRAME:MAP")
+    if not compiled.tables.has(change.to) { fail bad_change(text, "there's no map {change.to}") }
+    if changes.last() is some(previous) and change.at <= previous.at {
+      fail bad_change(text, "it has to be later than the change before it")
+    }
+
+    changes.push(change)
+  }
+
+  faults = Faults {
+    drop: options.drop,
+    flip: options.flip,
+    slip: options.slip,
+    glitch: options.glitch,
+  }
+
+  Plan { frames: options.frames, changes, faults, seed: options.seed }
+}
+
+fn bad_change(text: Str, problem: Str) -> Failure { :bad_input("--change {text}: {problem}") }
+
+fn simulate(map: cli.File, options: Simulate) {
+  compiled = load_slot_map(map)
+  plan = plan_for(compiled, options)
+  if options.out is some(out) {
+    is_map = io.is_same_file(out.path(), map.path()) catch e { fail Failure.bad_input("{e}") }
+    if is_map { fail Failure.bad_input("--out would overwrite the slot map") }
+  }
+
+  io.save_or_print(options.out?.path(), add => simulator.transmit(compiled, plan, add)) catch e {
+    fail write_failed(e)
+  }
+}
+
 fn run(command: Command) {
   match command {
+    :simulate(map, options) => simulate(map, options)
     :split(map, stream, options) => split(load_slot_map(map), stream?.path(), options.out.path())
     :actions(map) => {
       compiled = load_slot_map(map)

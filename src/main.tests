@@ -145,3 +145,23 @@ test "a missing stream and a full disk are reported" with scenarios {
     expect result.exit_code == 3 and result.stderr.contains("the output is incomplete")
   })
 }
+
+test "a simulated stream can be split" with scenarios {
+  with_tool(() => {
+    expect run_command("simulate small.map --frames 4 -o in") == CommandResult {}
+    expect run_command("split small.map in -o out").stdout.contains("samples:          10\n")
+    expect read_file("out/gaps.csv") == "sensor,first,last,readings,reason\n"
+  })
+}
+
+test "simulate refuses a plan that makes no sense" with scenarios {
+  with_tool(() => {
+    base = "simulate small.map --frames 4"
+    expect run_command("{base} --change 3") == failure(2, "--change 3: expected FRAME:MAP")
+    expect run_command("{base} --change 3:2") == failure(2, "--change 3:2: there's no map 2")
+    expect run_command("{base} --change 3:1 --change 3:1")
+      == failure(2, "--change 3:1: it has to be later than the change before it")
+    expect run_command("{base} -o small.map") == failure(2, "--out would overwrite the slot map")
+    expect run_command("{base} --drop 5").stderr.contains("has to be from 0 to 1")
+  })
+}
