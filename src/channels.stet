@@ -19,7 +19,8 @@ type Half { tick: Tick, word: u16 }
 
 pub type Channels {
   halves: List<Half?>,  // By sensor.
-  since: Tick = 0,      // When this map took effect. It has no reading that began before then.
+  start: Tick = 0,      // Where the stretch begins.
+  map_start: Tick = 0,  // When its map took effect. It has no reading that began before then.
 }
 
 pub fn Channels.new(sensor_count: Size) -> Channels {
@@ -27,7 +28,11 @@ pub fn Channels.new(sensor_count: Size) -> Channels {
 }
 
 // Begins a stretch, once any earlier one is finished.
-pub fn Channels.begin(edit self, since: Tick) { @since = since }
+pub fn Channels.begin(edit self, start: Tick) { (@start, @map_start) = (start, start) }
+
+// Says that the map is older than the recording, so that a low half whose high half was sent before
+// the recording began is a gap.
+pub fn Channels.backdate(edit self, map_start: Tick) { @map_start = map_start }
 
 // Hands out the words of the frame that begins at `start`.
 pub fn Channels.split(edit self, table: Table, start: Tick, words: [u16], edit output: Output) {
@@ -44,7 +49,7 @@ fn Channels.apply(edit self, action: Action, tick: Tick, word: u16, edit output:
       began = tick - distance
       if @halves[sensor].take() is some(high) and high.tick == began {
         output.samples.push(Sample { sensor, tick: began, bits: (u32(high.word) << 16) + word })
-      } else if began >= @since {
+      } else if began >= @map_start {
         output.gaps.push(missing_half(sensor, began))
       }
     }
@@ -70,7 +75,7 @@ pub fn Channels.skip(
     if @halves[sensor].take() is some(high) {
       output.gaps.push(missing_half(sensor, high.tick))
       first += 1
-    } else if schedule.tick_of(first) < @since {
+    } else if schedule.tick_of(first) < @start {
       first += 1
     }
 
@@ -86,10 +91,14 @@ pub fn Channels.skip(
   }
 }
 
-// Ends the stretch. Any half that's still waiting becomes a gap.
-pub fn Channels.finish(edit self, edit output: Output) {
-  for sensor, edit half in @halves {
-    if half.take() is some(high) { output.gaps.push(missing_half(SensorId(sensor), high.tick)) }
+// Ends the stretch just before the tick `end`. A reading that has begun and not ended becomes a
+// gap, whether or not its high half arrived.
+pub fn Channels.finish(edit self, table: Table, end: Tick, edit output: Output) {
+  for sensor, readings in table.readings {
+    schedule = Schedule { readings, cycle: table.actions.size }
+    began = schedule.tick_of(schedule.count_ended_before(end))
+    if @start <= began < end { output.gaps.push(missing_half(sensor, began)) }
+    @halves[sensor] = none
   }
 }
 
@@ -105,6 +114,6 @@ fn Schedule.count_ended_before(self, tick: Tick) -> Int {
   tick / @cycle * @readings.size + in_last_cycle
 }
 
-fn Schedule.tick_of(self, number: Int) -> Tick {
+fn Schedule.tick_of(self, number: Int) -> Int {
   number / @readings.size * @cycle + @readings[number % @readings.size].first
 }

@@ -29,7 +29,7 @@ test "fast, shared and split readings go to their sensors" {
   channels.split(three_turns(), 9, [1, 0x1234, 2], edit output)
   channels.split(three_turns(), 12, [3, 77, 4], edit output)
   channels.split(three_turns(), 15, [5, 0x5678, 6], edit output)
-  channels.finish(edit output)
+  channels.finish(three_turns(), 18, edit output)
 
   expect samples_of(output, sway) == [(9, 1), (11, 2), (12, 3), (14, 4), (15, 5), (17, 6)]
   expect samples_of(output, strain) == [(10, 0x1234_5678)]
@@ -41,7 +41,7 @@ test "a half at either end of the stream is a gap" {
   var channels = Channels.new(3), output = Output {}
   channels.split(three_turns(), 6, [0, 0, 0], edit output)
   channels.split(three_turns(), 9, [0, 0, 0], edit output)
-  channels.finish(edit output)
+  channels.finish(three_turns(), 12, edit output)
 
   expect samples_of(output, strain).is_empty()
   expect output.gaps == [missing_half(strain, 1), missing_half(strain, 10)]
@@ -81,4 +81,13 @@ test "an outage of a trillion cycles is counted exactly" {
     lost(strain, 10, end - 8, cycles - 1),
     lost(heat, 4, end - 5, cycles),
   ]
+}
+
+test "a lost frame doesn't list a reading that began before the recording" {
+  var channels = Channels.new(3), output = Output {}
+  channels.begin(3)
+  channels.backdate(0)
+  channels.split(three_turns(), 3, [0, 0, 0], edit output)
+  channels.skip(three_turns(), 6, 9, :lost_frames, edit output)
+  expect output.gaps == [lost(sway, 6, 8, 2)]
 }

@@ -63,14 +63,14 @@ fn Splitter.split(edit self, confirmed: Confirmed, edit output: Output) {
   counter = confirmed.frame.counter
   announcement = confirmed.frame.announcement
   map = confirmed.frame.map_id()
-  if @progress is some(progress) {
-    if progress.next_counter < counter { @bridge(progress, confirmed, edit output) }
-    @use_map(map, counter, edit output)
-  } else if @slot_map.tables.has(map) {
-    // The map was in force before the recording began, so a lone low half will be a gap.
-    @use_map(map, if announcement.at <= counter { announcement.at } else { 0 }, edit output)
-  } else {
-    @use_map(none, counter, edit output)
+  if @progress is some(progress) and progress.next_counter < counter {
+    @bridge(progress, confirmed, edit output)
+  }
+
+  @use_map(map, counter, edit output)
+  if @progress is none {
+    // An announcement of a change to come doesn't say when the present map began.
+    @channels.backdate(if announcement.at <= counter { @start_of(announcement.at) } else { 0 })
   }
 
   if @slot_map.tables.get(map) is some(table) {
@@ -126,7 +126,10 @@ fn Splitter.use_map(edit self, map: MapId?, counter: Int, edit output: Output) {
 fn Splitter.end_mapping(edit self, end: Tick, edit output: Output) {
   match @mapping {
     :not_begun => {}
-    :known(_) => @channels.finish(edit output)
+    :known(id) => {
+      table = @slot_map.tables.get(id) else panic("a known map has a table")
+      @channels.finish(table, end, edit output)
+    }
     :unknown(since) => for sensor in 0..@slot_map.sensors.size {
       output.gaps.push(Gap {
         sensor: SensorId(sensor),

@@ -78,6 +78,11 @@ test "halves aren't joined across a change of map" {
     == ["wide@4", "wide 0-0 missing_half", "wide 2-2 missing_half"]
 }
 
+test "a reading is a gap if one half is lost and a change of map cuts off the other" {
+  expect outcome(frames(change(1, 3, 1, 3), [0, 1, 3, 4]))
+    == ["wide@0 a@3 a@4", "wide 2-2 missing_half"]
+}
+
 test "a glitch in the counter costs one frame" {
   expect outcome(frames(change(0, 1, 1, 0), [0, 1, 77, 3]))
     == ["a@0 a@1 a@3", "a 2-2 uncertain_counter"]
