@@ -93,3 +93,27 @@ test "the counter can jump to its very last value" {
   expect outcome(frames(change(0, 1, 1, 0), [0, 1, last - 1, last]))
     == ["a@0 a@1 a@{last - 1} a@{last}", "a 2-{last - 2} lost_frames"]
 }
+
+type Small = u8 where it < 8
+data Header { step: Small, serial: Small, at: u8, from: Small, to: Small }
+
+// A broken transmitter can put anything under a good checksum.
+test "whatever the headers say, no sensor's rows overlap or go back in time" (
+  headers: List<Header>,
+) {
+  var splitter = Splitter.new(slot_map.compile(maps)), output = Output {}, counter = 0
+  for header in headers {
+    counter += header.step
+    announcement = change(header.serial, header.from, header.to, header.at)
+    splitter.push(frames(announcement, [counter, counter + 1]), edit output) catch _ { break }
+  }
+
+  splitter.finish(edit output)
+  for sensor in 0..3 {
+    samples = output.samples.filter(one => one.sensor == sensor).map(one => (one.tick, one.tick))
+    gaps = output.gaps.filter(gap => gap.sensor == sensor).map(gap => (gap.first, gap.last))
+    expect samples.is_sorted() and gaps.is_sorted()
+    spans = (samples + gaps).sorted()
+    for i in 1..spans.size { expect spans[i - 1].1 < spans[i].0 }
+  }
+}

@@ -1,7 +1,45 @@
 #!/bin/sh
-# Tries the built program, $PROGRAM. It runs in an empty folder.
+# Tries the built program, $PROGRAM, on the example tower. It runs in an empty folder.
 set -eu
+export LC_ALL=C
 map="$(dirname "$0")/../examples/tower.map"
+
+fail() {
+  echo "$1"
+  exit 1
+}
 
 "$PROGRAM" actions "$map" > actions
 grep -qx '1,3,7,low,core_strain' actions
+
+# The same hour, over a clean link and over a bad one.
+hour="--frames 180000 --change 60000:2 --change 120000:1"
+"$PROGRAM" simulate "$map" $hour | "$PROGRAM" split "$map" --out clean > clean.txt
+"$PROGRAM" simulate "$map" $hour --drop 0.02 --flip 0.02 --slip 0.02 --glitch 0.02 --out bad.bin
+"$PROGRAM" split "$map" bad.bin --out bad > bad.txt
+grep -qx 'gaps: *0' clean.txt || fail "a clean link left gaps"
+
+for series in clean/series/*.csv; do
+  name=$(basename "$series" .csv)
+  sort "$series" > sent
+  sort "bad/series/$name.csv" > received
+  [ -z "$(comm -13 sent received)" ] || fail "$name has a row that was never sent"
+
+  missing=$(comm -23 sent received | wc -l)
+  listed=$(awk -F, -v name="$name" '$1 == name { n += $4 } END { print n }' bad/gaps.csv)
+  [ "$missing" -eq "$listed" ] || fail "$name lacks $missing readings, but $listed are listed"
+done
+
+# While a live stream is still open, the rows of its latest frame are already in the files.
+mkfifo link
+"$PROGRAM" split "$map" --out live < link > live.txt &
+exec 3> link
+"$PROGRAM" simulate "$map" --frames 3 >&3
+tries=0
+until grep -qs '^0.050000000,' live/series/sway_x.csv; do
+  tries=$((tries + 1))
+  [ "$tries" -lt 300 ] || fail "the third frame was held back"
+  sleep 0.1
+done
+exec 3>&-
+wait $!
