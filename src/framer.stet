@@ -3,6 +3,16 @@
 import ./clock { SlotCount }
 import ./frame { Frame, sync_pattern }
 
+// Wherever in a byte a sync pattern begins, it covers all of the next byte, which can then have
+// only eight values. So the search passes over most noise a byte at a time.
+const can_be_second_byte: [Bool; 256] = second_bytes()
+
+fn second_bytes() -> [Bool; 256] {
+  var is_possible = [false; 256]
+  for offset in 0..8 { is_possible[u8.wrap(sync_pattern >> (16 + offset))] = true }
+  is_possible
+}
+
 // A frame whose checksum is right, and the bit of the stream at which it began.
 pub data Arrival { frame: Frame, bit: Size }
 
@@ -26,6 +36,11 @@ pub fn Framer.next_arrival(edit self) -> Arrival? {
 
   frame_bits = 8 * frame.size_in_bytes(@slots)
   while @cursor + frame_bits <= 8 * @window.size {
+    if not can_be_second_byte[@window[@cursor / 8 + 1]] {
+      @cursor += 8 - @cursor % 8
+      continue
+    }
+
     if has_sync_at(@window, @cursor) and frame_at(@window, @cursor, @slots) is some(found) {
       bit = @bits_before_window + @cursor
       @cursor += frame_bits
