@@ -41,6 +41,23 @@ pub fn Channels.split(edit self, table: Table, start: Tick, words: [u16], edit o
 }
 
 fn Channels.apply(edit self, action: Action, tick: Tick, word: u16, edit output: Output) {
+  // A high half is never a sample by itself.
+  claim if action is :high(sensor) {
+    output.samples == old output.samples and @halves[sensor] == Half { tick, word }
+  }
+
+  // A low half is joined to its own high half and no other. Without that, it's a gap.
+  claim if action is :low(sensor, distance) {
+    if (old @halves)[sensor] is some(high) and high.tick + distance == tick {
+      joined = Sample { sensor, tick: high.tick, bits: u32(high.word) * 65_536 + word }
+      output.samples == old output.samples + [joined] and output.gaps == old output.gaps
+    } else {
+      output.samples == old output.samples
+        and (tick - distance < @map_start
+          or output.gaps == old output.gaps + [missing_half(sensor, tick - distance)])
+    }
+  }
+
   match action {
     :skip => {}
     :whole(sensor) => output.samples.push(Sample { sensor, tick, bits: word })

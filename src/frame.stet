@@ -7,12 +7,15 @@
 //   4 bytes   the CRC-32 of all of the above
 import crc
 import ./clock { Counter, SlotCount }
-import ./slot_map { MapId }
+
+must not panic
 
 pub const sync_pattern: u32 = 0x1acf_fc1d
 
 const header_size = 20
 const crc_size = 4
+
+pub type MapId = u8
 
 // Says that the map changes at frame `at`. Every frame repeats the latest one, both before and
 // after that change, so any frame says which map it uses. `serial` goes up by one for each change.

@@ -4,8 +4,8 @@ import random
 import ./actions { SensorId }
 import ./bit_writer { BitWriter }
 import ./clock { Counter, Tick, counter_limit }
-import ./frame { Announcement, Frame }
-import ./slot_map { MapId, SlotMap }
+import ./frame { Announcement, Frame, MapId }
+import ./slot_map { SlotMap }
 
 pub type Chance = F64 where 0.0 <= it <= 1.0, "has to be from 0 to 1"
 

@@ -9,8 +9,7 @@
 //     strain 1@0+1@1     # slot 1: the high half in turn 0, and the low half in turn 1
 import ./actions { Reading, SensorId, Table, TurnCount, max_turns }
 import ./clock { Rate, SlotCount, Timing, max_rate, max_slots }
-
-pub type MapId = u8
+import ./frame { MapId }
 
 pub table Encoding | is_split: Bool {
   u16              | false

@@ -2,9 +2,9 @@
 import ./actions { SensorId }
 import ./channels { Channels, Gap, Output, Reason }
 import ./clock { Tick }
-import ./frame { Announcement }
+import ./frame { Announcement, MapId }
 import ./framer { Framer }
-import ./slot_map { MapId, SlotMap }
+import ./slot_map { SlotMap }
 import ./tracker { Confirmed, Tracker }
 
 // Counts of frames.

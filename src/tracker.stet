@@ -31,6 +31,31 @@ pub fn Tracker.new(slots: SlotCount) -> Tracker { Tracker { slots } }
 
 // Returns the frames that this arrival confirms, in order: none, itself, or the waiting one too.
 pub fn Tracker.admit(edit self, take arrival: Arrival) -> List<Confirmed> {
+  spec before = old self
+  spec new = old arrival
+  spec follows_latest =
+    before.latest is some(other) and is_in_step(other, sighting_of(new), before.slots)
+  spec follows_waiting =
+    before.waiting is some(other) and is_in_step(sighting_of(other), sighting_of(new), before.slots)
+
+  // A frame is let through exactly when another vouches for its counter.
+  claim if succeeds { (result.size > 0) == (follows_latest or follows_waiting) }
+  claim if succeeds and result.last() is some(last) { last.frame == new.frame }
+  claim if succeeds and result.size > 1 {
+    result.size == 2 and follows_waiting and before.waiting?.frame == result[0].frame
+  }
+
+  // No frame is used twice or out of order.
+  claim if succeeds and before.latest is some(other) {
+    every one in result { one.frame.counter > other.counter }
+  }
+
+  claim if succeeds and result.size > 1 { result[0].frame.counter < result[1].frame.counter }
+  claim @latest == if succeeds and result.size > 0 { some(sighting_of(new)) } else { before.latest }
+  claim if fails {
+    follows_waiting and before.latest is some(other) and new.frame.counter <= other.counter
+  }
+
   seen = sighting_of(arrival)
   var confirmed = List<Confirmed>()
   if @latest is some(latest) and agree(latest, seen, @slots) {
@@ -69,7 +94,16 @@ fn sighting_of(arrival: Arrival) -> Sighting {
 
 // The distance is rounded to whole frames, so a slip of a few bits raises no doubt.
 fn agree(earlier: Sighting, later: Sighting, slots: SlotCount) -> Bool {
+  claim result == is_in_step(earlier, later, slots)
+
   frame_bits = 8 * frame.size_in_bytes(slots)
   frames_apart = (later.bit - earlier.bit + frame_bits / 2) / frame_bits
   frames_apart > 0 and later.counter - earlier.counter == frames_apart
+}
+
+// The later frame is within half a frame of where its counter says that it should be.
+spec fn is_in_step(earlier: Sighting, later: Sighting, slots: Int) -> Bool {
+  half_frame = 96 + 8 * slots
+  expected = earlier.bit + (later.counter - earlier.counter) * 2 * half_frame
+  later.counter > earlier.counter and expected - half_frame <= later.bit < expected + half_frame
 }
