@@ -5,6 +5,9 @@
   transmitter whose format they should match?
 - "Without buffering more than a frame" is taken to mean that at most one whole frame is held back,
   while the frame that may confirm its counter arrives. Input is still read in blocks.
+- What should happen if the counter starts again? Later times can't be known, so for now the run
+  stops with exit code 1, keeps what came before, and names the byte. Two or more frames that are
+  sent again look the same. One repeated frame is just discarded.
 
 ## Rules that must always hold
 1. A shared slot is never assigned to a sensor while the frame counter is uncertain.
@@ -15,3 +18,16 @@
    gaps, and never in both.
 6. A change of map takes effect at the announced frame, even if that frame is lost.
 7. No more than one frame is held back, however long or damaged the stream is.
+
+## Other rules
+- A frame with a wrong checksum or an unconfirmed counter gives no samples, even from fixed slots.
+- A counter that's wrong by the same amount in two frames running can't be told from an outage, and
+  is believed. The run stops when it goes back.
+- Damage before the first confirmed frame or after the last has no known time. It's counted in the
+  summary, and isn't in the list of gaps.
+- Both halves of a reading are in one cycle, the high half first, with no other reading of that
+  sensor between them. They're never joined across a change of map, even if both maps have them.
+- A frame's turn is its counter modulo the map's turns, whenever the map began.
+- The rate and the number of slots are the same for every map of a stream.
+- The list of gaps is in time order for each sensor, but not across sensors.
+- A run that's killed leaves the rows that it had written.
