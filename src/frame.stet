@@ -13,7 +13,7 @@ must not panic
 pub const sync_pattern: u32 = 0x1acf_fc1d
 
 const header_size = 20
-const crc_size = 4
+pub const crc_size = 4
 
 pub type MapId = u8
 

@@ -21,6 +21,8 @@ pub type Framer {
   window: List<u8> = [],
   cursor: Size = 0,  // The bit of the window at which the search goes on.
   bits_before_window: Size = 0,
+  last_end: Size = 0,     // The bit of the stream just after the last intact frame.
+  framed_bits: Size = 0,  // How many of the stream's bits were in an intact frame.
 }
 
 pub fn Framer.new(slots: SlotCount) -> Framer { Framer { slots } }
@@ -29,6 +31,8 @@ pub fn Framer.new(slots: SlotCount) -> Framer { Framer { slots } }
 pub fn Framer.push(edit self, bytes: [u8]) { @window.extend(bytes) }
 
 pub fn Framer.bits_pushed(self) -> Int { @bits_before_window + 8 * @window.size }
+
+pub fn Framer.stray_bits(self) -> Int { @bits_pushed() - @framed_bits }
 
 pub fn Framer.next_arrival(edit self) -> Arrival? {
   // While it waits for more input, it holds no more than one frame's bytes.
@@ -43,7 +47,12 @@ pub fn Framer.next_arrival(edit self) -> Arrival? {
 
     if has_sync_at(@window, @cursor) and frame_at(@window, @cursor, @slots) is some(found) {
       bit = @bits_before_window + @cursor
-      @cursor += frame_bits
+      @framed_bits += bit + frame_bits - max(bit, @last_end)
+      @last_end = bit + frame_bits
+
+      // A frame that lost its last few bits reads as whole if the next one begins with the same
+      // bits. So the next can begin inside this one's checksum.
+      @cursor += frame_bits - 8 * frame.crc_size
       return Arrival { frame: found, bit }
     }
 

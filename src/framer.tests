@@ -22,6 +22,10 @@ fn found_in(stream: [u8], chunk_size: Int) -> List<(Int, Int)> {
   }
 
   expect framer.bits_pushed() == 8 * stream.size
+  expect framer.stray_bits() == List.filled_by(8 * stream.size, bit => bit).count(bit => {
+    not found.any(((_, first)) => first <= bit < first + frame_bits)
+  })
+
   found
 }
 
@@ -50,3 +54,17 @@ test "a frame that's cut short doesn't hide the next one" {
 }
 
 test "there are no frames in noise" (noise: List<u8>) { expect found_in(noise, 7).is_empty() }
+
+test "a frame that's completed by the next one's first bits doesn't hide it" {
+  // This checksum ends as a sync pattern begins, so the frame reads as whole without those bits.
+  lost = each(1..=10)
+  var counter = 0
+  while encoded(counter).load_be32(24) % (u32(1) << lost) != sync_pattern >> (32 - lost) {
+    counter += 1
+  }
+
+  var writer = BitWriter.new()
+  writer.put_bits(encoded(counter), frame_bits - lost)
+  writer.put_bytes(encoded(counter + 1))
+  expect found_in(writer.finish(), each(1, 100)) == [(counter, 0), (counter + 1, frame_bits - lost)]
+}

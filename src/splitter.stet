@@ -55,9 +55,7 @@ pub fn Splitter.finish(edit self, edit output: Output) {
 }
 
 // How much of the stream so far wasn't in any intact frame.
-pub fn Splitter.stray_bytes(self) -> Int {
-  @framer.bits_pushed() / 8 - @totals.intact * frame.size_in_bytes(@slot_map.timing.slots)
-}
+pub fn Splitter.stray_bytes(self) -> Int { @framer.stray_bits() / 8 }
 
 fn Splitter.split(edit self, confirmed: Confirmed, edit output: Output) {
   counter = confirmed.frame.counter
