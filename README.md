@@ -69,7 +69,7 @@ next serial. A stream that has had no change names the same map as old and new.
 
 A counter is *confirmed* when another intact frame agrees with it: their counters differ by their
 distance in the stream, to the nearest frame. A frame that doesn't agree with the last confirmed one
-is held until the next arrives, and is discarded if that doesn't confirm it.
+is held until the next arrives, and is used only if the next agrees with it and not with that one.
 
 ## What's proved, and what's tested
 

@@ -1,14 +1,12 @@
 // Checks the splitter against what was really sent, on random maps with random changes and faults.
 // The model keeps the whole recording in memory, and uses no action table.
 import random { Rng }
-import ./bit_writer { BitWriter }
 import ./channels { Output, Sample }
 import ./frame { Announcement, Frame }
+import ./link { slots }
 import ./slot_map
 import ./splitter { Splitter }
 
-const slots = 3
-const frame_bits = 8 * (24 + 2 * slots)
 const frame_count = 60
 const map_count = 3
 const sensor_count = 4  // Those with odd numbers have 32 bits.
@@ -19,9 +17,6 @@ data Layout { turns: Int, places: List<Place> }
 
 // `first` and `last` are ticks. A reading is cut off if the map changes before its last word.
 data Sent { sensor: u16, first: Int, last: Int, bits: u32, is_cut_off: Bool }
-
-// A frame that arrived intact, with the counter that it claimed.
-data Heard { counter: Int, bit: Int }
 
 fn random_layout(edit rng: Rng) -> Layout {
   turns = 1 + rng.below(5)
@@ -108,51 +103,13 @@ fn readings_in(frames: [Frame], maps: [u8], layouts: [Layout]) -> List<Sent> {
   sent
 }
 
-fn damage(frames: [Frame], edit rng: Rng) -> (List<u8>, List<Heard>) {
-  var link = BitWriter.new(), heard = List<Heard>(), bit = 0, outage = 0
-  for original in frames {
-    if outage == 0 and rng.chance(0.1) { outage = 1 + rng.below(12) }
-    if outage > 0 {
-      outage -= 1
-      continue
-    }
-
-    counter: Int = if rng.chance(0.05) { rng.below(1 << 48) } else { original.counter }
-    kept = if rng.chance(0.1) { rng.below(frame_bits - 32) } else { frame_bits }
-    if kept == frame_bits { heard.push(Heard { counter, bit }) }
-    link.put_bits(Frame { ..original, counter }.encode(), kept)
-    bit += kept
-  }
-
-  (link.finish(), heard)
-}
-
-fn is_in_step(earlier: Heard, later: Heard) -> Bool {
-  error = later.bit - earlier.bit - (later.counter - earlier.counter) * frame_bits
-  -frame_bits <= 2 * error < frame_bits
-}
-
-// A frame is used if it's in step with an intact frame next to it, or with the last one used.
-fn used_counters(heard: [Heard]) -> List<Int> {
-  var used = List<Heard>()
-  for i, one in heard {
-    if (heard.get(i - 1) is some(previous) and is_in_step(previous, one))
-        or (heard.get(i + 1) is some(next) and is_in_step(one, next))
-        or (used.last() is some(latest) and is_in_step(latest, one)) {
-      used.push(one)
-    }
-  }
-
-  used.map(one => one.counter)
-}
-
 fn check_recording(seed: Int) {
   var rng = random.new(seed)
   layouts = List.filled_by(map_count, _ => random_layout(edit rng))
   (frames, maps) = random_frames(rng.below(1 << 40), edit rng)
   sent = readings_in(frames, maps, layouts)
-  (stream, heard) = damage(frames, edit rng)
-  used = used_counters(heard)
+  (stream, heard) = link.damage(frames, edit rng)
+  used = link.used_frames(heard).map(one => one.frame.counter)
 
   var splitter = Splitter.new(slot_map.compile(map_text(layouts))), output = Output {}
   for chunk in stream.chunks(1 + rng.below(100)) { splitter.push(chunk, edit output) }

@@ -38,6 +38,11 @@ test "damage that keeps the stream's length, to within half a frame, raises no d
   expect verdicts_at([(0, 0), (1, frame_bits), (4, 4 * frame_bits + frame_bits / 2)]) == "- 0+1 -"
 }
 
+test "a frame is discarded if those on either side agree, and only the later agrees with it" {
+  (late, less_late) = (2 * frame_bits + frame_bits * 6 / 10, 4 * frame_bits + frame_bits * 3 / 10)
+  expect verdicts_at([(0, 0), (1, frame_bits), (2, late), (4, less_late)]) == "- 0+1 - 4?"
+}
+
 test "a frame that's sent twice is used once" { expect verdicts([1, 2, 2, 3]) == "- 1+2 - 3" }
 
 test "a counter that starts again is reported" {

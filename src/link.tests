@@ -1,0 +1,91 @@
+// A faulty link for the model test, and a plain version of the rule for confirming counters.
+import random { Rng }
+import ./bit_writer { BitWriter }
+import ./frame { Frame }
+
+pub const slots = 3
+const frame_bits = 8 * (24 + 2 * slots)
+
+// A frame that arrived intact, with the counter that it claimed.
+pub data Heard { frame: Frame, bit: Int }
+
+// Returns the stream, and the intact frames in it.
+pub fn damage(frames: [Frame], edit rng: Rng) -> (List<u8>, List<Heard>) {
+  var link = BitWriter.new(), begun = List<Heard>(), bit = 0, outage = 0
+  for original in frames {
+    if outage == 0 and rng.chance(0.1) { outage = 1 + rng.below(12) }
+    if outage > 0 {
+      outage -= 1
+      continue
+    }
+
+    copies = if rng.chance(0.07) { 2 + rng.below(2) } else { 1 }
+    for _ in 0..copies {
+      counter: Int = if rng.chance(0.05) { rng.below(1 << 48) } else { original.counter }
+      frame = Frame { ..original, counter }
+      begun.push(Heard { frame, bit })
+      bit += send(frame, edit rng, edit link)
+    }
+  }
+
+  begun.dedup()  // A copy that lost all of its bits begins where its repeat does.
+  stream = link.finish()
+  heard = begun.filter(one => is_intact(one, stream))
+  (stream, heard)
+}
+
+// Returns how many bits arrive. The frame may be cut short, be followed by noise or have a bit
+// flipped.
+fn send(frame: Frame, edit rng: Rng, edit link: BitWriter) -> Int {
+  size = match rng.below(40) {
+    0..=3 => rng.below(frame_bits)
+    4 | 5 => frame_bits - 1 - rng.below(3)
+    6 | 7 => frame_bits + 1 + rng.below(7)
+    8..=11 => frame_bits + rng.below(2 * frame_bits)
+    else => frame_bits
+  }
+
+  var bytes = frame.encode()
+  if rng.chance(0.02) { bytes[rng.below(frame_bits / 8)] ^= u8(1) << rng.below(8) }
+  while 8 * bytes.size < size { bytes.push(u8.wrap(rng.next())) }
+  link.put_bits(bytes, size)
+  size
+}
+
+// What follows a frame that was cut short may happen to complete it.
+fn is_intact(one: Heard, stream: [u8]) -> Bool {
+  if one.bit + frame_bits > 8 * stream.size { return false }
+  for i, byte in one.frame.encode() {
+    at = one.bit / 8 + i
+    pair = 256 * Int(stream[at]) + (stream.get(at + 1) else 0)
+    if u8.wrap(pair >> (8 - one.bit % 8)) != byte { return false }
+  }
+
+  true
+}
+
+fn is_in_step(earlier: Heard?, later: Heard?) -> Bool {
+  (some(a), some(b)) = (earlier, later) else return false
+  error = b.bit - a.bit - (b.frame.counter - a.frame.counter) * frame_bits
+  -frame_bits <= 2 * error < frame_bits
+}
+
+// A frame is used if it's in step with the last one used, or with an intact frame next to it, and
+// isn't a repeat. The next frame doesn't count if it's also in step with the last one used, since
+// those two then disagree about this one.
+pub fn used_frames(heard: [Heard]) -> List<Heard> {
+  var used = List<Heard>()
+  for i, one in heard {
+    latest: Heard? = copy used.last()
+    previous: Heard? = copy heard.get(i - 1)
+    next: Heard? = copy heard.get(i + 1)
+    if latest is some(other) and one.frame.counter <= other.frame.counter { continue }
+    if is_in_step(latest, one)
+        or is_in_step(previous, one)
+        or (is_in_step(one, next) and not is_in_step(latest, next)) {
+      used.push(one)
+    }
+  }
+
+  used
+}
