@@ -9,7 +9,16 @@ const frame_bits = 8 * (24 + 2 * slots)
 // A frame that arrived intact, with the counter that it claimed.
 pub data Heard { frame: Frame, bit: Int }
 
-// Returns the stream, and the intact frames in it.
+// `follows_doubt` says that an intact frame since the last one used was never confirmed.
+pub data Used { heard: Heard, follows_doubt: Bool }
+
+// Returns the stream, and the intact frames in it, when nothing goes wrong.
+pub fn deliver(frames: [Frame]) -> (List<u8>, List<Heard>) {
+  heard = List.filled_by(frames.size, i => Heard { frame: frames[i], bit: i * frame_bits })
+  (frames.flat_map(one => one.encode()), heard)
+}
+
+// The same, with faults.
 pub fn damage(frames: [Frame], edit rng: Rng) -> (List<u8>, List<Heard>) {
   var link = BitWriter.new(), begun = List<Heard>(), bit = 0, outage = 0
   for original in frames {
@@ -73,17 +82,22 @@ fn is_in_step(earlier: Heard?, later: Heard?) -> Bool {
 // A frame is used if it's in step with the last one used, or with an intact frame next to it, and
 // isn't a repeat. The next frame doesn't count if it's also in step with the last one used, since
 // those two then disagree about this one.
-pub fn used_frames(heard: [Heard]) -> List<Heard> {
-  var used = List<Heard>()
+pub fn used_frames(heard: [Heard]) -> List<Used> {
+  var used = List<Used>(), latest_at = -1
   for i, one in heard {
-    latest: Heard? = copy used.last()
+    latest: Heard? = copy heard.get(latest_at)
     previous: Heard? = copy heard.get(i - 1)
     next: Heard? = copy heard.get(i + 1)
+    follows_latest = is_in_step(latest, one)
+    follows_previous = is_in_step(previous, one) and not follows_latest
     if latest is some(other) and one.frame.counter <= other.frame.counter { continue }
-    if is_in_step(latest, one)
-        or is_in_step(previous, one)
+    if follows_latest
+        or follows_previous
         or (is_in_step(one, next) and not is_in_step(latest, next)) {
-      used.push(one)
+      // A repeat that vouches for this frame isn't used, but its counter is in no doubt.
+      doubted = i - latest_at - 1 - if follows_previous { 1 } else { 0 }
+      used.push(Used { heard: one, follows_doubt: doubted > 0 })
+      latest_at = i
     }
   }
 

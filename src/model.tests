@@ -1,19 +1,17 @@
 // Checks the splitter against what was really sent, on random maps with random changes and faults.
+// It also compares it with a plain receiver, which knows the reason for each gap.
 // The model keeps the whole recording in memory, and uses no action table.
 import random { Rng }
-import ./channels { Output, Sample }
+import ./channels { Gap, Output, Sample }
 import ./frame { Announcement, Frame }
-import ./link { slots }
+import ./link { Heard, slots }
+import ./receiver { Layout, Place }
 import ./slot_map
-import ./splitter { Splitter }
+import ./splitter { Splitter, Totals }
 
 const frame_count = 60
 const map_count = 3
 const sensor_count = 4  // Those with odd numbers have 32 bits.
-
-// `first` and `last` are positions in a cycle.
-data Place { sensor: u16, first: Int, last: Int }
-data Layout { turns: Int, places: List<Place> }
 
 // `first` and `last` are ticks. A reading is cut off if the map changes before its last word.
 data Sent { sensor: u16, first: Int, last: Int, bits: u32, is_cut_off: Bool }
@@ -33,10 +31,6 @@ fn random_layout(edit rng: Rng) -> Layout {
   }
 
   Layout { turns, places }
-}
-
-fn Layout.place_at(self, tick: Int) -> Place? {
-  @places.first_where(place => place.first == tick % (@turns * slots))
 }
 
 fn word_text(position: Int) -> Text { "{position % slots}@{position / slots}" }
@@ -103,24 +97,69 @@ fn readings_in(frames: [Frame], maps: [u8], layouts: [Layout]) -> List<Sent> {
   sent
 }
 
+// What a tower sent: its frames, and the map that each one used.
+data Tower { layouts: List<Layout>, frames: List<Frame>, maps: List<u8> }
+
 fn check_recording(seed: Int) {
   var rng = random.new(seed)
   layouts = List.filled_by(map_count, _ => random_layout(edit rng))
   (frames, maps) = random_frames(rng.below(1 << 40), edit rng)
-  sent = readings_in(frames, maps, layouts)
   (stream, heard) = link.damage(frames, edit rng)
-  used = link.used_frames(heard).map(one => one.frame.counter)
+  check(
+    Tower { layouts, frames, maps },
+    stream,
+    heard,
+    map_count - rng.below(2),
+    1 + rng.below(100),
+  )
+}
 
+// The slot map has only the first `defined` of the tower's maps.
+fn check(tower: Tower, stream: [u8], heard: [Heard], defined: Int, chunk_size: Int) {
+  used = link.used_frames(heard)
+  layouts = tower.layouts[..defined]
   var splitter = Splitter.new(slot_map.compile(map_text(layouts))), output = Output {}
-  for chunk in stream.chunks(1 + rng.below(100)) { splitter.push(chunk, edit output) }
+  for chunk in stream.chunks(chunk_size) { splitter.push(chunk, edit output) }
   splitter.finish(edit output)
 
+  counters = used.map(one => Int(one.heard.frame.counter))
+  missing = if counters.last() is some(last) { last + 1 - counters[0] - used.size } else { 0 }
+  expect splitter.totals == Totals { intact: heard.size, confirmed: used.size, missing }
+  expect_same(output, receiver.receive(used, layouts, sensor_count))
+  expect_as_sent(output, counters, tower, defined)
+}
+
+// A row of `output` may stand for several of the plain receiver's gaps.
+fn expect_same(output: Output, plain: Output) {
+  // The sorts are stable, so this checks each sensor's order too.
+  expect output.samples.sorted_by(one => one.sensor) == plain.samples.sorted_by(one => one.sensor)
+
+  singles = plain.gaps.sorted_by(gap => gap.sensor)
+  var matched = 0
+  for gap in output.gaps.sorted_by(gap => gap.sensor) {
+    count = gap.count else 1
+    expect 1 <= count <= singles.size - matched
+    inside = singles[matched..][..count]
+    expect (gap.first, gap.last) == (inside[0].first, inside[count - 1].last)
+    for one in inside { expect (gap.sensor, gap.reason) == (one.sensor, one.reason) }
+    expect (gap.count is none) == (gap.reason == :unknown_map)
+    matched += count
+  }
+
+  expect matched == singles.size
+}
+
+// `used` has the counters of the frames that are used.
+fn expect_as_sent(output: Output, used: [Int], tower: Tower, defined: Int) {
+  Tower { layouts, frames, maps } = tower
+  sent = readings_in(frames, maps, layouts)
   var expected = List<Sample>()
   for one in sent {
     covering =
       output.gaps.count(gap => gap.sensor == one.sensor and gap.first <= one.first <= gap.last)
     began = one.first / slots
-    if not one.is_cut_off and used.has(began) and used.has(one.last / slots) {
+    is_defined = maps[began - frames[0].counter] < defined
+    if is_defined and not one.is_cut_off and used.has(began) and used.has(one.last / slots) {
       expected.push(Sample { sensor: one.sensor, tick: one.first, bits: one.bits })
       expect covering == 0
     } else if used.any(counter => counter <= began) and used.any(counter => counter >= began) {
@@ -157,5 +196,18 @@ test "every reading is in its series, exactly as it was sent, or else in one gap
 }
 
 test "a recording that opens on a lone low half, just before a change" {
-  for variation in 0..10 { check_recording(25_990_588_380 + variation) }
+  // Map 1 begins at frame 1, so the low half in frame 2 never had a high half.
+  layout = Layout { turns: 3, places: [Place { sensor: 1, first: 0, last: 2 * slots }] }
+  frames = List.filled_by(4, counter => Frame {
+    counter,
+    announcement: if counter < 2 {
+      Announcement { serial: 1, at: 1, from: 0, to: 1 }
+    } else {
+      Announcement { serial: 2, at: 3, from: 1, to: 0 }
+    },
+    words: [1, 2, 3],
+  })
+
+  (stream, heard) = link.deliver(frames[2..])
+  check(Tower { layouts: [layout, layout], frames, maps: [0, 1, 1, 0] }, stream, heard, 2, 100)
 }

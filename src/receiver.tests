@@ -1,0 +1,143 @@
+// A plain receiver for the model test. From the frames that are used, it says exactly what becomes
+// of every reading. It visits each tick of the recording, and uses no action table.
+import ./channels { Gap, Output, Reason, Sample }
+import ./frame { Announcement }
+import ./link { Used, slots }
+
+// `first` and `last` are positions in a cycle.
+pub data Place { sensor: u16, first: Int, last: Int }
+pub data Layout { turns: Int, places: List<Place> }
+
+pub fn Layout.place_at(self, tick: Int) -> Place? {
+  @places.first_where(place => place.first == tick % (@turns * slots))
+}
+
+// What's known of one frame's time. Its map is none if that's unknown or undefined.
+data Period { map: u8?, content: Content }
+type Content = words(List<u16>) | missing(Reason)
+
+// The map of a lost frame, if the announcements on either side give it.
+fn map_between(before: Announcement, after: Announcement, counter: Int) -> u8? {
+  if counter >= after.at { return after.to }
+  if counter < before.at { return before.from }
+  if after.serial -% before.serial == 1 { before.to } else { none }
+}
+
+// Has each counter from the first frame that's used to the last.
+fn periods_of(used: [Used], map_count: Int) -> Map<Int, Period> {
+  var periods = Map<Int, Period>()
+  for i, one in used {
+    frame = one.heard.frame
+    if used.get(i - 1)?.heard.frame is some(before) {
+      reason: Reason = if one.follows_doubt { :uncertain_counter } else { :lost_frames }
+      for counter in before.counter + 1..frame.counter {
+        map = map_between(before.announcement, frame.announcement, counter)
+        periods[counter] = Period { map, content: :missing(reason) }
+      }
+    }
+
+    map = map_between(frame.announcement, frame.announcement, frame.counter)
+    periods[frame.counter] = Period { map, content: :words(frame.words) }
+  }
+
+  for _, edit period in periods {
+    if period.map is some(id) and id >= map_count { period.map = none }
+  }
+
+  periods
+}
+
+// Returns the samples, a gap for each reading that's missing, and each sensor's gap for each
+// stretch whose map is unknown. They're all in the order in which they begin.
+pub fn receive(used: [Used], layouts: [Layout], sensor_count: Int) -> Output {
+  opening = used.first() else return Output {}
+  periods = periods_of(used, layouts.size)
+  start = opening.heard.frame.counter
+  var output = Output {
+    gaps: lone_low_halves(start, opening.heard.frame.announcement, periods, layouts),
+  }
+
+  for counter, period in periods {
+    if period.map is some(map) {
+      for tick in counter * slots..(counter + 1) * slots {
+        place = layouts[map].place_at(tick) else continue
+        add_reading(place, tick, periods, edit output)
+      }
+    } else if not is_unknown(counter - 1, periods) {
+      var end = counter
+      while is_unknown(end, periods) { end += 1 }
+      for sensor in 0..sensor_count {
+        output.gaps.push(Gap {
+          sensor: u16(sensor),
+          first: counter * slots,
+          last: end * slots - 1,
+          count: none,
+          reason: :unknown_map,
+        })
+      }
+    }
+  }
+
+  output
+}
+
+fn is_unknown(counter: Int, periods: Map<Int, Period>) -> Bool {
+  periods.get(counter) is some(period) and period.map is none
+}
+
+// Whether the recording runs from one tick to the other with no change of map.
+fn has_one_map(first: Int, last: Int, periods: Map<Int, Period>) -> Bool {
+  for counter in first / slots..=last / slots {
+    if not periods.has(counter) or periods[counter].map != periods[first / slots].map {
+      return false
+    }
+  }
+
+  true
+}
+
+fn add_reading(place: Place, tick: Int, periods: Map<Int, Period>, edit output: Output) {
+  sensor = place.sensor
+  last = tick + place.last - place.first
+  if not has_one_map(tick, last, periods) {
+    output.gaps.push(gap_at(sensor, tick, :missing_half))
+    return
+  }
+
+  match (periods[tick / slots].content, periods[last / slots].content) {
+    (:words(highs), :words(lows)) => {
+      high = if last == tick { 0 } else { u32(highs[tick % slots]) }
+      output.samples.push(Sample { sensor, tick, bits: high * 65_536 + lows[last % slots] })
+    }
+    (:missing(_), :missing(reason)) => output.gaps.push(gap_at(sensor, tick, reason))
+    else => output.gaps.push(gap_at(sensor, tick, :missing_half))
+  }
+}
+
+// The readings that began before the first frame, `start`, and whose low halves arrived. If that
+// frame announces a change to come, its own map may be of any age.
+fn lone_low_halves(
+  start: Int,
+  announcement: Announcement,
+  periods: Map<Int, Period>,
+  layouts: [Layout],
+) -> List<Gap> {
+  map = periods[start].map else return []
+  map_began = if announcement.at <= start { announcement.at } else { 0 }
+  var gaps = List<Gap>()
+  for tick in max(map_began, start - layouts[map].turns) * slots..start * slots {
+    place = layouts[map].place_at(tick) else continue
+    last = tick + place.last - place.first
+    if last >= start * slots
+        and has_one_map(start * slots, last, periods)
+        and periods[last / slots].content is :words(_) {
+      gaps.push(gap_at(place.sensor, tick, :missing_half))
+    }
+  }
+
+  gaps
+}
+
+fn gap_at(sensor: u16, tick: Int, reason: Reason) -> Gap {
+  Gap { sensor, first: tick, last: tick, count: 1, reason }
+}
