@@ -10,10 +10,15 @@
   sent again look the same. One repeated frame is just discarded.
 
 ## Rules that must always hold
+These take a confirmed counter to be right. A second fault can get a wrong one confirmed, and the
+stream can't show that. README.md says when it happens, and what it spoils.
+
 1. A shared slot is never assigned to a sensor while the frame counter is uncertain.
 2. A reading with a missing half becomes a gap. Halves of different readings are never joined.
 3. Lost frames never shift the timestamps of later samples once the counter is confirmed.
-4. Every row of a series is a value that this sensor sent at that time, and the times only rise.
+4. Every row of a series is made of words from confirmed frames, with the time and the sensor that
+   their counters and slots give. If those counters are right, it's a value that this sensor sent at
+   that time. The times only rise, whatever the counters say.
 5. Between the first and last confirmed frames, every reading is in its series or in the list of
    gaps, and never in both.
 6. A change of map takes effect at the announced frame, even if that frame is lost.
@@ -21,8 +26,6 @@
 
 ## Other rules
 - A frame with a wrong checksum or an unconfirmed counter gives no samples, even from fixed slots.
-- A counter that's wrong by the same amount in two frames running can't be told from an outage, and
-  is believed. The run stops when it goes back.
 - Damage before the first confirmed frame or after the last has no known time. It's counted in the
   summary, and isn't in the list of gaps.
 - Both halves of a reading are in one cycle, the high half first, with no other reading of that

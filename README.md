@@ -71,6 +71,21 @@ A counter is *confirmed* when another intact frame agrees with it: their counter
 distance in the stream, to the nearest frame. A frame that doesn't agree with the last confirmed one
 is held until the next arrives, and is used only if the next agrees with it and not with that one.
 
+### A wrong counter that's believed
+
+A wrong counter is caught when it's the only fault. It's confirmed, and believed, when a second fault
+makes it agree with another frame:
+
+- The stream lost or gained as many frames' worth of bits as the counter is wrong by. If frame 2 is
+  lost and frame 3 says that it's 2, the counters are 0, 1, 2, 4, 5, just as if frame 3 were lost.
+- The other frame's counter is wrong too, as when two frames running are too high by the same
+  amount. That looks like an outage.
+
+The stream can't show either, so nothing warns of it. That frame's samples get the wrong time, its
+shared slots can go to the wrong sensors, and its halves can be joined to another reading's. Near a
+change it can be read by the wrong map, and the gaps beside it are misplaced. Later samples keep their
+true times, but the run stops with exit code 1 if two frames then seem to go back.
+
 ## What's proved, and what's tested
 
 Proved, for every input:

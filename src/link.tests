@@ -2,12 +2,13 @@
 import random { Rng }
 import ./bit_writer { BitWriter }
 import ./frame { Frame }
+import ./tracker { WentBack }
 
 pub const slots = 3
 const frame_bits = 8 * (24 + 2 * slots)
 
 // A frame that arrived intact, with the counter that it claimed.
-pub data Heard { frame: Frame, bit: Int }
+pub data Heard { frame: Frame, bit: Int, has_wrong_counter: Bool = false }
 
 // `follows_doubt` says that an intact frame since the last one used was never confirmed.
 pub data Used { heard: Heard, follows_doubt: Bool }
@@ -20,7 +21,8 @@ pub fn deliver(frames: [Frame]) -> (List<u8>, List<Heard>) {
 
 // The same, with faults.
 pub fn damage(frames: [Frame], edit rng: Rng) -> (List<u8>, List<Heard>) {
-  var link = BitWriter.new(), begun = List<Heard>(), bit = 0, outage = 0
+  var link = BitWriter.new(), begun = List<Heard>(), bit = 0, outage = 0, error = 0
+  near_chance = if rng.chance(0.5) { 0.08 } else { 0.0 }
   for original in frames {
     if outage == 0 and rng.chance(0.1) { outage = 1 + rng.below(12) }
     if outage > 0 {
@@ -30,9 +32,19 @@ pub fn damage(frames: [Frame], edit rng: Rng) -> (List<u8>, List<Heard>) {
 
     copies = if rng.chance(0.07) { 2 + rng.below(2) } else { 1 }
     for _ in 0..copies {
-      counter: Int = if rng.chance(0.05) { rng.below(1 << 48) } else { original.counter }
+      // A counter may be wrong by anything, or by a little. A small error sometimes lasts.
+      if error == 0 or rng.chance(0.9) {
+        error = if rng.chance(near_chance) { rng.below(7) - 3 } else { 0 }
+      }
+
+      counter: Int = if rng.chance(0.05) {
+        rng.below(1 << 48)
+      } else {
+        max(original.counter + error, 0)
+      }
+
       frame = Frame { ..original, counter }
-      begun.push(Heard { frame, bit })
+      begun.push(Heard { frame, bit, has_wrong_counter: counter != original.counter })
       bit += send(frame, edit rng, edit link)
     }
   }
@@ -81,8 +93,8 @@ fn is_in_step(earlier: Heard?, later: Heard?) -> Bool {
 
 // A frame is used if it's in step with the last one used, or with an intact frame next to it, and
 // isn't a repeat. The next frame doesn't count if it's also in step with the last one used, since
-// those two then disagree about this one.
-pub fn used_frames(heard: [Heard]) -> List<Used> {
+// those two then disagree about this one. Two old counters in step with each other end the run.
+pub fn used_frames(heard: [Heard]) -> (List<Used>, WentBack?) {
   var used = List<Used>(), latest_at = -1
   for i, one in heard {
     latest: Heard? = copy heard.get(latest_at)
@@ -90,7 +102,12 @@ pub fn used_frames(heard: [Heard]) -> List<Used> {
     next: Heard? = copy heard.get(i + 1)
     follows_latest = is_in_step(latest, one)
     follows_previous = is_in_step(previous, one) and not follows_latest
-    if latest is some(other) and one.frame.counter <= other.frame.counter { continue }
+    if latest is some(other) and one.frame.counter <= other.frame.counter {
+      if not follows_previous { continue }
+      first = heard[i - 1]
+      return (used, WentBack { from: other.frame.counter, to: first.frame.counter, bit: first.bit })
+    }
+
     if follows_latest
         or follows_previous
         or (is_in_step(one, next) and not is_in_step(latest, next)) {
@@ -101,5 +118,5 @@ pub fn used_frames(heard: [Heard]) -> List<Used> {
     }
   }
 
-  used
+  (used, none)
 }

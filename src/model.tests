@@ -2,12 +2,13 @@
 // It also compares it with a plain receiver, which knows the reason for each gap.
 // The model keeps the whole recording in memory, and uses no action table.
 import random { Rng }
-import ./channels { Gap, Output, Sample }
+import ./channels { Gap, Output, Reason, Sample }
 import ./frame { Announcement, Frame }
 import ./link { Heard, slots }
 import ./receiver { Layout, Place }
 import ./slot_map
 import ./splitter { Splitter, Totals }
+import ./tracker { WentBack }
 
 const frame_count = 60
 const map_count = 3
@@ -100,33 +101,52 @@ fn readings_in(frames: [Frame], maps: [u8], layouts: [Layout]) -> List<Sent> {
 // What a tower sent: its frames, and the map that each one used.
 data Tower { layouts: List<Layout>, frames: List<Frame>, maps: List<u8> }
 
-fn check_recording(seed: Int) {
-  var rng = random.new(seed)
+fn random_tower(edit rng: Rng) -> Tower {
   layouts = List.filled_by(map_count, _ => random_layout(edit rng))
   (frames, maps) = random_frames(rng.below(1 << 40), edit rng)
-  (stream, heard) = link.damage(frames, edit rng)
-  check(
-    Tower { layouts, frames, maps },
-    stream,
-    heard,
-    map_count - rng.below(2),
-    1 + rng.below(100),
-  )
+  Tower { layouts, frames, maps }
+}
+
+data Outcome { reasons: List<Reason>, was_misled: Bool, has_stopped: Bool }
+
+fn check_recording(seed: Int) -> Outcome {
+  var rng = random.new(seed)
+  tower = random_tower(edit rng)
+  (stream, heard) = link.damage(tower.frames, edit rng)
+  check(tower, stream, heard, map_count - rng.below(2), 1 + rng.below(100))
 }
 
 // The slot map has only the first `defined` of the tower's maps.
-fn check(tower: Tower, stream: [u8], heard: [Heard], defined: Int, chunk_size: Int) {
-  used = link.used_frames(heard)
+fn check(tower: Tower, stream: [u8], heard: [Heard], defined: Int, chunk_size: Int) -> Outcome {
+  (used, expected_stop) = link.used_frames(heard)
   layouts = tower.layouts[..defined]
   var splitter = Splitter.new(slot_map.compile(map_text(layouts))), output = Output {}
-  for chunk in stream.chunks(chunk_size) { splitter.push(chunk, edit output) }
+  var stop: WentBack? = none
+  for chunk in stream.chunks(chunk_size) {
+    splitter.push(chunk, edit output) catch e {
+      stop = e
+      break
+    }
+  }
+
   splitter.finish(edit output)
+  expect stop == expected_stop
 
   counters = used.map(one => Int(one.heard.frame.counter))
   missing = if counters.last() is some(last) { last + 1 - counters[0] - used.size } else { 0 }
-  expect splitter.totals == Totals { intact: heard.size, confirmed: used.size, missing }
+  intact = if stop is some(back) { heard.count(one => one.bit <= back.bit) + 1 } else { heard.size }
+  expect splitter.totals == Totals { intact, confirmed: used.size, missing }
   expect_same(output, receiver.receive(used, layouts, sensor_count))
-  expect_as_sent(output, counters, tower, defined)
+
+  believed =
+    used.filter(one => one.heard.has_wrong_counter).map(one => Int(one.heard.frame.counter))
+  expect_samples_as_sent(output, counters, believed, tower, defined)
+  if believed.is_empty() { expect_gaps_as_sent(output, counters, tower, defined) }
+  Outcome {
+    reasons: output.gaps.map(gap => gap.reason),
+    was_misled: not believed.is_empty(),
+    has_stopped: stop is not none,
+  }
 }
 
 // A row of `output` may stand for several of the plain receiver's gaps.
@@ -149,26 +169,49 @@ fn expect_same(output: Output, plain: Output) {
   expect matched == singles.size
 }
 
-// `used` has the counters of the frames that are used.
-fn expect_as_sent(output: Output, used: [Int], tower: Tower, defined: Int) {
+// Whether a reading belongs in its series. `used` has the counters of the frames that are used.
+fn is_received(one: Sent, used: [Int], tower: Tower, defined: Int) -> Bool {
+  began = one.first / slots
+  tower.maps[began - tower.frames[0].counter] < defined
+    and not one.is_cut_off
+    and used.has(began)
+    and used.has(one.last / slots)
+}
+
+// A wrong counter that's `believed` spoils no sample but those that overlap the time that it names.
+fn expect_samples_as_sent(
+  output: Output,
+  used: [Int],
+  believed: [Int],
+  tower: Tower,
+  defined: Int,
+) {
+  var samples = copy output.samples, expected = List<Sample>()
+  samples.retain(sample => not believed.has(sample.tick / slots))
+  for one in readings_in(tower.frames, tower.maps, tower.layouts) {
+    if believed.any(counter => one.first / slots <= counter <= one.last / slots) {
+      samples.retain(sample => sample.tick != one.first)
+    } else if is_received(one, used, tower, defined) {
+      expected.push(Sample { sensor: one.sensor, tick: one.first, bits: one.bits })
+    }
+  }
+
+  expect samples.sorted_by(one => one.sensor) == expected.sorted_by(one => one.sensor)
+}
+
+fn expect_gaps_as_sent(output: Output, used: [Int], tower: Tower, defined: Int) {
   Tower { layouts, frames, maps } = tower
   sent = readings_in(frames, maps, layouts)
-  var expected = List<Sample>()
   for one in sent {
     covering =
       output.gaps.count(gap => gap.sensor == one.sensor and gap.first <= one.first <= gap.last)
     began = one.first / slots
-    is_defined = maps[began - frames[0].counter] < defined
-    if is_defined and not one.is_cut_off and used.has(began) and used.has(one.last / slots) {
-      expected.push(Sample { sensor: one.sensor, tick: one.first, bits: one.bits })
+    if is_received(one, used, tower, defined) {
       expect covering == 0
     } else if used.any(counter => counter <= began) and used.any(counter => counter >= began) {
       expect covering == 1
     }
   }
-
-  // The sorts are stable, so this checks each sensor's order too.
-  expect output.samples.sorted_by(one => one.sensor) == expected.sorted_by(one => one.sensor)
 
   for gap in output.gaps {
     count = gap.count else continue
@@ -192,7 +235,28 @@ fn expect_as_sent(output: Output, used: [Int], tower: Tower, defined: Int) {
 }
 
 test "every reading is in its series, exactly as it was sent, or else in one gap" (seed: u32) {
-  for variation in 0..10 { check_recording(10 * Int(seed) + variation) }
+  for variation in 0..10 { _ = check_recording(10 * Int(seed) + variation) }
+}
+
+test "the recordings reach every outcome, and few of them mislead the splitter" {
+  outcomes = List.filled_by(100, seed => check_recording(seed))
+  for reason in Reason.all { expect outcomes.count(one => one.reasons.has(reason)) >= 30 }
+  expect 5 <= outcomes.count(one => one.was_misled) <= 25
+  expect outcomes.any(one => one.has_stopped)
+}
+
+test "a wrong counter is never believed if it's the only fault" (seed: Int) {
+  var rng = random.new(seed)
+  tower = random_tower(edit rng)
+  for error in [-3, -2, -1, 1, 2, 3] {
+    var frames = copy tower.frames
+    edit wrong = frames[rng.below(frame_count)]
+    wrong.counter = max(wrong.counter + error, 0)
+
+    // No frame is marked as wrong, so `check` makes no allowance for one.
+    (stream, heard) = link.deliver(frames)
+    expect not check(tower, stream, heard, map_count, 100).has_stopped
+  }
 }
 
 test "a recording that opens on a lone low half, just before a change" {
@@ -209,5 +273,5 @@ test "a recording that opens on a lone low half, just before a change" {
   })
 
   (stream, heard) = link.deliver(frames[2..])
-  check(Tower { layouts: [layout, layout], frames, maps: [0, 1, 1, 0] }, stream, heard, 2, 100)
+  _ = check(Tower { layouts: [layout, layout], frames, maps: [0, 1, 1, 0] }, stream, heard, 2, 100)
 }

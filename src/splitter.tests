@@ -15,6 +15,9 @@ const maps = """
     wide 0@0+0@1
   map 4 turns 2
     wide 0@0+0@1
+  map 5 turns 2
+    a 0@0
+    b 0@1
   """
 
 fn change(serial: u16, from: MapId, to: MapId, at: Int) -> Announcement {
@@ -86,6 +89,30 @@ test "a reading is a gap if one half is lost and a change of map cuts off the ot
 test "a glitch in the counter costs one frame" {
   expect outcome(frames(change(0, 1, 1, 0), [0, 1, 77, 3]))
     == ["a@0 a@1 a@3", "a 2-2 uncertain_counter"]
+}
+
+// These pin the limit that README.md gives. The stream can't show that these counters are wrong.
+test "one wrong counter is believed if a lost frame hides it" {
+  // Frame 2 is lost and frame 3 says that it's 2, so b's word goes to a.
+  expect outcome(frames(change(0, 5, 5, 0), [0, 1, 2, 4, 5]))
+    == ["a@0 b@1 a@2 a@4 b@5", "b 3-3 lost_frames"]
+
+  // Frame 2 says that it's 3 and frame 3 is lost, so a's word goes to b.
+  expect outcome(frames(change(0, 5, 5, 0), [0, 1, 3, 4, 5]))
+    == ["a@0 b@1 b@3 a@4 b@5", "a 2-2 lost_frames"]
+}
+
+test "two counters that are wrong by the same amount are believed" {
+  // Frames 2 and 3 are one too high, so frame 4 looks like a repeat.
+  expect outcome(frames(change(0, 5, 5, 0), [0, 1, 3, 4, 4, 5]))
+    == ["a@0 b@1 b@3 a@4 b@5", "a 2-2 lost_frames"]
+
+  // They're two too high, so the counter then seems to go back.
+  expect outcome(frames(change(0, 5, 5, 0), [0, 1, 4, 5, 4, 5])) fails tracker.WentBack {
+    from: 5,
+    to: 4,
+    ..,
+  }
 }
 
 test "the counter can jump to its very last value" {
