@@ -37,13 +37,34 @@ pub fn Tracker.admit(edit self, take arrival: Arrival) -> List<Confirmed> {
     before.latest is some(other) and is_in_step(other, sighting_of(new), before.slots)
   spec follows_waiting =
     before.waiting is some(other) and is_in_step(sighting_of(other), sighting_of(new), before.slots)
+  spec confirms_waiting = follows_waiting and not follows_latest
 
-  // A frame is let through exactly when another vouches for its counter.
+  // This frame is let through exactly when another vouches for its counter.
   claim if succeeds { (result.size > 0) == (follows_latest or follows_waiting) }
   claim if succeeds and result.last() is some(last) { last.frame == new.frame }
+
+  // The waiting frame is let through exactly when this one vouches for it alone, unless it's old.
+  claim if succeeds {
+    (result.size > 1)
+      == (confirms_waiting and before.waiting is some(held) and before.is_new(held.frame.counter))
+  }
+
   claim if succeeds and result.size > 1 {
     result.size == 2 and follows_waiting and before.waiting?.frame == result[0].frame
   }
+
+  // A frame that isn't let through takes the place of the one that was waiting.
+  claim if succeeds {
+    @waiting == if result.size == 0 { some(new) } else { none }
+  }
+
+  // If a frame leaves unconfirmed, the next that's let through says so, and no other does.
+  spec has_doubt = before.has_discarded or (before.waiting is not none and not confirms_waiting)
+  claim if succeeds {
+    every i, one in result { one.follows_doubt == (i == 0 and has_doubt) }
+  }
+
+  claim if succeeds { @has_discarded == (result.size == 0 and has_doubt) }
 
   // No frame is used twice or out of order.
   claim if succeeds and before.latest is some(other) {
@@ -52,9 +73,11 @@ pub fn Tracker.admit(edit self, take arrival: Arrival) -> List<Confirmed> {
 
   claim if succeeds and result.size > 1 { result[0].frame.counter < result[1].frame.counter }
   claim @latest == if succeeds and result.size > 0 { some(sighting_of(new)) } else { before.latest }
-  claim if fails {
-    follows_waiting and before.latest is some(other) and new.frame.counter <= other.counter
-  }
+  claim @slots == before.slots
+
+  // It fails exactly when two frames agree on a counter that has already gone by.
+  claim fails == (confirms_waiting and not before.is_new(new.frame.counter))
+  claim if fails { self == before }
 
   seen = sighting_of(arrival)
   var confirmed = List<Confirmed>()
@@ -89,6 +112,8 @@ fn Tracker.confirm(edit self, take arrival: Arrival) -> Confirmed {
 }
 
 fn sighting_of(arrival: Arrival) -> Sighting {
+  claim result.counter == arrival.frame.counter and result.bit == arrival.bit
+
   Sighting { counter: arrival.frame.counter, bit: arrival.bit }
 }
 
@@ -106,4 +131,27 @@ spec fn is_in_step(earlier: Sighting, later: Sighting, slots: Int) -> Bool {
   half_frame = 96 + 8 * slots
   expected = earlier.bit + (later.counter - earlier.counter) * 2 * half_frame
   later.counter > earlier.counter and expected - half_frame <= later.bit < expected + half_frame
+}
+
+spec fn Tracker.is_new(self, counter: Int) -> Bool {
+  if @latest is some(latest) { counter > latest.counter } else { true }
+}
+
+// One wrong counter can't be confirmed without a second fault. If two frames are where their true
+// counters put them, the counters that they claim agree just when both are off by the same amount.
+pub proof fn agreeing_counters_are_equally_wrong(
+  earlier: Arrival,
+  later: Arrival,
+  true_earlier: Counter,
+  true_later: Counter,
+  slots: SlotCount,
+) {
+  require is_in_step(
+    Sighting { counter: true_earlier, bit: earlier.bit },
+    Sighting { counter: true_later, bit: later.bit },
+    slots,
+  )
+
+  claim agree(sighting_of(earlier), sighting_of(later), slots)
+    == (earlier.frame.counter - true_earlier == later.frame.counter - true_later)
 }
