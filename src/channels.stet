@@ -41,22 +41,37 @@ pub fn Channels.split(edit self, table: Table, start: Tick, words: [u16], edit o
 }
 
 fn Channels.apply(edit self, action: Action, tick: Tick, word: u16, edit output: Output) {
-  // A high half is never a sample by itself.
-  claim if action is :high(sensor) {
-    output.samples == old output.samples and @halves[sensor] == Half { tick, word }
+  // A whole word is one sample, at its own tick.
+  claim if action is :whole(sensor) {
+    output.samples == old output.samples + [Sample { sensor, tick, bits: word }]
+      and output.gaps == old output.gaps
   }
 
-  // A low half is joined to its own high half and no other. Without that, it's a gap.
+  // A skipped word gives nothing, and nor does a high half by itself.
+  claim if action is :skip | :high(_) { output == old output }
+
+  // A low half is joined to its own high half and no other. Without that, it's a gap, unless the
+  // map is too new for the high half to have been sent.
   claim if action is :low(sensor, distance) {
     if (old @halves)[sensor] is some(high) and high.tick + distance == tick {
       joined = Sample { sensor, tick: high.tick, bits: u32(high.word) * 65_536 + word }
       output.samples == old output.samples + [joined] and output.gaps == old output.gaps
-    } else {
+    } else if tick - distance >= @map_start {
       output.samples == old output.samples
-        and (tick - distance < @map_start
-          or output.gaps == old output.gaps + [missing_half(sensor, tick - distance)])
+        and output.gaps == old output.gaps + [missing_half(sensor, tick - distance)]
+    } else {
+      output == old output
     }
   }
+
+  // A high half waits, a low half ends the wait, and no word touches another sensor's half.
+  claim @halves == match action {
+    :high(sensor) => (old @halves).with_item_at(sensor, Half { tick, word })
+    :low(sensor, _) => (old @halves).with_item_at(sensor, none)
+    :skip | :whole(_) => old @halves
+  }
+
+  claim @start == old @start and @map_start == old @map_start
 
   match action {
     :skip => {}
@@ -120,6 +135,9 @@ pub fn Channels.finish(edit self, table: Table, end: Tick, edit output: Output) 
 }
 
 fn missing_half(sensor: SensorId, tick: Tick) -> Gap {
+  claim result.sensor == sensor and result.first == tick and result.last == tick
+  claim result.count == 1 and result.reason == :missing_half
+
   Gap { sensor, first: tick, last: tick, count: 1, reason: :missing_half }
 }
 
