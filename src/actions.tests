@@ -13,6 +13,7 @@ test "a word can't be used twice" {
   table.assign(0, [word(2)])
   expect table.assign(1, [pair(0, 2)]) fails :taken(2)
   expect table.assign(2, [word(3), word(3)]) fails :taken(3)
+  expect table.actions == [:skip, :skip, :whole(0), :skip]
 }
 
 test "a high half comes before its low half, and after the sensor's previous reading" {
