@@ -15,11 +15,11 @@ pub data Gap { sensor: SensorId, first: Tick, last: Tick, count: Int?, reason: R
 pub data Output { samples: List<Sample> = [], gaps: List<Gap> = [] }
 
 // A high half that's waiting for its low half.
-type Half { tick: Tick, word: u16 }
+pub data Half { tick: Tick, word: u16 }
 
 pub type Channels {
-  halves: List<Half?>,  // By sensor.
-  start: Tick = 0,      // Where the stretch begins.
+  pub readonly halves: List<Half?>,  // By sensor.
+  start: Tick = 0,  // Where the stretch begins.
   map_start: Tick = 0,  // When its map took effect. It has no reading that began before then.
 }
 
@@ -36,8 +36,30 @@ pub fn Channels.backdate(edit self, map_start: Tick) { @map_start = map_start }
 
 // Hands out the words of the frame that begins at `start`.
 pub fn Channels.split(edit self, table: Table, start: Tick, words: [u16], edit output: Output) {
+  spec heard = words_from(table, start, words)
+  spec earlier = old output.samples
+
+  // A half that waits is one that was waiting, or else is one of these words.
+  claim are_halves_from(@halves, old @halves, heard)
+
+  // Each new sample ends in one of these words, and each whole word gives one.
+  claim earlier.is_prefix_of(output.samples)
+  claim every sample in output.samples[earlier.size..] { is_made_of(sample, old @halves, heard) }
+  claim every one in heard { is_given_if_whole(one, output.samples[earlier.size..]) }
+
   row = table.actions[start % table.actions.size..][..words.size]
-  for slot, word in words { @apply(row[slot], start + slot, word, edit output) }
+  for slot, word in words {
+    invariant are_halves_from(@halves, old @halves, heard)
+    invariant earlier.is_prefix_of(output.samples)
+    invariant every sample in output.samples[earlier.size..] {
+      is_made_of(sample, old @halves, heard)
+    }
+
+    invariant every one in heard[..slot] { is_given_if_whole(one, output.samples[earlier.size..]) }
+
+    prove heard[slot] == Word { tick: start + slot, action: row[slot], bits: word }
+    @apply(row[slot], start + slot, word, edit output)
+  }
 }
 
 fn Channels.apply(edit self, action: Action, tick: Tick, word: u16, edit output: Output) {
@@ -151,4 +173,57 @@ fn Schedule.count_ended_before(self, tick: Tick) -> Int {
 
 fn Schedule.tick_of(self, number: Int) -> Int {
   number / @readings.size * @cycle + @readings[number % @readings.size].first
+}
+
+// A word of the stream, with its time and what its map says to do with it.
+pub spec data Word { tick: Int, action: Action, bits: Int }
+
+pub spec fn words_from(table: Table, start: Int, words: [u16]) -> [Word] {
+  range_list(0, words.size).map(slot => Word {
+    tick: start + slot,
+    action: table.actions.get(start % table.actions.size + slot) else :skip,
+    bits: words.get(slot) else 0,
+  })
+}
+
+// Whether this high half of a sensor's was already `waiting`, or is among the words `heard`.
+pub spec fn is_high_half(
+  sensor: Int,
+  tick: Int,
+  bits: Int,
+  waiting: [Half?],
+  heard: [Word],
+) -> Bool {
+  (waiting.get(sensor) is some(some(half)) and half.tick == tick and half.word == bits)
+    or any word in heard {
+      word.action is :high(owner) and owner == sensor and word.tick == tick and word.bits == bits
+    }
+}
+
+pub spec fn are_halves_from(halves: [Half?], waiting: [Half?], heard: [Word]) -> Bool {
+  every sensor, half in halves {
+    if half is some(high) { is_high_half(sensor, high.tick, high.word, waiting, heard) }
+  }
+}
+
+// A sample is one whole word of its sensor's, or else a low half and the high half that it names.
+pub spec fn is_made_of(sample: Sample, waiting: [Half?], heard: [Word]) -> Bool {
+  any word in heard {
+    match word.action {
+      :whole(sensor) =>
+        sample.sensor == sensor and sample.tick == word.tick and sample.bits == word.bits
+      :low(sensor, distance) => sample.sensor == sensor
+        and sample.tick + distance == word.tick
+        and sample.bits % 65_536 == word.bits
+        and is_high_half(sensor, sample.tick, sample.bits / 65_536, waiting, heard)
+      :skip | :high(_) => false
+    }
+  }
+}
+
+pub spec fn is_given_if_whole(word: Word, samples: [Sample]) -> Bool {
+  :whole(sensor) = word.action else return true
+  any sample in samples {
+    sample.sensor == sensor and sample.tick == word.tick and sample.bits == word.bits
+  }
 }
