@@ -120,6 +120,10 @@ pub fn Channels.skip(
   reason: Reason,
   edit output: Output,
 ) {
+  // Frames that can't be used give no sample, and no half.
+  claim output.samples == old output.samples
+  claim are_halves_from(@halves, old @halves, [])
+
   for sensor, readings in table.readings {
     schedule = Schedule { readings, cycle: table.actions.size }
     var first = schedule.count_ended_before(from)
@@ -148,6 +152,10 @@ pub fn Channels.skip(
 // Ends the stretch just before the tick `end`. A reading that has begun and not ended becomes a
 // gap, whether or not its high half arrived.
 pub fn Channels.finish(edit self, table: Table, end: Tick, edit output: Output) {
+  claim output.samples == old output.samples
+  claim are_halves_from(@halves, old @halves, [])
+  claim every sensor, _ in table.readings { @halves.get(sensor) is some(none) }
+
   for sensor, readings in table.readings {
     schedule = Schedule { readings, cycle: table.actions.size }
     began = schedule.tick_of(schedule.count_ended_before(end))

@@ -22,6 +22,7 @@ pub data Sensor { name: Text, encoding: Encoding }
 
 // A SensorId is an index into `sensors`.
 pub data SlotMap { timing: Timing, sensors: List<Sensor>, tables: Map<MapId, Table> }
+  where every _, table in tables { table.actions.size % timing.slots == 0 }
 
 // `line` is none if the mistake is something that the whole file lacks.
 pub data Invalid { line: Int?, problem: Text }

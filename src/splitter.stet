@@ -1,8 +1,8 @@
 // Turns a stream's bytes into samples and gaps, and follows its changes of map.
 import ./actions { SensorId }
-import ./channels { Channels, Gap, Output, Reason }
+import ./channels { Channels, Gap, Output, Reason, Sample, Word }
 import ./clock { Tick }
-import ./frame { Announcement, MapId }
+import ./frame { Announcement, Frame, MapId }
 import ./framer { Framer }
 import ./slot_map { SlotMap }
 import ./tracker { Confirmed, Tracker }
@@ -27,7 +27,16 @@ pub type Splitter {
   pub readonly totals: Totals = Totals {},
   // The maps that confirmed frames used, and that the slot map doesn't have.
   pub readonly undefined_maps: Set<MapId> = Set(),
+  // Every frame that the tracker has confirmed. Only the proofs keep it.
+  history: ProofOnly<List<Confirmed>> = proof_only([]),
 }
+  claim @history.size == @totals.confirmed
+  // A half only waits under a known map, and it came from a confirmed frame of that map.
+  claim channels.are_halves_from(
+    @channels.halves,
+    [],
+    if @mapping is :known(map) { words_under(map, @history, @slot_map) } else { [] },
+  )
 
 type Mapping = not_begun | known(MapId) | unknown(since: Tick)
 
@@ -43,14 +52,27 @@ pub fn Splitter.new(take slot_map: SlotMap) -> Splitter {
 
 // Takes the stream's next bytes. If it fails, `output` still has all that came before the failure.
 pub fn Splitter.push(edit self, bytes: [u8], edit output: Output) {
+  // Every new sample has the time and the sensor that a confirmed counter and a slot give it.
+  claim @has_added_sound_samples(old output.samples, output.samples)
+  claim identical(@slot_map, old @slot_map)
+
   @framer.push(bytes)
   while @framer.next_arrival() is some(arrival) {
+    invariant @has_added_sound_samples(old output.samples, output.samples)
+
     @totals.intact += 1
-    for confirmed in @tracker.admit(arrival) { @split(confirmed, edit output) }
+    for confirmed in @tracker.admit(arrival) {
+      invariant @has_added_sound_samples(old output.samples, output.samples)
+
+      @split(confirmed, edit output)
+    }
   }
 }
 
 pub fn Splitter.finish(edit self, edit output: Output) {
+  // A frame that's still unconfirmed gives no samples.
+  claim output.samples == old output.samples
+
   if @progress is some(progress) { @end_mapping(@start_of(progress.next_counter), edit output) }
 }
 
@@ -58,6 +80,14 @@ pub fn Splitter.finish(edit self, edit output: Output) {
 pub fn Splitter.stray_bytes(self) -> Int { @framer.stray_bits() / 8 }
 
 fn Splitter.split(edit self, confirmed: Confirmed, edit output: Output) {
+  claim @history == old @history + [confirmed] and identical(@slot_map, old @slot_map)
+  claim @has_added_sound_samples(old output.samples, output.samples)
+
+  // No whole word of a confirmed frame is left out.
+  claim every word in words_of(confirmed.frame, @slot_map) {
+    channels.is_given_if_whole(word, output.samples[(old output.samples).size..])
+  }
+
   counter = confirmed.frame.counter
   announcement = confirmed.frame.announcement
   map = confirmed.frame.map_id()
@@ -71,12 +101,24 @@ fn Splitter.split(edit self, confirmed: Confirmed, edit output: Output) {
     @channels.backdate(if announcement.at <= counter { @start_of(announcement.at) } else { 0 })
   }
 
+  spec earlier = words_under(map, @history, @slot_map)
+  spec heard = words_of(confirmed.frame, @slot_map)
+  prove words_under(map, @history + [confirmed], @slot_map) == earlier + heard
   if @slot_map.tables.get(map) is some(table) {
+    spec waiting = @channels.halves
+    proof row_is_that_of_turn(counter, table.actions.size, @slot_map.timing.slots)
+    prove heard
+      == channels.words_from(table, counter * @slot_map.timing.slots, confirmed.frame.words)
     @channels.split(table, @start_of(counter), confirmed.frame.words, edit output)
+    prove channels.are_halves_from(@channels.halves, [], earlier + heard)
+    prove every sample in output.samples[(old output.samples).size..] {
+      channels.is_made_of(sample, [], earlier + heard)
+    }
   } else {
     @undefined_maps.add(map)
   }
 
+  @history = proof_only(@history + [confirmed])
   @totals.confirmed += 1
   @progress = Progress { next_counter: counter + 1, announcement }
 }
@@ -84,6 +126,8 @@ fn Splitter.split(edit self, confirmed: Confirmed, edit output: Output) {
 // Lists the gaps for the frames that are missing before `next`. The announcements on either side
 // say which maps those frames used, unless there was another between them that was never heard.
 fn Splitter.bridge(edit self, progress: Progress, next: Confirmed, edit output: Output) {
+  claim @has_same_frames(old self) and output.samples == old output.samples
+
   (before, after) = (progress.announcement, next.frame.announcement)
   (from, to) = (progress.next_counter, next.frame.counter)
   last_change = after.at.clamp(from, to)
@@ -99,6 +143,8 @@ fn Splitter.bridge(edit self, progress: Progress, next: Confirmed, edit output: 
 }
 
 fn Splitter.skip(edit self, map: MapId?, from: Int, to: Int, reason: Reason, edit output: Output) {
+  claim @has_same_frames(old self) and output.samples == old output.samples
+
   if from == to { return }
 
   @use_map(map, from, edit output)
@@ -109,6 +155,16 @@ fn Splitter.skip(edit self, map: MapId?, from: Int, to: Int, reason: Reason, edi
 
 // Changes to `map` at frame `counter`, unless it's already in use.
 fn Splitter.use_map(edit self, map: MapId?, counter: Int, edit output: Output) {
+  claim @has_same_frames(old self) and output.samples == old output.samples
+  claim if map is some(id) and @slot_map.tables.has(id) {
+    @mapping == :known(id)
+  } else {
+    @mapping is :unknown(_)
+  }
+
+  // No half waits across a change of map.
+  claim @mapping == old @mapping or every half in @channels.halves { half is none }
+
   now = @start_of(counter)
   if map is some(id) and @slot_map.tables.has(id) {
     if @mapping == :known(id) { return }
@@ -122,6 +178,9 @@ fn Splitter.use_map(edit self, map: MapId?, counter: Int, edit output: Output) {
 }
 
 fn Splitter.end_mapping(edit self, end: Tick, edit output: Output) {
+  claim @has_same_frames(old self) and output.samples == old output.samples
+  claim every half in @channels.halves { half is none }
+
   match @mapping {
     :not_begun => {}
     :known(id) => {
@@ -141,3 +200,49 @@ fn Splitter.end_mapping(edit self, end: Tick, edit output: Output) {
 }
 
 fn Splitter.start_of(self, counter: Int) -> Tick { counter * @slot_map.timing.slots }
+
+// A change of map takes effect at the announced frame.
+spec fn map_of(frame: Frame) -> MapId {
+  if frame.counter >= frame.announcement.at {
+    frame.announcement.to
+  } else {
+    frame.announcement.from
+  }
+}
+
+// A word's time and action come from its frame's header and its slot, and from nothing that came
+// before, so a lost frame can't shift them. Under a map that isn't defined, a frame has no words.
+spec fn words_of(frame: Frame, slot_map: SlotMap) -> [Word] {
+  table = slot_map.tables.get(map_of(frame)) else return []
+  slots = slot_map.timing.slots
+  turn = frame.counter % max(table.actions.size / slots, 1)
+  range_list(0, frame.words.size).map(slot => Word {
+    tick: frame.counter * slots + slot,
+    action: table.actions.get(turn * slots + slot) else :skip,
+    bits: frame.words.get(slot) else 0,
+  })
+}
+
+spec fn words_under(map: MapId, history: [Confirmed], slot_map: SlotMap) -> [Word] {
+  history.flat_map(one => if map_of(one.frame) == map { words_of(one.frame, slot_map) } else { [] })
+}
+
+// A sample is sound if it's made of words from confirmed frames, all of one map.
+spec fn Splitter.is_sound(self, sample: Sample) -> Bool {
+  any map: MapId {
+    channels.is_made_of(sample, [], words_under(map, @history, @slot_map))
+  }
+}
+
+spec fn Splitter.has_added_sound_samples(self, before: [Sample], after: [Sample]) -> Bool {
+  before.is_prefix_of(after) and every sample in after[before.size..] { @is_sound(sample) }
+}
+
+spec fn Splitter.has_same_frames(self, other: Splitter) -> Bool {
+  @history == other.history and identical(@slot_map, other.slot_map)
+}
+
+proof fn row_is_that_of_turn(counter: Int, cycle: Int, slots: Int) {
+  require counter >= 0, cycle > 0, slots > 0, cycle % slots == 0
+  claim cycle / slots > 0 and counter * slots % cycle == counter % (cycle / slots) * slots
+}
