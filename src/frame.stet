@@ -45,6 +45,19 @@ pub fn Frame.encode(self) -> List<u8> {
 pub fn decode(bytes: [u8], slots: SlotCount) -> Frame? {
   require bytes.size == size_in_bytes(slots)
 
+  spec end = 20 + 2 * slots
+  claim (result is not none) == (crc.crc32(0, bytes[..end]) == big_endian(bytes[end..]))
+  claim if result is some(frame) {
+    frame.counter == big_endian(bytes[4..10])
+      and frame.announcement.serial == big_endian(bytes[10..12])
+      and frame.announcement.at == big_endian(bytes[12..18])
+      and (frame.announcement.from, frame.announcement.to) == (bytes[18], bytes[19])
+      and frame.words.size == slots
+      and every slot, word in frame.words {
+        word == 256 * bytes[20 + 2 * slot] + bytes[21 + 2 * slot]
+      }
+  }
+
   crc_at = bytes.size - crc_size
   if crc.crc32(0, bytes[..crc_at]) != bytes.load_be32(crc_at) { return none }
 

@@ -1,6 +1,6 @@
 // Writes the output folder: series/NAME.csv for each sensor, and gaps.csv.
 import io
-import ./channels { Output }
+import ./channels { Output, Sample }
 import ./clock { Timing }
 import ./rows
 import ./slot_map { Sensor, SlotMap }
@@ -34,7 +34,13 @@ pub fn Recorder.create(folder: Path, slot_map: SlotMap) -> Recorder {
 
 // Turns the output into rows, and empties it.
 pub fn Recorder.drain(edit self, edit output: Output) {
-  for sample in output.samples {
+  // Each series gets the rows of its own sensor's samples, in order, and no others.
+  claim @has_added_rows(old self, old output.samples)
+  claim if succeeds { output.samples.is_empty() and output.gaps.is_empty() }
+
+  for i, sample in output.samples {
+    invariant @has_added_rows(old self, output.samples[..i])
+
     encoding = @sensors[sample.sensor].encoding
     rows.put_sample(edit @series[sample.sensor].unwritten, sample, encoding, @timing)
   }
@@ -49,6 +55,16 @@ pub fn Recorder.drain(edit self, edit output: Output) {
   @gap_count += output.gaps.size
   output.samples.clear()
   output.gaps.clear()
+}
+
+spec fn Recorder.has_added_rows(self, before: Recorder, samples: [Sample]) -> Bool {
+  @series.size == before.series.size and every id, file in before.series {
+    if before.sensors.get(id) is some(sensor) {
+      own = samples.filter(sample => sample.sensor == id)
+      added = own.flat_map(sample => rows.sample_row(sample, sensor.encoding, before.timing))
+      @series[id].unwritten == file.unwritten + added
+    }
+  }
 }
 
 pub fn Recorder.flush(edit self) {

@@ -7,6 +7,8 @@ pub const series_header = "time,value\n"
 pub const gaps_header = "sensor,first,last,readings,reason\n"
 
 pub fn put_sample(edit out: List<u8>, sample: Sample, encoding: Encoding, timing: Timing) {
+  claim out == old out + sample_row(sample, encoding, timing)
+
   put_time(edit out, timing.time_of(sample.tick))
   out.push(',')
   out.extend_number(value_of(sample.bits, encoding), 10)
@@ -24,6 +26,8 @@ pub fn put_gap(edit out: List<u8>, gap: Gap, sensor_name: Str, timing: Timing) {
 }
 
 fn value_of(bits: u32, encoding: Encoding) -> Int {
+  claim result == exact_value(bits, encoding)
+
   match encoding {
     :u16 | :u32 => bits
     :i16 => i16.wrap(bits)
@@ -33,12 +37,33 @@ fn value_of(bits: u32, encoding: Encoding) -> Int {
 
 // Writes seconds, to nine places.
 fn put_time(edit out: List<u8>, time: Time) {
+  claim out == old out + seconds_text(time.seconds, time.nanos)
+
   out.extend_number(time.seconds, 10)
 
   // A leading 1 keeps the fraction's zeros, and the point then takes its place.
   point = out.size
   out.extend_number(1_000_000_000 + time.nanos, 10)
   out[point] = '.'
+}
+
+pub spec fn sample_row(sample: Sample, encoding: Encoding, timing: Timing) -> [u8] {
+  nanos = sample.tick * 1_000_000_000 / (timing.rate * timing.slots)
+  time = seconds_text(nanos / 1_000_000_000, nanos % 1_000_000_000)
+  time + [','] + signed_decimal(exact_value(sample.bits, encoding)) + ['\n']
+}
+
+spec fn seconds_text(seconds: Int, nanos: Int) -> [u8] {
+  signed_decimal(seconds) + ['.'] + signed_decimal(1_000_000_000 + nanos)[1..]
+}
+
+// Signed readings are in two's complement.
+spec fn exact_value(bits: Int, encoding: Encoding) -> Int {
+  match encoding {
+    :u16 | :u32 => bits
+    :i16 => (bits + (1 << 15)) % (1 << 16) - (1 << 15)
+    :i32 => (bits + (1 << 31)) % (1 << 32) - (1 << 31)
+  }
 }
 
 expect value_of(0xffff, :u16) == 65_535 and value_of(0xffff_ffff, :u32) == 4_294_967_295
