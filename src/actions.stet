@@ -26,7 +26,9 @@ pub type Table {
 } where actions.size > 0
   // Samples come from `actions` and gaps from `readings`, so the two have to tell the same story.
   claim every sensor, list in @readings {
-    is_in_order(list) and every reading in list { is_placed(@actions, sensor, reading) }
+    list.size > 0
+      and is_in_order(list)
+      and every reading in list { is_placed(@actions, sensor, reading) }
   }
   claim every position, action in @actions {
     if action.owner() is some(sensor) {
@@ -117,7 +119,7 @@ spec fn Action.owner(self) -> SensorId? {
 }
 
 // Each reading ends before any later one begins.
-spec fn is_in_order(readings: [Reading]) -> Bool {
+pub spec fn is_in_order(readings: [Reading]) -> Bool {
   every i, reading in readings {
     reading.first <= reading.last and every j in 0..i { readings[j].last < reading.first }
   }

@@ -19,8 +19,9 @@ pub data Half { tick: Tick, word: u16 }
 
 pub type Channels {
   pub readonly halves: List<Half?>,  // By sensor.
-  start: Tick = 0,  // Where the stretch begins.
-  map_start: Tick = 0,  // When its map took effect. It has no reading that began before then.
+  start: Tick = 0,                   // Where the stretch begins.
+  // When its map took effect. It has no reading that began before then.
+  map_start: Tick = 0,
 }
 
 pub fn Channels.new(sensor_count: Size) -> Channels {
@@ -47,6 +48,9 @@ pub fn Channels.split(edit self, table: Table, start: Tick, words: [u16], edit o
   claim every sample in output.samples[earlier.size..] { is_made_of(sample, old @halves, heard) }
   claim every one in heard { is_given_if_whole(one, output.samples[earlier.size..]) }
 
+  // Each low half ends a sample, or else its reading is a gap.
+  claim every one in heard { is_settled_if_low(one, old @map_start, output) }
+
   row = table.actions[start % table.actions.size..][..words.size]
   for slot, word in words {
     invariant are_halves_from(@halves, old @halves, heard)
@@ -56,6 +60,7 @@ pub fn Channels.split(edit self, table: Table, start: Tick, words: [u16], edit o
     }
 
     invariant every one in heard[..slot] { is_given_if_whole(one, output.samples[earlier.size..]) }
+    invariant every one in heard[..slot] { is_settled_if_low(one, old @map_start, output) }
 
     prove heard[slot] == Word { tick: start + slot, action: row[slot], bits: word }
     @apply(row[slot], start + slot, word, edit output)
@@ -124,7 +129,23 @@ pub fn Channels.skip(
   claim output.samples == old output.samples
   claim are_halves_from(@halves, old @halves, [])
 
+  // A half that stops waiting becomes a gap.
+  claim are_dropped_halves_listed(old @halves, @halves, output.gaps)
+
+  // Every other gap is a run of its sensor's readings that would have ended in these ticks.
+  spec earlier = old output.gaps
+  claim earlier.is_prefix_of(output.gaps)
+  claim every gap in output.gaps[earlier.size..] {
+    gap.reason == :missing_half or (gap.reason == reason and is_run_within(gap, table, from, to))
+  }
+
   for sensor, readings in table.readings {
+    invariant are_dropped_halves_listed(old @halves, @halves, output.gaps)
+    invariant earlier.is_prefix_of(output.gaps)
+    invariant every gap in output.gaps[earlier.size..] {
+      gap.reason == :missing_half or (gap.reason == reason and is_run_within(gap, table, from, to))
+    }
+
     schedule = Schedule { readings, cycle: table.actions.size }
     var first = schedule.count_ended_before(from)
     end = schedule.count_ended_before(to)
@@ -145,6 +166,29 @@ pub fn Channels.skip(
         count: end - first,
         reason,
       })
+    }
+  }
+}
+
+spec fn are_dropped_halves_listed(before: [Half?], after: [Half?], gaps: [Gap]) -> Bool {
+  every sensor: SensorId {
+    if before.get(sensor) is some(some(high)) and after.get(sensor) != before.get(sensor) {
+      gaps.has(missing_half(sensor, high.tick))
+    }
+  }
+}
+
+spec fn is_run_within(gap: Gap, table: Table, from: Tick, to: Tick) -> Bool {
+  readings = table.readings.get(gap.sensor) else return false
+  schedule = Schedule { readings, cycle: table.actions.size }
+  any first: Tick {
+    any last: Tick {
+      first <= last
+        and gap.count == last + 1 - first
+        and gap.first == schedule.start_of(first)
+        and gap.last == schedule.start_of(last)
+        and from <= schedule.end_of(first)
+        and schedule.end_of(last) < to
     }
   }
 }
@@ -175,12 +219,44 @@ fn missing_half(sensor: SensorId, tick: Tick) -> Gap {
 type Schedule { readings: [Reading], cycle: Int }
 
 fn Schedule.count_ended_before(self, tick: Tick) -> Int {
+  proved require @is_valid()
+
+  claim 0 <= result <= tick
+  claim every number: Tick { (number < result) == (@end_of(number) < tick) }
+
   in_last_cycle = @readings.partition_point(reading => reading.last < tick % @cycle)
+  proof positions_keep_up(@readings, @readings.size - 1)
+  proof positions_keep_up(@readings, max(in_last_cycle - 1, 0))
+  prove @readings.size <= @cycle and in_last_cycle <= tick % @cycle
   tick / @cycle * @readings.size + in_last_cycle
 }
 
 fn Schedule.tick_of(self, number: Int) -> Int {
   number / @readings.size * @cycle + @readings[number % @readings.size].first
+}
+
+spec fn Schedule.start_of(self, number: Tick) -> Int {
+  if @readings.size == 0 { return 0 }
+  number / @readings.size * @cycle + @readings[number % @readings.size].first
+}
+
+spec fn Schedule.end_of(self, number: Tick) -> Int {
+  if @readings.size == 0 { return 0 }
+  number / @readings.size * @cycle + @readings[number % @readings.size].last
+}
+
+spec fn Schedule.is_valid(self) -> Bool {
+  @readings.size > 0
+    and actions.is_in_order(@readings)
+    and every reading in @readings { reading.last < @cycle }
+}
+
+// Each reading takes a word at least.
+proof fn positions_keep_up(readings: [Reading], index: Int) {
+  require actions.is_in_order(readings), 0 <= index < readings.size
+  claim readings[index].last >= index
+
+  if index > 0 { positions_keep_up(readings, index - 1) }
 }
 
 // A word of the stream, with its time and what its map says to do with it.
@@ -234,4 +310,14 @@ pub spec fn is_given_if_whole(word: Word, samples: [Sample]) -> Bool {
   any sample in samples {
     sample.sensor == sensor and sample.tick == word.tick and sample.bits == word.bits
   }
+}
+
+spec fn is_settled_if_low(word: Word, map_start: Int, output: Output) -> Bool {
+  :low(sensor, distance) = word.action else return true
+  began = word.tick - distance
+  began < map_start
+    or output.samples.any(sample => sample.sensor == sensor and sample.tick == began)
+    or output.gaps.any(
+      gap => gap.sensor == sensor and gap.first == began and gap.reason == :missing_half
+    )
 }
