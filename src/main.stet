@@ -160,7 +160,7 @@ fn plan_for(compiled: SlotMap, options: Simulate) -> Plan {
 
 fn bad_change(text: Str, problem: Str) -> Failure { :bad_input("--change {text}: {problem}") }
 
-fn simulate(map: cli.File, options: Simulate) {
+fn make_stream(map: cli.File, options: Simulate) {
   compiled = load_slot_map(map)
   plan = plan_for(compiled, options)
   if options.out is some(out) {
@@ -175,7 +175,7 @@ fn simulate(map: cli.File, options: Simulate) {
 
 fn run(command: Command) {
   match command {
-    :simulate(map, options) => simulate(map, options)
+    :simulate(map, options) => make_stream(map, options)
     :split(map, stream, options) => split(load_slot_map(map), stream?.path(), options.out.path())
     :actions(map) => {
       compiled = load_slot_map(map)

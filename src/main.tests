@@ -1,5 +1,5 @@
 // These tests run the real main on a simulated machine.
-import server/scenarios { CommandResult, main_host, read_file, run_command, write_file }
+import server/scenarios { CommandResult, main_host, power_loss, read_file, run_command, write_file }
 import ./frame { Announcement, Frame }
 
 const small_map = """
@@ -143,6 +143,33 @@ test "a missing stream and a full disk are reported" with scenarios {
     main_host().edit_disk(disk => { disk.free_bytes = 1000 })
     result = run_command("split small.map in -o out")
     expect result.exit_code == 3 and result.stderr.contains("the output is incomplete")
+  })
+}
+
+// The gaps, and then the two series. A file that was never made counts as empty.
+fn files_in(folder: Str) -> List<Text> {
+  ["gaps", "series/sway", "series/strain"].map(name => read_file("{folder}/{name}.csv") else "")
+}
+
+test "whatever fails, a run that exits with 0 has all of its output on the disk" with scenarios {
+  with_tool(() => {
+    expect split_stream(stream([0, 1, 2, 7, 8, 9]), "whole").exit_code == 0
+    result = simulate(() => run_command("split small.map in -o out"))
+    power_loss()
+    expect result.exit_code is 0 | 2 | 3 | 137 | 143  // The last two are SIGKILL and SIGTERM.
+    if result.exit_code == 0 { expect files_in("out") == files_in("whole") }
+  })
+}
+
+test "a run that's killed or can't write leaves no wrong row and no unlisted hole" with scenarios {
+  with_tool(() => {
+    expect split_stream(stream([0, 1, 2, 7, 8, 9]), "whole").exit_code == 0
+
+    // The files are only synced at the end, so an earlier power cut may keep any part of them.
+    _ = simulate(except: [:power_loss], () => run_command("split small.map in -o out"))
+    (whole, left) = (files_in("whole"), files_in("out"))
+    for i, text in left { expect whole[i].starts_with(text) }
+    if left[1].contains("\n0.7") or left[2].contains("\n0.8") { expect left[0] == whole[0] }
   })
 }
 
