@@ -154,10 +154,11 @@ fn files_in(folder: Str) -> List<Text> {
 test "whatever fails, a run that exits with 0 has all of its output on the disk" with scenarios {
   with_tool(() => {
     expect split_stream(stream([0, 1, 2, 7, 8, 9]), "whole").exit_code == 0
+    whole = files_in("whole")
     result = simulate(() => run_command("split small.map in -o out"))
     power_loss()
     expect result.exit_code is 0 | 2 | 3 | 137 | 143  // The last two are SIGKILL and SIGTERM.
-    if result.exit_code == 0 { expect files_in("out") == files_in("whole") }
+    if result.exit_code == 0 { expect files_in("out") == whole }
   })
 }
 

@@ -69,6 +69,15 @@ test "an announcement that was never heard leaves a gap for every sensor" {
   ]
 }
 
+test "the map is unknown between two announcements that disagree about it" {
+  expect outcome(frames(change(0, 1, 1, 0), [0, 1]) + frames(change(1, 2, 1, 4), [4, 5]))
+    == ["a@0 a@1 a@4 a@5", "a 2-3 unknown_map", "b 2-3 unknown_map", "wide 2-3 unknown_map"]
+}
+
+test "an announcement of the map that's in use cuts no reading" {
+  expect outcome(frames(change(1, 3, 3, 1), [0, 1])) == ["wide@0"]
+}
+
 test "nothing is assigned under a map that isn't defined" {
   expect outcome(frames(change(1, 9, 1, 4), [2, 3, 4]))
     == ["a@4", "a 2-3 unknown_map", "b 2-3 unknown_map", "wide 2-3 unknown_map"]

@@ -20,3 +20,15 @@ ulimit -n 256
 grep -qx 'samples: *131072' summary
 grep -qx 'gaps: *0' summary
 [ "$(cut -d, -f1 out/series/s65535.csv | tr '\n' ' ')" = "time 0.000127998 0.000383998 " ]
+
+# Three cycles, without frames 256 to 383. That loses one reading of every sensor, which is more
+# gaps than are kept unwritten. The last sensor's file is opened again for each of its rows.
+frame=$((24 + 2 * 1024))
+"$PROGRAM" simulate largest.map --frames 768 --out long.bin
+{ head -c $((256 * frame)) long.bin; tail -c $((384 * frame)) long.bin; } |
+  "$PROGRAM" split largest.map --out cut > summary
+grep -qx 'samples: *327680' summary
+[ "$(grep -c ',1,lost_frames$' cut/gaps.csv)" -eq 65536 ]
+grep -qx 's65535,0.000639998,0.000639998,1,lost_frames' cut/gaps.csv
+[ "$(cut -d, -f1 cut/series/s65535.csv | tr '\n' ' ')" = \
+  "time 0.000127998 0.000383998 0.000895998 0.001151998 0.001407998 " ]
