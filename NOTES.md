@@ -33,4 +33,11 @@ stream can't show that. README.md says when it happens, and what it spoils.
 - A frame's turn is its counter modulo the map's turns, whenever the map began.
 - The rate and the number of slots are the same for every map of a stream.
 - The list of gaps is in time order for each sensor, but not across sensors.
-- A run that's killed leaves the rows that it had written.
+- A reading whose halves are lost in two outages takes the reason of the later one.
+- An announcement of the map that's already in use changes nothing, and cuts no reading.
+- If the announcements on either side of an outage disagree about the map between them, it's unknown.
+  The serial wraps, so an outage that hides exactly 65,536 announcements can seem to hide none.
+- An undefined map gives exit code 1 only if a confirmed frame uses it.
+- A frame that loses its last bits is used if the bits that follow complete it, and so is the next.
+- A run that exits with 0 has all of its output on the disk. One that's killed or can't write leaves
+  the rows that it had written, and a file's last row may then be cut short, with no newline.

@@ -88,16 +88,39 @@ true times, but the run stops with exit code 1 if two frames then seem to go bac
 
 ## What's proved, and what's tested
 
-Proved, for every input:
+Each rule here is proved for every input, as far as the job that's named after it.
 
-- A frame is let through only when another agrees with its counter, and never twice or out of order.
-- A low half is joined only to the high half from the slot that the action table names. Otherwise it
-  gives no sample, and is a gap, unless that slot was before its map took effect.
-- Turning a slot's number into seconds is exact, rounded down to a nanosecond.
-- While the search for frames waits for input, it holds no more than one frame's bytes.
-- Decoding a frame's bytes can't crash.
+- **Times and sensors.** Every sample is one word of a confirmed frame, or two halves from confirmed
+  frames of the same map. Its time and its sensor are those that the frame's own counter and the slot
+  give, by the table of the map that the frame announces. So an unconfirmed frame gives nothing, and
+  a lost one shifts nothing. A frame that's split gives all of its 16-bit readings. That every
+  confirmed frame is split, that two halves which both arrive are always joined, and that a series'
+  times only rise are only tested.
+- **Counters.** A frame is confirmed, held or discarded exactly as described above, and is never let
+  through twice or out of order. A doubt is passed to the next confirmed frame and to no other. If
+  two frames are where their true counters put them, they agree only if both are right or both are
+  wrong by the same amount. It isn't proved that a confirmed counter is right, since it may not be.
+- **Halves.** A low half is joined only to its own sensor's high half, from the slot that the table
+  names. Without that it's a gap, unless that slot was before its map took effect. A high half that's
+  dropped for an outage is a gap. No word touches another sensor's half, and no half waits on once the
+  splitter changes map. Working out when a map took effect, and listing a half that's cut off by a
+  change or by the end of the recording, are only tested.
+- **Outages.** A `lost_frames` or `uncertain_counter` gap has the exact times and count of a run of
+  its sensor's readings that end in the outage. Choosing the outage's limits, its maps and its reason
+  is only tested, and so is the rule that each missing reading is listed exactly once.
+- **Tables.** A table's actions match its lists of readings, no word has two sensors, and no reading
+  lies between the halves of another from its sensor. Reading the slot map's text is only tested.
+- **Frames.** A frame's bytes are accepted exactly when their checksum is right, its fields are read
+  as laid out above, and that can't crash. While the search for frames waits for input, it holds no
+  more than one frame's bytes. Finding the frames, and the bits at which they begin, is only tested.
+- **Rows.** Each sample becomes one row of its own sensor's series, with its value and its exact time,
+  rounded down to a nanosecond. Passing the samples on to that step, the rows of gaps.csv and writing
+  the files are only tested.
 
-Only tested: compiling the table, finding frames, numbering slots from the counter and looking up
-their actions, following changes of map, listing the other gaps, and writing the files. The main test
-compares every sample and gap with what was really sent, on random maps, changes and faults. Other
-indexes and sums are checked at run time.
+Checked at run time: that each table is a whole number of frames, and other indexes and sums.
+
+The main test draws maps, changes, undefined maps, outages, repeated frames, lost, gained and flipped
+bits, and counters that are wrong by a little or a lot. It compares every sample, and every missing
+reading and its reason, with a plain receiver's. It also compares them with what was really sent. If a
+wrong counter was believed, that second check covers just the samples outside the time that it names.
+Other tests kill `split`, cut the power and fail the disk as it writes.
