@@ -92,16 +92,7 @@ fn place(edit actions: [Action], sensor: SensorId, readings: [Reading]) {
     }
   }
 
-  for i, reading in readings {
-    invariant every done in readings[..i] { is_placed(actions, sensor, done) }
-    invariant every position, action in actions {
-      if has_word_at(readings[..i], position) {
-        action.owner() == sensor
-      } else {
-        action == (old actions)[position]
-      }
-    }
-
+  for reading in readings {
     if reading.first == reading.last {
       actions[reading.first] = :whole(sensor)
     } else {

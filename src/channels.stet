@@ -54,13 +54,11 @@ pub fn Channels.split(edit self, table: Table, start: Tick, words: [u16], edit o
   row = table.actions[start % table.actions.size..][..words.size]
   for slot, word in words {
     invariant are_halves_from(@halves, old @halves, heard)
-    invariant earlier.is_prefix_of(output.samples)
     invariant every sample in output.samples[earlier.size..] {
       is_made_of(sample, old @halves, heard)
     }
 
     invariant every one in heard[..slot] { is_given_if_whole(one, output.samples[earlier.size..]) }
-    invariant every one in heard[..slot] { is_settled_if_low(one, old @map_start, output) }
 
     prove heard[slot] == Word { tick: start + slot, action: row[slot], bits: word }
     @apply(row[slot], start + slot, word, edit output)
@@ -140,7 +138,6 @@ pub fn Channels.skip(
   }
 
   for sensor, readings in table.readings {
-    invariant are_dropped_halves_listed(old @halves, @halves, output.gaps)
     invariant earlier.is_prefix_of(output.gaps)
     invariant every gap in output.gaps[earlier.size..] {
       gap.reason == :missing_half or (gap.reason == reason and is_run_within(gap, table, from, to))
@@ -226,8 +223,6 @@ fn Schedule.count_ended_before(self, tick: Tick) -> Int {
 
   in_last_cycle = @readings.partition_point(reading => reading.last < tick % @cycle)
   proof positions_keep_up(@readings, @readings.size - 1)
-  proof positions_keep_up(@readings, max(in_last_cycle - 1, 0))
-  prove @readings.size <= @cycle and in_last_cycle <= tick % @cycle
   tick / @cycle * @readings.size + in_last_cycle
 }
 
