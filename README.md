@@ -88,7 +88,7 @@ true times, but the run stops with exit code 1 if two frames then seem to go bac
 
 ## What's proved, and what's tested
 
-Each rule here is proved for every input, as far as the job that's named after it.
+These are proved for every input. Each item ends with where its proof stops.
 
 - **Times and sensors.** Every sample is one word of a confirmed frame, or two halves from confirmed
   frames of the same map. Its time and its sensor are those that the frame's own counter and the slot
@@ -105,8 +105,8 @@ Each rule here is proved for every input, as far as the job that's named after i
   dropped for an outage is a gap. No word touches another sensor's half, and no half waits on once the
   splitter changes map. Working out when a map took effect, and listing a half that's cut off by a
   change or by the end of the recording, are only tested.
-- **Outages.** A `lost_frames` or `uncertain_counter` gap has the exact times and count of a run of
-  its sensor's readings that end in the outage. Choosing the outage's limits, its maps and its reason
+- **Outages.** Any other gap that's listed for an outage under a known map has the exact times and
+  count of a run of its sensor's readings that end in it. Choosing the outage's limits, maps and reason
   is only tested, and so is the rule that each missing reading is listed exactly once.
 - **Tables.** A table's actions match its lists of readings, no word has two sensors, and no reading
   lies between the halves of another from its sensor. Reading the slot map's text is only tested.
