@@ -45,6 +45,8 @@ pub fn Frame.encode(self) -> List<u8> {
 pub fn decode(bytes: [u8], slots: SlotCount) -> Frame? {
   require bytes.size == size_in_bytes(slots)
 
+  claim never panics
+
   spec end = 20 + 2 * slots
   claim (result is not none) == (crc.crc32(0, bytes[..end]) == big_endian(bytes[end..]))
   claim if result is some(frame) {
