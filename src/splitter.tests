@@ -18,6 +18,8 @@ const maps = """
   map 5 turns 2
     a 0@0
     b 0@1
+  map 6 turns 8
+    wide 0@1+0@6
   """
 
 fn change(serial: u16, from: MapId, to: MapId, at: Int) -> Announcement {
@@ -72,6 +74,21 @@ test "an announcement that was never heard leaves a gap for every sensor" {
 test "the map is unknown between two announcements that disagree about it" {
   expect outcome(frames(change(0, 1, 1, 0), [0, 1]) + frames(change(1, 2, 1, 4), [4, 5]))
     == ["a@0 a@1 a@4 a@5", "a 2-3 unknown_map", "b 2-3 unknown_map", "wide 2-3 unknown_map"]
+}
+
+test "the map is unknown if a transmitter comes back from an outage with another" {
+  expect outcome(frames(change(0, 1, 1, 0), [0, 1]) + frames(change(0, 2, 2, 0), [8, 9]))
+    == ["a@0 a@1 b@8 b@9", "a 2-7 unknown_map", "b 2-7 unknown_map", "wide 2-7 unknown_map"]
+}
+
+test "halves aren't joined across changes that overtook the one that was announced" {
+  expect outcome(frames(change(1, 6, 1, 100), [0, 1]) + frames(change(3, 2, 6, 4), [6, 7])) == [
+    "",
+    "wide 1-1 missing_half",
+    "a 2-3 unknown_map",
+    "b 2-3 unknown_map",
+    "wide 2-3 unknown_map",
+  ]
 }
 
 test "an announcement of the map that's in use cuts no reading" {
