@@ -170,3 +170,35 @@ test "whatever the headers say, no sensor's rows overlap or go back in time" (
     for i in 1..spans.size { expect spans[i - 1].1 < spans[i].0 }
   }
 }
+
+// A transmitter may announce a change, even in place of one that's still to come, or be reset.
+type Move = announce(to: SoloMap, lead: Lead) | reset(to: SoloMap)
+type SoloMap = u8 where 1 <= it <= 2  // Map 1 has only a, and map 2 has only b.
+type Lead = Int where 0 <= it <= 16
+
+fn after_move(latest: Announcement, move: Move, counter: Int) -> Announcement {
+  in_use = if counter > latest.at { latest.to } else { latest.from }
+  match move {
+    :announce(to, lead) => change(latest.serial + 1, in_use, to, counter + lead)
+    :reset(to) => change(0, to, to, 0)
+  }
+}
+
+test "whatever move an outage hides, each lost reading is a gap of its own sensor" (
+  heard: Move,
+  hidden: Move,
+) {
+  moved_at = each(2..=8)  // Frames 2 to 7 are lost.
+  before = after_move(change(0, 1, 1, 0), heard, 0)
+  after = after_move(before, hidden, moved_at)
+  var splitter = Splitter.new(slot_map.compile(maps)), output = Output {}
+  splitter.push(frames(before, [0, 1]) + frames(after, [8, 9]), edit output)
+
+  for counter in 2..8 {
+    latest = if counter < moved_at { before } else { after }
+    sender = (if counter < latest.at { latest.from } else { latest.to }) - 1
+    gaps = output.gaps.filter(gap => gap.first <= counter <= gap.last)
+    expect gaps.count(gap => gap.sensor == sender) == 1
+    expect gaps.all(gap => gap.sensor == sender or gap.reason == :unknown_map)
+  }
+}
