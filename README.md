@@ -28,7 +28,7 @@ which is 32 million samples, takes about 2.5 seconds and under 10 MB of memory.
 | `lost_frames` | The frames never came, or were damaged. |
 | `uncertain_counter` | In this stretch, at least one frame came whose counter wasn't confirmed. |
 | `missing_half` | An outage, a change of map or an end of the recording cut the reading in two. |
-| `unknown_map` | The map isn't defined, or an announcement was never heard. Every sensor gets a row for the whole stretch, with no count. |
+| `unknown_map` | The map isn't defined, an announcement was never heard, or those on either side of an outage disagree. Every sensor gets a row for the whole stretch, with no count. |
 
 It exits with 0 if the stream was split, with or without gaps. 1 means that no frame was confirmed, a
 map was undefined or the counter went back. 2 is a bad argument, slot map or input file, and 3 is a

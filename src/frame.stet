@@ -21,11 +21,13 @@ pub type MapId = u8
 // after that change, so any frame says which map it uses. `serial` goes up by one for each change.
 pub data Announcement { serial: u16, at: Counter, from: MapId, to: MapId }
 
+pub fn Announcement.map_at(self, counter: Int) -> MapId {
+  if counter < @at { @from } else { @to }
+}
+
 pub data Frame { counter: Counter, announcement: Announcement, words: List<u16> }
 
-pub fn Frame.map_id(self) -> MapId {
-  if @counter < @announcement.at { @announcement.from } else { @announcement.to }
-}
+pub fn Frame.map_id(self) -> MapId { @announcement.map_at(@counter) }
 
 pub fn size_in_bytes(slots: SlotCount) -> Int { header_size + 2 * slots + crc_size }
 

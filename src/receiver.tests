@@ -1,7 +1,7 @@
 // A plain receiver for the model test. From the frames that are used, it says exactly what becomes
 // of every reading. It visits each tick of the recording, and uses no action table.
 import ./channels { Gap, Output, Reason, Sample }
-import ./frame { Announcement }
+import ./frame { Announcement, Frame }
 import ./link { Used, slots }
 
 // `first` and `last` are positions in a cycle.
@@ -16,11 +16,21 @@ pub fn Layout.place_at(self, tick: Int) -> Place? {
 data Period { map: u8?, content: Content }
 type Content = words(List<u16>) | missing(Reason)
 
-// The map of a lost frame, if the announcements on either side give it.
-fn map_between(before: Announcement, after: Announcement, counter: Int) -> u8? {
+fn map_by(announcement: Announcement, counter: Int) -> u8 {
+  if counter >= announcement.at { announcement.to } else { announcement.from }
+}
+
+// The map of a lost frame, if the frames on either side give it.
+fn map_between(earlier: Frame, later: Frame, counter: Int) -> u8? {
+  (before, after) = (earlier.announcement, later.announcement)
+  map = map_by(before, counter)
+  agreed: u8? = if map == map_by(after, counter) { map } else { none }
+  if after.at <= earlier.counter { return agreed }
   if counter >= after.at { return after.to }
-  if counter < before.at { return before.from }
-  if after.serial -% before.serial == 1 { before.to } else { none }
+
+  is_overtaken = before.at > later.counter or before.at >= after.at
+  if counter < before.at and not is_overtaken { return before.from }
+  if after.serial -% before.serial <= 1 { agreed } else { none }
 }
 
 // Has each counter from the first frame that's used to the last.
@@ -31,12 +41,12 @@ fn periods_of(used: [Used], map_count: Int) -> Map<Int, Period> {
     if used.get(i - 1)?.heard.frame is some(before) {
       reason: Reason = if one.follows_doubt { :uncertain_counter } else { :lost_frames }
       for counter in before.counter + 1..frame.counter {
-        map = map_between(before.announcement, frame.announcement, counter)
+        map = map_between(before, frame, counter)
         periods[counter] = Period { map, content: :missing(reason) }
       }
     }
 
-    map = map_between(frame.announcement, frame.announcement, frame.counter)
+    map = map_by(frame.announcement, frame.counter)
     periods[frame.counter] = Period { map, content: :words(frame.words) }
   }
 

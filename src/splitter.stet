@@ -123,23 +123,41 @@ fn Splitter.split(edit self, confirmed: Confirmed, edit output: Output) {
   @progress = Progress { next_counter: counter + 1, announcement }
 }
 
-// Lists the gaps for the frames that are missing before `next`. The announcements on either side
-// say which maps those frames used, unless there was another between them that was never heard.
+// Lists the gaps for the frames that are missing before `next`. What's known of their map can only
+// change at the frames that the announcements on either side name.
 fn Splitter.bridge(edit self, progress: Progress, next: Confirmed, edit output: Output) {
   claim @has_same_frames(old self) and output.samples == old output.samples
 
   (before, after) = (progress.announcement, next.frame.announcement)
   (from, to) = (progress.next_counter, next.frame.counter)
-  last_change = after.at.clamp(from, to)
-  first_change = before.at.clamp(from, last_change)
-  is_unbroken = after.serial == before.serial +% 1 and after.from == before.to
-  between: MapId? = if is_unbroken { before.to } else { none }
+  first_change = min(before.at, after.at).clamp(from, to)
+  last_change = max(before.at, after.at).clamp(from, to)
   reason: Reason = if next.follows_doubt { :uncertain_counter } else { :lost_frames }
 
-  @skip(before.from, from, first_change, reason, edit output)
-  @skip(between, first_change, last_change, reason, edit output)
-  @skip(after.to, last_change, to, reason, edit output)
+  outage = Outage { from, to, before, after }
+  @skip(outage.map_at(from), from, first_change, reason, edit output)
+  @skip(outage.map_at(first_change), first_change, last_change, reason, edit output)
+  @skip(outage.map_at(last_change), last_change, to, reason, edit output)
   @totals.missing += to - from
+}
+
+// The frames `from..to` are missing, and those on either side carry these announcements.
+type Outage { from: Int, to: Int, before: Announcement, after: Announcement }
+
+// The map that a missing frame used, if that can be known.
+fn Outage.map_at(self, counter: Int) -> MapId? {
+  // Each side is believed about its own end of the outage, if its change falls inside.
+  if @from <= @after.at <= counter { return @after.to }
+  if counter < @before.at <= @to and @before.at < @after.at { return @before.from }
+
+  // Otherwise they have to agree, with no room for a change whose announcement was never heard.
+  has_heard_all = @after == @before or @after.serial == @before.serial +% 1
+  map = @after.map_at(counter)
+  if map == @before.map_at(counter) and (has_heard_all or @after.at <= counter) {
+    map
+  } else {
+    none
+  }
 }
 
 fn Splitter.skip(edit self, map: MapId?, from: Int, to: Int, reason: Reason, edit output: Output) {

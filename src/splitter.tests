@@ -81,6 +81,16 @@ test "the map is unknown if a transmitter comes back from an outage with another
     == ["a@0 a@1 b@8 b@9", "a 2-7 unknown_map", "b 2-7 unknown_map", "wide 2-7 unknown_map"]
 }
 
+test "a change isn't believed if it's dated before a frame that didn't have it" {
+  expect outcome(frames(change(0, 1, 1, 0), [0, 1]) + frames(change(1, 1, 2, 1), [3, 4]))
+    == ["a@0 a@1 b@3 b@4", "a 2-2 unknown_map", "b 2-2 unknown_map", "wide 2-2 unknown_map"]
+}
+
+test "a change in an outage can take the place of one that was still to come" {
+  expect outcome(frames(change(1, 1, 3, 100), [0, 1]) + frames(change(2, 1, 2, 5), [8, 9]))
+    == ["a@0 a@1 b@8 b@9", "a 2-4 lost_frames", "b 5-7 lost_frames"]
+}
+
 test "halves aren't joined across changes that overtook the one that was announced" {
   expect outcome(frames(change(1, 6, 1, 100), [0, 1]) + frames(change(3, 2, 6, 4), [6, 7])) == [
     "",
