@@ -105,6 +105,10 @@ test "an announcement of the map that's in use cuts no reading" {
   expect outcome(frames(change(1, 3, 3, 1), [0, 1])) == ["wide@0"]
 }
 
+test "a lone low half is a gap, even just after an announcement of the map that's in use" {
+  expect outcome(frames(change(1, 3, 3, 1), [1, 2, 3])) == ["wide@2", "wide 0-0 missing_half"]
+}
+
 test "nothing is assigned under a map that isn't defined" {
   expect outcome(frames(change(1, 9, 1, 4), [2, 3, 4]))
     == ["a@4", "a 2-3 unknown_map", "b 2-3 unknown_map", "wide 2-3 unknown_map"]
