@@ -30,14 +30,17 @@ fn frames(announcement: Announcement, counters: [Int]) -> List<u8> {
   counters.flat_map(counter => Frame { counter, announcement, words: [0] }.encode())
 }
 
-// Returns the samples, as sensor@tick, and then each gap.
-fn outcome(stream: [u8]) -> List<Text> {
-  compiled = slot_map.compile(maps)
-  var splitter = Splitter.new(compiled), output = Output {}
+fn output_of(stream: [u8]) -> Output {
+  var splitter = Splitter.new(slot_map.compile(maps)), output = Output {}
   splitter.push(stream, edit output)
   splitter.finish(edit output)
+  output
+}
 
-  names = compiled.sensors.map(sensor => sensor.name)
+// Returns the samples, as sensor@tick, and then each gap.
+fn outcome(stream: [u8]) -> List<Text> {
+  output = output_of(stream)
+  names = slot_map.compile(maps).sensors.map(sensor => sensor.name)
   var lines: List<Text> = [output.samples.map(one => "{names[one.sensor]}@{one.tick}").join(" ")]
   for gap in output.gaps {
     lines.push("{names[gap.sensor]} {gap.first}-{gap.last} {gap.reason.name}")
@@ -205,8 +208,7 @@ test "whatever move an outage hides, each lost reading is a gap of its own senso
   moved_at = each(2..=8)  // Frames 2 to 7 are lost.
   before = after_move(change(0, 1, 1, 0), heard, 0)
   after = after_move(before, hidden, moved_at)
-  var splitter = Splitter.new(slot_map.compile(maps)), output = Output {}
-  splitter.push(frames(before, [0, 1]) + frames(after, [8, 9]), edit output)
+  output = output_of(frames(before, [0, 1]) + frames(after, [8, 9]))
 
   for counter in 2..8 {
     latest = if counter < moved_at { before } else { after }
@@ -215,4 +217,38 @@ test "whatever move an outage hides, each lost reading is a gap of its own senso
     expect gaps.count(gap => gap.sensor == sender) == 1
     expect gaps.all(gap => gap.sensor == sender or gap.reason == :unknown_map)
   }
+}
+
+// The readings that each sensor lacks for each reason, however they're divided into rows.
+fn gap_totals(output: Output) -> Map<(SensorId, Reason), Int> {
+  var totals = Map<(SensorId, Reason), Int>()
+  for gap in output.gaps {
+    totals.get_or_insert((gap.sensor, gap.reason), 0) += gap.count else 0
+  }
+
+  totals
+}
+
+test "announcing the map that's in use changes nothing, wherever the recording is cut" (
+  announced: Small,
+  lead: Small,
+  losses: List<Small>,
+) {
+  map = u8(each(1..=6))
+  quiet = change(0, map, map, 0)
+  again = change(1, map, map, announced + lead)
+  var without = List<u8>(), stream = List<u8>(), start = 0
+  for lost in losses {
+    start += lost
+    for counter in start..start + 2 {
+      without += frames(quiet, [counter])
+      stream += frames(if counter < announced { quiet } else { again }, [counter])
+    }
+
+    start += 2
+  }
+
+  (output, expected) = (output_of(stream), output_of(without))
+  expect output.samples == expected.samples
+  expect gap_totals(output) == gap_totals(expected)
 }
