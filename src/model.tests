@@ -216,10 +216,10 @@ fn expect_gaps_as_sent(output: Output, used: [Int], tower: Tower, defined: Int) 
   for gap in output.gaps {
     count = gap.count else continue
 
-    // If the first frame announces a change to come, it doesn't say when its own map began. So a
+    // Only a past change from another map says when the first frame's map began. Without one, a
     // low half with no high half is a gap, even if the map is too new for that to have been sent.
     opening = used[0] - frames[0].counter
-    if gap.first < used[0] * slots and used[0] < frames[opening].announcement.at {
+    if gap.first < used[0] * slots and frames[opening].announcement.from == maps[opening] {
       expect gap.reason == :missing_half and count == 1
       expect layouts[maps[opening]].place_at(gap.first) is some(place)
         and place.sensor == gap.sensor

@@ -124,8 +124,8 @@ fn add_reading(place: Place, tick: Int, periods: Map<Int, Period>, edit output: 
   }
 }
 
-// The readings that began before the first frame, `start`, and whose low halves arrived. If that
-// frame announces a change to come, its own map may be of any age.
+// The readings that began before the first frame, `start`, and whose low halves arrived. Unless
+// that frame announces a past change from another map, its own may be of any age.
 fn lone_low_halves(
   start: Int,
   announcement: Announcement,
@@ -133,7 +133,12 @@ fn lone_low_halves(
   layouts: [Layout],
 ) -> List<Gap> {
   map = periods[start].map else return []
-  map_began = if announcement.at <= start { announcement.at } else { 0 }
+  map_began = if announcement.at <= start and announcement.from != announcement.to {
+    announcement.at
+  } else {
+    0
+  }
+
   var gaps = List<Gap>()
   for tick in max(map_began, start - layouts[map].turns) * slots..start * slots {
     place = layouts[map].place_at(tick) else continue

@@ -97,8 +97,9 @@ fn Splitter.split(edit self, confirmed: Confirmed, edit output: Output) {
 
   @use_map(map, counter, edit output)
   if @progress is none {
-    // An announcement of a change to come doesn't say when the present map began.
-    @channels.backdate(if announcement.at <= counter { @start_of(announcement.at) } else { 0 })
+    // Only a past change from another map says when this one began.
+    has_changed = announcement.from != map
+    @channels.backdate(if has_changed { @start_of(announcement.at) } else { 0 })
   }
 
   spec earlier = words_under(map, @history, @slot_map)
