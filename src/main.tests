@@ -146,6 +146,17 @@ test "a missing stream and a full disk are reported" with scenarios {
   })
 }
 
+test "a full disk doesn't cut a value short" with scenarios {
+  with_tool(() => {
+    write_file("in", stream([1234, 1235]))
+
+    // There's room for the three headers, and for the first row as far as "123.400000000,12".
+    main_host().edit_disk(disk => { disk.free_bytes = 56 + 16 })
+    expect run_command("split small.map in -o out").exit_code == 3
+    expect read_file("out/series/sway.csv") == "time,value\n"
+  })
+}
+
 // The gaps, and then the two series. A file that was never made counts as empty.
 fn files_in(folder: Str) -> List<Text> {
   ["gaps", "series/sway", "series/strain"].map(name => read_file("{folder}/{name}.csv") else "")
