@@ -162,6 +162,20 @@ fn files_in(folder: Str) -> List<Text> {
   ["gaps", "series/sway", "series/strain"].map(name => read_file("{folder}/{name}.csv") else "")
 }
 
+test "wherever the disk fills, every file is left with whole rows" with scenarios {
+  with_tool(() => {
+    expect split_stream(stream([0, 1, 2, 7, 8, 9]), "whole").exit_code == 0
+    whole = files_in("whole")
+    for room in 0..whole.sum(text => text.size) {
+      main_host().edit_disk(disk => { disk.free_bytes = room })
+      expect run_command("split small.map in -o out{room}").exit_code == 3
+      for i, text in files_in("out{room}") {
+        expect whole[i].starts_with(text) and (text.is_empty() or text.ends_with("\n"))
+      }
+    }
+  })
+}
+
 test "whatever fails, a run that exits with 0 has all of its output on the disk" with scenarios {
   with_tool(() => {
     expect split_stream(stream([0, 1, 2, 7, 8, 9]), "whole").exit_code == 0
