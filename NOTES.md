@@ -39,5 +39,7 @@ stream can't show that. README.md says when it happens, and what it spoils.
   The serial wraps, so an outage that hides exactly 65,536 announcements can seem to hide none.
 - An undefined map gives exit code 1 only if a confirmed frame uses it.
 - A frame that loses its last bits is used if the bits that follow complete it, and so is the next.
-- A run that exits with 0 has all of its output on the disk. One that's killed or can't write leaves
-  the rows that it had written, and a file's last row may then be cut short, with no newline.
+- A run that exits with 0 has all of its output on the disk. One that can't write takes back the
+  write that failed, so every file ends with a whole row, unless the disk refuses that too.
+- A run that's killed leaves the rows that it had written, and a file's last row may then be cut
+  short, with no newline.

@@ -77,7 +77,7 @@ type CsvFile { path: Path, handle: io.File?, size: Size, unwritten: List<u8> = [
 
 fn CsvFile.create(path: Path, header: Str, stays_open: Bool) -> CsvFile {
   file = io.create_new(path, replacing: none)
-  file.write_at(0, header)
+  write_rows(file, 0, header)
   CsvFile { path, handle: if stays_open { file } else { none }, size: header.size }
 }
 
@@ -85,11 +85,19 @@ fn CsvFile.flush(edit self) {
   if @unwritten.is_empty() { return }
 
   if @handle is some(file) {
-    file.write_at(@size, @unwritten)
+    write_rows(file, @size, @unwritten)
   } else {
-    io.open_to_write(@path, create: false).write_at(@size, @unwritten)
+    write_rows(io.open_to_write(@path, create: false), @size, @unwritten)
   }
 
   @size += @unwritten.size
   @unwritten.clear()
+}
+
+// A write that fails is taken back, since part of a row could pass for a row with a smaller value.
+fn write_rows(file: io.File, end: Size, text: [u8]) {
+  file.write_at(end, text) catch e {
+    file.resize(end) catch _ {}  // The write's failure is the one to report.
+    fail e
+  }
 }
