@@ -1,4 +1,5 @@
 // These tests run the real main on a simulated machine.
+import unix
 import server/scenarios { CommandResult, main_host, power_loss, read_file, run_command, write_file }
 import ./frame { Announcement, Frame }
 
@@ -124,6 +125,24 @@ test "a stream that doesn't fit the slot map isn't a success" with scenarios {
       strain,0.000000000,0.175000000,,unknown_map
 
       """
+  })
+}
+
+// Splits a stream that stays open, and then sends a signal.
+fn split_until_signal(bytes: [u8], signal: unix.SignalKind) -> CommandResult {
+  live = scenarios.start_command("split small.map -o out")
+  live.type_bytes(bytes)
+  expect live.wait_for_exit(1s) is none
+  live.signal(signal)
+  exit_code = live.wait_for_exit(10s) else panic("a signal ends the run")
+  CommandResult { exit_code, stdout: live.stdout(), stderr: live.stderr() }
+}
+
+test "Ctrl-C doesn't lose the gap of a half that's waiting" with scenarios {
+  with_tool(() => {
+    expect split_until_signal(stream([0, 1, 2]), :int).exit_code == 130
+    expect read_file("out/gaps.csv")
+      == "sensor,first,last,readings,reason\nstrain,0.225000000,0.225000000,1,missing_half\n"
   })
 }
 
