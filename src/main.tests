@@ -146,6 +146,22 @@ test "Ctrl-C doesn't lose the gap of a half that's waiting" with scenarios {
   })
 }
 
+test "a signal ends a recording just as the end of its stream would" (
+  arrivals: [Bool; 6],
+  is_defined: Bool,
+) with scenarios {
+  signal: unix.SignalKind = each(:int, :term, :hup)
+  bytes = stream([0, 1, 2, 3, 4, 5].filter(n => arrivals[n]), if is_defined { 1 } else { 9 })
+  with_tool(() => {
+    ended = split_stream(bytes, "whole")
+    whole = files_in("whole")
+    expect split_until_signal(bytes, signal)
+      == CommandResult { ..ended, exit_code: signal.exit_code() }
+    power_loss()
+    expect files_in("out") == whole
+  })
+}
+
 test "an earlier run's output is left alone" with scenarios {
   with_tool(() => {
     write_file("out/gaps.csv", "precious")

@@ -43,3 +43,17 @@ until grep -qs '^0.050000000,' live/series/sway_x.csv; do
 done
 exec 3>&-
 wait $!
+
+# A signal stops a run that's busy with a file, and leaves whole rows. The hour is followed by a
+# hole of 64 GB, which takes no space.
+dd of=bad.bin bs=1048576 seek=65536 count=0 2> /dev/null
+"$PROGRAM" split "$map" bad.bin --out stopped > stopped.txt &
+until [ -s stopped/series/sway_x.csv ]; do kill -0 $!; done
+kill $!
+code=0
+wait $! || code=$?
+[ "$code" -eq 143 ] || fail "SIGTERM gave the exit code $code"
+grep -Eqx 'stray bytes: *[0-9]{1,10}' stopped.txt || fail "SIGTERM didn't end the recording there"
+for file in stopped/series/*.csv; do
+  head -n "$(wc -l < "$file")" "bad/${file#stopped/}" | cmp -s - "$file" || fail "$file is wrong"
+done
