@@ -41,5 +41,5 @@ stream can't show that. README.md says when it happens, and what it spoils.
 - A frame that loses its last bits is used if the bits that follow complete it, and so is the next.
 - A run that exits with 0 has all of its output on the disk. One that can't write takes back the
   write that failed, so every file ends with a whole row, unless the disk refuses that too.
-- A run that's killed leaves the rows that it had written, and a file's last row may then be cut
-  short, with no newline.
+- SIGKILL or a second Ctrl-C ends a run at once. It leaves the rows that it had written, and a
+  file's last row may then be cut short, with no newline.

@@ -34,6 +34,9 @@ It exits with 0 if the stream was split, with or without gaps. 1 means that no f
 map was undefined or the counter went back. 2 is a bad argument, slot map or input file, and 3 is a
 failed write.
 
+Ctrl-C, SIGTERM and SIGHUP end the recording at the last byte that was read. `split` completes the
+files and prints the summary, and then ends by that signal.
+
 ## The slot map
 
     rate 50              # frames in a second, up to 500,000

@@ -1,7 +1,9 @@
 // The command line: it reads the files, and turns each failure into a message and an exit code.
 import cli
 import io
+import sockets
 import system
+import tasks
 import ./channels { Output }
 import ./clock { Counter }
 import ./frame
@@ -49,34 +51,44 @@ fn load_slot_map(file: cli.File) -> SlotMap {
   }
 }
 
+// A live stream may never end, so a signal ends the recording just as the stream's end would.
 fn split(compiled: SlotMap, stream: Path?, folder: Path) {
   var input = io.reader_or_stdin(stream) catch e { fail Failure.bad_input("{e}") }
   require_empty(folder) catch e { fail Failure.bad_input("{e}") }
-  var recorder = Recorder.create(folder, compiled) catch e { fail write_failed(e) }
-  var splitter = Splitter.new(compiled), output = Output {}
+  (recording, received) = sockets.until_signal([:int, :term, :hup], forever, () => {
+    record(compiled, edit input, folder) catch e { fail write_failed(e) }
+  })
 
-  // Whatever stops the stream, the output is completed up to that point.
+  if received is some(signal) { Signals.exit_with_signal(signal) }
+  Console.print(recording.summary)
+  if recording.problem is some(failure) { fail failure }
+}
+
+type Recording { summary: Text, problem: Failure? }
+
+// Whatever stops the stream, the output is completed up to that point. So a signal cancels the
+// reading, and never a write.
+fn record(compiled: SlotMap, edit input: io.Reader, folder: Path) -> Recording {
+  var recorder = tasks.uncanceled(forever, () => Recorder.create(folder, compiled))
+  var splitter = Splitter.new(compiled), output = Output {}
   var stop: Failure? = none
   frame_size = frame.size_in_bytes(compiled.timing.slots)
   pump(edit input, frame_size, edit splitter, edit output, edit recorder) catch e {
     match e {
-      io.Error(error) => fail write_failed(error)
+      io.Error(error) => fail error
       WentBack(restart) => stop = went_back(restart)
       Failure(failure) => stop = failure
     }
   }
 
   splitter.finish(edit output)
-  {
+  tasks.uncanceled(forever, () => {
     recorder.drain(edit output)
     recorder.flush()
     io.sync_tree(folder)
-  } catch e {
-    fail write_failed(e)
-  }
+  })
 
-  Console.print(summary(splitter, recorder))
-  if (stop else stream_problem(splitter)) is some(failure) { fail failure }
+  Recording { summary: summary(splitter, recorder), problem: stop else stream_problem(splitter) }
 }
 
 // A series left by another run could be taken for one of this run's.
@@ -94,17 +106,25 @@ fn pump(
   edit recorder: Recorder,
 ) {
   while read_block(edit input) is some(block) {
-    for piece in block.chunks(frame_size) {
-      splitter.push(piece, edit output)
-      recorder.drain(edit output)
-    }
+    tasks.uncanceled(forever, () => {
+      for piece in block.chunks(frame_size) {
+        splitter.push(piece, edit output)
+        recorder.drain(edit output)
+      }
 
-    recorder.flush()
+      recorder.flush()
+    })
   }
 }
 
+// Returns none at the end of the stream, or after a signal.
 fn read_block(edit input: io.Reader) -> List<u8>? {
-  input.next() catch e { fail Failure.bad_input("{e}") }
+  if not tasks.yield_now() { return none }
+
+  input.next() catch e {
+    if e.reason is :canceled { return none }
+    fail Failure.bad_input("{e}")
+  }
 }
 
 fn summary(splitter: Splitter, recorder: Recorder) -> Text {
