@@ -30,6 +30,11 @@ for series in clean/series/*.csv; do
   [ "$missing" -eq "$listed" ] || fail "$name lacks $missing readings, but $listed are listed"
 done
 
+# A summary that can't be printed is a failed write.
+code=0
+"$PROGRAM" split "$map" bad.bin --out unsaid >&- 2> unsaid.txt || code=$?
+[ "$code" -eq 3 ] || fail "a lost summary gave the exit code $code"
+
 # While a live stream is still open, the rows of its latest frame are already in the files.
 mkfifo link
 "$PROGRAM" split "$map" --out live < link > live.txt &
