@@ -60,7 +60,7 @@ fn split(compiled: SlotMap, stream: Path?, folder: Path) {
   })
 
   if received is some(signal) { Signals.exit_with_signal(signal) }
-  Console.print(recording.summary)
+  io.write_stdout("{recording.summary}\n") catch e { fail recording.problem else write_failed(e) }
   if recording.problem is some(failure) { fail failure }
 }
 
