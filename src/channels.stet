@@ -21,7 +21,7 @@ pub type Channels {
   pub readonly halves: List<Half?>,  // By sensor.
   start: Tick = 0,                   // Where the stretch begins.
   // When its map took effect. It has no reading that began before then.
-  map_start: Tick = 0,
+  pub readonly map_start: Tick = 0,
 }
 
 pub fn Channels.new(sensor_count: Size) -> Channels {
@@ -134,14 +134,12 @@ pub fn Channels.skip(
   spec earlier = old output.gaps
   claim earlier.is_prefix_of(output.gaps)
   claim every gap in output.gaps[earlier.size..] {
-    gap.reason == :missing_half or (gap.reason == reason and is_run_within(gap, table, from, to))
+    is_dropped_half(gap, old @halves, @halves)
+      or (gap.reason == reason and is_run_within(gap, table, from, to))
   }
 
   for sensor, readings in table.readings {
     invariant earlier.is_prefix_of(output.gaps)
-    invariant every gap in output.gaps[earlier.size..] {
-      gap.reason == :missing_half or (gap.reason == reason and is_run_within(gap, table, from, to))
-    }
 
     schedule = Schedule { readings, cycle: table.actions.size }
     var first = schedule.count_ended_before(from)
@@ -173,6 +171,12 @@ spec fn are_dropped_halves_listed(before: [Half?], after: [Half?], gaps: [Gap]) 
       gaps.has(missing_half(sensor, high.tick))
     }
   }
+}
+
+spec fn is_dropped_half(gap: Gap, before: [Half?], after: [Half?]) -> Bool {
+  before.get(gap.sensor) is some(some(high))
+    and after.get(gap.sensor) is some(none)
+    and gap == missing_half(gap.sensor, high.tick)
 }
 
 spec fn is_run_within(gap: Gap, table: Table, from: Tick, to: Tick) -> Bool {
@@ -307,7 +311,7 @@ pub spec fn is_given_if_whole(word: Word, samples: [Sample]) -> Bool {
   }
 }
 
-spec fn is_settled_if_low(word: Word, map_start: Int, output: Output) -> Bool {
+pub spec fn is_settled_if_low(word: Word, map_start: Int, output: Output) -> Bool {
   :low(sensor, distance) = word.action else return true
   began = word.tick - distance
   began < map_start

@@ -88,6 +88,11 @@ fn Splitter.split(edit self, confirmed: Confirmed, edit output: Output) {
     channels.is_given_if_whole(word, output.samples[(old output.samples).size..])
   }
 
+  // Nor is a low half: it ends a sample, or else its reading is a gap.
+  claim every word in words_of(confirmed.frame, @slot_map) {
+    channels.is_settled_if_low(word, @channels.map_start, output)
+  }
+
   counter = confirmed.frame.counter
   announcement = confirmed.frame.announcement
   map = confirmed.frame.map_id()
