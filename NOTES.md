@@ -8,6 +8,15 @@
 - What should happen if the counter starts again? Later times can't be known, so for now the run
   stops with exit code 1, keeps what came before, and names the byte. Two or more frames that are
   sent again look the same. One repeated frame is just discarded.
+- Is one agreeing frame enough to make a counter certain? With two faults, a wrong counter is believed
+  and a shared slot can go to the wrong sensor (README.md). Asking for more agreement after a jump
+  would catch some of those, but would hold more than one frame, or else discard good ones.
+- Should a run fail if its stream ends in a long stretch that's never confirmed? Two good frames and
+  then 999 unconfirmed ones give exit code 0 and no gaps, and only the summary shows the loss. The
+  alternative is exit code 1 past some limit, or a gap with no end.
+- Must a row be whole even after SIGKILL or a power cut? Rows are added in place, so that a live run
+  can be watched, and a last line with no newline has to be ignored. The alternative is to give the
+  files their names only once they're complete.
 
 ## Rules that must always hold
 These take a confirmed counter to be right. A second fault can get a wrong one confirmed, and the

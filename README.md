@@ -103,6 +103,7 @@ These are proved for every input. Each item ends with where its proof stops.
   through twice or out of order. A doubt is passed to the next confirmed frame and to no other. If
   two frames are where their true counters put them, they agree only if both are right or both are
   wrong by the same amount. It isn't proved that a confirmed counter is right, since it may not be.
+  That one tracker is given every intact frame of the stream is only tested.
 - **Halves.** A low half is joined only to its own sensor's high half, from the slot that the table
   names. Without that it's a gap, unless that slot was before its map took effect. A high half that's
   dropped for an outage is a gap. No word touches another sensor's half, and no half waits on once the
@@ -117,8 +118,8 @@ These are proved for every input. Each item ends with where its proof stops.
   as laid out above, and that can't crash. While the search for frames waits for input, it holds no
   more than one frame's bytes. Finding the frames, and the bits at which they begin, is only tested.
 - **Rows.** Each sample becomes one row of its own sensor's series, with its value and its exact time,
-  rounded down to a nanosecond. Passing the samples on to that step, the rows of gaps.csv and writing
-  the files are only tested.
+  rounded down to a nanosecond. Passing the samples and the gaps on to that step, the rows of
+  gaps.csv and writing the files are only tested.
 
 Checked at run time: that each table is a whole number of frames, and other indexes and sums.
 
@@ -126,4 +127,5 @@ The main test draws maps, changes, undefined maps, outages, repeated frames, los
 bits, and counters that are wrong by a little or a lot. It compares every sample, and every missing
 reading and its reason, with a plain receiver's. It also compares them with what was really sent. If a
 wrong counter was believed, that second check covers just the samples outside the time that it names.
-Other tests kill `split`, cut the power and fail the disk as it writes.
+Other tests draw transmitters that replace an announcement or are reset during an outage. And they
+stop `split` by a signal, kill it, cut the power, and fail or fill the disk as it writes.
