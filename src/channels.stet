@@ -58,8 +58,6 @@ pub fn Channels.split(edit self, table: Table, start: Tick, words: [u16], edit o
       is_made_of(sample, old @halves, heard)
     }
 
-    invariant every one in heard[..slot] { is_given_if_whole(one, output.samples[earlier.size..]) }
-
     prove heard[slot] == Word { tick: start + slot, action: row[slot], bits: word }
     @apply(row[slot], start + slot, word, edit output)
   }

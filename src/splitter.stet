@@ -61,11 +61,7 @@ pub fn Splitter.push(edit self, bytes: [u8], edit output: Output) {
     invariant @has_added_sound_samples(old output.samples, output.samples)
 
     @totals.intact += 1
-    for confirmed in @tracker.admit(arrival) {
-      invariant @has_added_sound_samples(old output.samples, output.samples)
-
-      @split(confirmed, edit output)
-    }
+    for confirmed in @tracker.admit(arrival) { @split(confirmed, edit output) }
   }
 }
 
