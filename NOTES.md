@@ -1,26 +1,14 @@
 # Notes
 
 ## Open questions
-- SPEC.md gives no stream format or slot map format, so this project defines both. Is there a
-  transmitter whose format they should match?
-- "Without buffering more than a frame" is taken to mean that at most one whole frame is held back,
-  while the frame that may confirm its counter arrives. Input is still read in blocks.
-- What should happen if the counter starts again? Later times can't be known, so for now the run
-  stops with exit code 1, keeps what came before, and names the byte. Two or more frames that are
-  sent again look the same. One repeated frame is just discarded.
-- Is one agreeing frame enough to make a counter certain? With two faults, a wrong counter is believed
-  and a shared slot can go to the wrong sensor (README.md). Asking for more agreement after a jump
-  would catch some of those, but would hold more than one frame, or else discard good ones.
-- Should a run fail if its stream ends in a long stretch that's never confirmed? Two good frames and
-  then 999 unconfirmed ones give exit code 0 and no gaps, and only the summary shows the loss. The
-  alternative is exit code 1 past some limit, or a gap with no end.
-- Must a row be whole even after SIGKILL or a power cut? Rows are added in place, so that a live run
-  can be watched, and a last line with no newline has to be ignored. The alternative is to give the
-  files their names only once they're complete.
+None.
 
 ## Rules that must always hold
 These take a confirmed counter to be right. A second fault can get a wrong one confirmed, and the
 stream can't show that. README.md says when it happens, and what it spoils.
+
+Where the counter goes back, a new part begins. Each part is a recording of its own, and rules 1 to 7
+hold within it.
 
 1. A shared slot is never assigned to a sensor while the frame counter is uncertain.
 2. A reading with a missing half becomes a gap. Halves of different readings are never joined.
@@ -31,12 +19,23 @@ stream can't show that. README.md says when it happens, and what it spoils.
 5. Between the first and last confirmed frames, every reading is in its series or in the list of
    gaps, and never in both.
 6. A change of map takes effect at the announced frame, even if that frame is lost.
-7. No more than one frame is held back, however long or damaged the stream is.
+7. No more than one whole frame is held back, however long or damaged the stream is. Input is still
+   read in blocks.
+8. No reading is made from frames of two parts, and no half, map or gap carries over.
+9. A stream whose counter never goes back is one part, written at the top of the output folder.
 
 ## Other rules
 - A frame with a wrong checksum or an unconfirmed counter gives no samples, even from fixed slots.
-- Damage before the first confirmed frame or after the last has no known time. It's counted in the
-  summary, and isn't in the list of gaps.
+- The counter goes back where two frames agree with each other, and neither is later than the last
+  confirmed one. The new part begins with the first of them. One repeated frame is just discarded.
+- There are at most 100 parts. Where a 101st would begin, the run stops, and the two frames that
+  would have begun it count as discarded.
+- Damage before the first confirmed frame, after the last or between two parts has no known time. It's
+  counted in the summary, and isn't in the list of gaps.
+- A run reports each of its problems when it ends. A failed write of the files decides the exit code,
+  then a failed read, then a problem in the stream, and last a summary that can't be printed.
+- `simulate --runs` starts only the transmitter again. The link goes on, so each run has faults of its
+  own, and begins at the bit where the last one ended.
 - Both halves of a reading are in one cycle, the high half first, with no other reading of that
   sensor between them. They're never joined across a change of map, even if both maps have them.
 - A frame's turn is its counter modulo the map's turns, whenever the map began.
@@ -50,5 +49,4 @@ stream can't show that. README.md says when it happens, and what it spoils.
 - A frame that loses its last bits is used if the bits that follow complete it, and so is the next.
 - A run that exits with 0 has all of its output on the disk. One that can't write takes back the
   write that failed, so every file ends with a whole row, unless the disk refuses that too.
-- SIGKILL or a second Ctrl-C ends a run at once. It leaves the rows that it had written, and a
-  file's last row may then be cut short, with no newline.
+- A second Ctrl-C ends a run at once, as SIGKILL does. It leaves the rows that it had written.

@@ -35,7 +35,8 @@ map was undefined or the counter went back. 2 is a bad argument, slot map or inp
 failed write.
 
 Ctrl-C, SIGTERM and SIGHUP end the recording at the last byte that was read. `split` completes the
-files and prints the summary, and then ends by that signal.
+files and prints the summary, and then ends by that signal. SIGKILL or a power cut may leave a file's
+last row cut short, so ignore a last line that has no newline.
 
 ## The slot map
 
@@ -57,7 +58,8 @@ Each map's table takes up to 16 bytes for each slot of each turn, so 4 MB at the
 
 ## The stream
 
-Frames follow one another, highest bit first, and may begin at any bit. Numbers are big-endian.
+This format, like the slot map's, is the project's own. Frames follow one another, highest bit first,
+and may begin at any bit. Numbers are big-endian.
 
 | Bytes | Field |
 |-|-|
