@@ -10,9 +10,10 @@ readings are split across two words. It follows the changes of map that the stre
       --drop 0.01 --flip 0.01 --slip 0.01 --glitch 0.01 --out tmp/storm.bin
     tmp/towersplit split examples/tower.map tmp/storm.bin --out tmp/storm
 
-`actions` prints the compiled action tables, and `simulate` makes a stream. `split` reads a file, or
-standard input if none is named, and writes rows as the frames arrive. A day of the example tower,
-which is 32 million samples, takes about 2.5 seconds and under 10 MB of memory.
+`actions` prints the compiled action tables, and `simulate` makes a stream. With `--runs K`, it sends
+its frames and changes K times over, each time from frame 0. `split` reads a file, or standard input
+if none is named, and writes rows as the frames arrive. A day of the example tower, which is 32
+million samples, takes about 2.5 seconds and under 10 MB of memory.
 
 ## The output
 

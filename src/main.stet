@@ -9,7 +9,7 @@ import ./clock { Counter }
 import ./frame
 import ./listing
 import ./recorder { Recorder }
-import ./simulator { Chance, Change, Faults, Plan }
+import ./simulator { Chance, Change, Faults, Plan, RunCount }
 import ./slot_map { SlotMap }
 import ./splitter { Splitter }
 import ./tracker { WentBack }
@@ -29,6 +29,7 @@ data Simulate {
   frames: Counter,       // how many frames to send
   out: cli.File?,        // the file to write, in place of standard output
   changes: List<Text>,   // change to this map at this frame
+  runs: RunCount = 1,    // how many times to send them all, each time from frame 0
   drop: Chance = 0.0,    // the chance that a frame is lost
   flip: Chance = 0.0,    // the chance that a frame has a bit flipped
   slip: Chance = 0.0,    // the chance that a frame gains or loses a few bits
@@ -175,7 +176,7 @@ fn plan_for(compiled: SlotMap, options: Simulate) -> Plan {
     glitch: options.glitch,
   }
 
-  Plan { frames: options.frames, changes, faults, seed: options.seed }
+  Plan { frames: options.frames, changes, runs: options.runs, faults, seed: options.seed }
 }
 
 fn bad_change(text: Str, problem: Str) -> Failure { :bad_input("--change {text}: {problem}") }

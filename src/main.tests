@@ -251,5 +251,9 @@ test "simulate refuses a plan that makes no sense" with scenarios {
       == failure(2, "--change 3:1: it has to be later than the change before it")
     expect run_command("{base} -o small.map") == failure(2, "--out would overwrite the slot map")
     expect run_command("{base} --drop 5").stderr.contains("has to be from 0 to 1")
+
+    no_runs = run_command("{base} --runs 0")
+    expect no_runs.exit_code == 2 and no_runs.stdout == ""
+    expect no_runs.stderr.contains("--runs") and no_runs.stderr.contains("has to be 1 or more")
   })
 }

@@ -8,14 +8,22 @@ import ./frame { Announcement, Frame, MapId }
 import ./slot_map { SlotMap }
 
 pub type Chance = F64 where 0.0 <= it <= 1.0, "has to be from 0 to 1"
+pub type RunCount = Int where it >= 1, "has to be 1 or more"
 
 // The chance that each of these happens to any one frame.
 pub data Faults { drop: Chance = 0.0, flip: Chance = 0.0, slip: Chance = 0.0, glitch: Chance = 0.0 }
 
 pub data Change { at: Counter, to: MapId }
 
-// It begins with the first map in the slot map. The changes are in order, and name maps that exist.
-pub data Plan { frames: Counter, changes: List<Change>, faults: Faults, seed: Int }
+// Each run begins at frame 0, with the first map in the slot map. The changes are in order, and
+// name maps that exist.
+pub data Plan {
+  frames: Counter,
+  changes: List<Change>,
+  runs: RunCount = 1,
+  faults: Faults,
+  seed: Int,
+}
 
 // Reads FRAME:MAP.
 pub fn parse_change(text: Str) -> Change? {
@@ -27,9 +35,22 @@ pub fn parse_change(text: Str) -> Change? {
 }
 
 pub fn transmit<E>(slot_map: SlotMap, plan: Plan, add: fn([u8]) fails E) {
+  var rng = random.new(plan.seed), link = BitWriter.new()
+  for _ in 0..plan.runs {
+    each_frame(slot_map, plan, frame => {
+      send(frame, plan.faults, edit rng, edit link)
+      add(link.take_bytes())
+    })
+  }
+
+  add(link.finish())
+}
+
+// Makes the frames of one run.
+fn each_frame<E>(slot_map: SlotMap, plan: Plan, handle: fn(take Frame) fails E) {
   first_map = slot_map.tables.keys()[0]
   var announcement = Announcement { serial: 0, at: 0, from: first_map, to: first_map }
-  var announced = 0, rng = random.new(plan.seed), link = BitWriter.new()
+  var announced = 0
   for counter in 0..plan.frames {
     // A change is announced a second ahead, or as soon as the one before it is over.
     is_free = announced == 0 or counter > announcement.at
@@ -45,11 +66,8 @@ pub fn transmit<E>(slot_map: SlotMap, plan: Plan, add: fn([u8]) fails E) {
       }
     }
 
-    send(measure(slot_map, counter, announcement), plan.faults, edit rng, edit link)
-    add(link.take_bytes())
+    handle(measure(slot_map, counter, announcement))
   }
-
-  add(link.finish())
 }
 
 fn measure(slot_map: SlotMap, counter: Counter, announcement: Announcement) -> Frame {

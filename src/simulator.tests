@@ -38,5 +38,18 @@ test "each kind of fault leaves gaps, and no wrong sample" (seed: Int) {
   }
 }
 
+fn bytes_of(plan: Plan) -> List<u8> {
+  var stream = List<u8>()
+  transmit(tower(), plan, bytes => stream.extend(bytes))
+  stream
+}
+
+test "each run sends the same frames and changes, from frame 0" {
+  runs = each(1..=3)
+  changes: List<Change> = [Change { at: each(0, 55, 70), to: 2 }]
+  once = Plan { frames: 60, changes, faults: Faults {}, seed: 1 }
+  expect bytes_of(Plan { ..once, runs }) == List.filled(runs, once).flat_map(bytes_of)
+}
+
 expect parse_change("500:2") == Change { at: 500, to: 2 }
 expect parse_change(each("500", "500:", ":2", "-1:2", "5:256")) is none
