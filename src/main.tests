@@ -128,6 +128,14 @@ test "a stream that doesn't fit the slot map isn't a success" with scenarios {
   })
 }
 
+test "a counter that goes back doesn't hide an undefined map" with scenarios {
+  with_tool(() => {
+    result = split_stream(stream([4, 5, 0, 1], 9))
+    expect result.exit_code == 1 and result.stderr.contains("goes back from 5 to 0")
+    expect result.stderr.contains("the stream uses map 9")
+  })
+}
+
 // Splits a stream that stays open, and then sends a signal.
 fn split_until_signal(bytes: [u8], signal: unix.SignalKind) -> CommandResult {
   live = scenarios.start_command("split small.map -o out")
