@@ -136,6 +136,42 @@ test "a counter that goes back doesn't hide an undefined map" with scenarios {
   })
 }
 
+type Mishap = no_mishap | closed_output | full_disk
+
+test "each of a run's problems is reported once, whatever others it has" with scenarios {
+  is_undefined = each(false, true)
+  mishap = each(Mishap.all)
+  map: u8 = if is_undefined { 9 } else { 1 }
+  with_tool(() => {
+    live = scenarios.start_command("split small.map -o out")
+    live.type_bytes(stream([0, 1], map))
+    expect live.wait_for_exit(1s) is none
+    match mishap {
+      :no_mishap => {}
+      :closed_output => live.close_output()
+      :full_disk => main_host().edit_disk(disk => { disk.free_bytes = 0 })
+    }
+
+    live.type_bytes(stream([2], map))
+    live.close_input()
+    exit_code = live.wait_for_exit(10s)
+
+    lines = live.stderr().lines().map(line => "{line}")
+    problems = [("map 9", is_undefined), ("the output is incomplete", mishap != :no_mishap)]
+    expect lines.size == problems.count(problem => problem.1)
+    for (words, is_present) in problems {
+      expect lines.any(line => line.contains(words)) == is_present
+    }
+
+    is_bad = is_undefined
+    expect exit_code == match mishap {
+      :no_mishap => if is_bad { 1 } else { 0 }
+      :closed_output => if is_bad { 1 } else { 3 }
+      :full_disk => 3
+    }
+  })
+}
+
 // Splits a stream that stays open, and then sends a signal.
 fn split_until_signal(bytes: [u8], signal: unix.SignalKind) -> CommandResult {
   live = scenarios.start_command("split small.map -o out")
