@@ -33,7 +33,7 @@ million samples, takes about 2.5 seconds and under 10 MB of memory.
 
 It exits with 0 if the stream was split, with or without gaps. 1 means that no frame was confirmed, a
 map was undefined or the counter went back. 2 is a bad argument, slot map or input file, and 3 is a
-failed write.
+failed write. A run with several problems reports each on a line of standard error.
 
 Ctrl-C, SIGTERM and SIGHUP end the recording at the last byte that was read. `split` completes the
 files and prints the summary, and then ends by that signal. SIGKILL or a power cut may leave a file's

@@ -53,7 +53,7 @@ fn load_slot_map(file: cli.File) -> SlotMap {
 }
 
 // A live stream may never end, so a signal ends the recording just as the stream's end would.
-fn split(compiled: SlotMap, stream: Path?, folder: Path) {
+fn split(compiled: SlotMap, stream: Path?, folder: Path) -> List<Failure> {
   var input = io.reader_or_stdin(stream) catch e { fail Failure.bad_input("{e}") }
   require_empty(folder) catch e { fail Failure.bad_input("{e}") }
   (recording, received) = sockets.until_signal([:int, :term, :hup], forever, () => {
@@ -61,35 +61,48 @@ fn split(compiled: SlotMap, stream: Path?, folder: Path) {
   })
 
   if received is some(signal) { Signals.exit_with_signal(signal) }
-  io.write_stdout("{recording.summary}\n") catch e { fail recording.problem else write_failed(e) }
-  if recording.problem is some(failure) { fail failure }
+  if recording.summary is some(text) {
+    io.write_stdout("{text}\n") catch e { return [write_failed(e)] + recording.problems }
+  }
+
+  recording.problems
 }
 
-type Recording { summary: Text, problem: Failure? }
+// There's no summary if the files couldn't be written.
+type Recording { summary: Text?, problems: List<Failure> }
 
 // Whatever stops the stream, the output is completed up to that point. So a signal cancels the
 // reading, and never a write.
 fn record(compiled: SlotMap, edit input: io.Reader, folder: Path) -> Recording {
   var recorder = tasks.uncanceled(forever, () => Recorder.create(folder, compiled))
   var splitter = Splitter.new(compiled), output = Output {}
-  var stop: Failure? = none
+  var stops = List<Failure>()
   frame_size = frame.size_in_bytes(compiled.timing.slots)
   pump(edit input, frame_size, edit splitter, edit output, edit recorder) catch e {
     match e {
-      io.Error(error) => fail error
-      WentBack(restart) => stop = went_back(restart)
-      Failure(failure) => stop = failure
+      io.Error(error) => return unwritten(stream_problems(splitter), error)
+      WentBack(restart) => stops.push(went_back(restart))
+      Failure(failure) => stops.push(failure)
     }
   }
 
   splitter.finish(edit output)
+  var problems = stream_problems(splitter) + stops
+  if stops.is_empty() and splitter.totals.confirmed == 0 { problems.push(nothing_used(splitter)) }
+
   tasks.uncanceled(forever, () => {
     recorder.drain(edit output)
     recorder.flush()
     io.sync_tree(folder)
-  })
+  }) catch e {
+    return unwritten(problems, e)
+  }
 
-  Recording { summary: summary(splitter, recorder), problem: stop else stream_problem(splitter) }
+  Recording { summary: summary(splitter, recorder), problems }
+}
+
+fn unwritten(problems: [Failure], error: io.Error) -> Recording {
+  Recording { summary: none, problems: problems + [write_failed(error)] }
 }
 
 // A series left by another run could be taken for one of this run's.
@@ -140,16 +153,19 @@ fn summary(splitter: Splitter, recorder: Recorder) -> Text {
     """
 }
 
-fn stream_problem(splitter: Splitter) -> Failure? {
-  if splitter.totals.intact == 0 {
-    return :bad_stream("found no frame with the slot map's number of slots")
+fn stream_problems(splitter: Splitter) -> List<Failure> {
+  var problems = List<Failure>()
+  if not splitter.undefined_maps.is_empty() {
+    maps = splitter.undefined_maps.map(id => "map {id}").join(", ")
+    problems.push(:bad_stream("the stream uses {maps}, which the slot map doesn't define"))
   }
 
-  if splitter.totals.confirmed == 0 { return :bad_stream("the frame counter was never confirmed") }
-  if splitter.undefined_maps.is_empty() { return none }
+  problems
+}
 
-  maps = splitter.undefined_maps.map(id => "map {id}").join(", ")
-  :bad_stream("the stream uses {maps}, which the slot map doesn't define")
+fn nothing_used(splitter: Splitter) -> Failure {
+  if splitter.totals.intact > 0 { return :bad_stream("the frame counter was never confirmed") }
+  :bad_stream("found no frame with the slot map's number of slots")
 }
 
 fn went_back(restart: WentBack) -> Failure {
@@ -194,15 +210,19 @@ fn make_stream(map: cli.File, options: Simulate) {
   }
 }
 
-fn run(command: Command) {
+// Returns the problems that it met. The last is the gravest, and decides the exit code.
+fn run(command: Command) -> List<Failure> {
   match command {
     :simulate(map, options) => make_stream(map, options)
-    :split(map, stream, options) => split(load_slot_map(map), stream?.path(), options.out.path())
+    :split(map, stream, options) =>
+      return split(load_slot_map(map), stream?.path(), options.out.path())
     :actions(map) => {
       compiled = load_slot_map(map)
       io.with_stdout(add => listing.write(compiled, add)) catch e { fail write_failed(e) }
     }
   }
+
+  []
 }
 
 fn write_failed(error: io.Error) -> Failure { :write_failed("the output is incomplete: {error}") }
@@ -213,13 +233,15 @@ fn report(exit_code: u8, message: Str) -> u8 {
 
 fn main() -> u8 {
   command = cli.read<Command>("towersplit") catch e { return cli.report(e) }
-  run(command) catch failure {
-    return match failure {
+  problems: List<Failure> = run(command) catch failure { [failure] }
+  var exit_code: u8 = 0
+  for problem in problems {
+    exit_code = match problem {
       :bad_stream(message) => report(1, message)
       :bad_input(message) => report(2, message)
       :write_failed(message) => report(3, message)
     }
   }
 
-  0
+  exit_code
 }
