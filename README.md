@@ -31,6 +31,17 @@ million samples, takes about 2.5 seconds and under 10 MB of memory.
 | `missing_half` | An outage, a change of map or an end of the recording cut the reading in two. |
 | `unknown_map` | The map isn't defined, an announcement was never heard, or those on either side of an outage disagree. Every sensor gets a row for the whole stretch, with no count. |
 
+If the counter goes back, a new *part* begins, with the first of two frames that agree on that. The
+stream can't tell a restart from a replay, so 0, 1, 2, 3, 2, 3, 4, 5 gives frames 0 to 3 in part 1,
+and 2 to 5 in part 2. One repeated frame is just discarded.
+
+- Part 1 is at the top of the folder. Later ones are in `part2/`, `part3/` and so on, each with its own
+  `series/` and `gaps.csv`. For each, a line on standard error gives the folder, the byte and the two
+  counters.
+- Each part is a recording of its own, with times from its own counters. No half, map or gap carries
+  over. The summary counts the whole run, and no frame counts as missing between two parts.
+- There are at most 100 parts. Where a 101st would begin, the run stops and keeps what came before.
+
 It exits with 0 if the stream was split, with or without gaps. 1 means that no frame was confirmed, a
 map was undefined or the counter went back. 2 is a bad argument, slot map or input file, and 3 is a
 failed write. A run with several problems reports each on a line of standard error.
@@ -90,7 +101,7 @@ makes it agree with another frame:
 The stream can't show either, so nothing warns of it. That frame's samples get the wrong time, its
 shared slots can go to the wrong sensors, and its halves can be joined to another reading's. Near a
 change it can be read by the wrong map, and the gaps beside it are misplaced. Later samples keep their
-true times, but the run stops with exit code 1 if two frames then seem to go back.
+true times, but a new part begins, with exit code 1, if two frames then seem to go back.
 
 ## What's proved, and what's tested
 

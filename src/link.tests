@@ -91,10 +91,23 @@ fn is_in_step(earlier: Heard?, later: Heard?) -> Bool {
   -frame_bits <= 2 * error < frame_bits
 }
 
+// Returns each part's frames, and where each later part began. A part is a recording of its own,
+// which opens with the first of the two frames that ended the one before.
+pub fn parts_of(heard: [Heard]) -> (List<List<Used>>, List<WentBack>) {
+  var parts = List<List<Used>>(), restarts = List<WentBack>()
+  loop {
+    start = restarts.last()?.bit else 0
+    (used, restart) = used_frames(heard.filter(one => one.bit >= start))
+    parts.push(used)
+    back = restart else return (parts, restarts)
+    restarts.push(back)
+  }
+}
+
 // A frame is used if it's in step with the last one used, or with an intact frame next to it, and
 // isn't a repeat. The next frame doesn't count if it's also in step with the last one used, since
-// those two then disagree about this one. Two old counters in step with each other end the run.
-pub fn used_frames(heard: [Heard]) -> (List<Used>, WentBack?) {
+// those two then disagree about this one. Two old counters in step with each other end the part.
+fn used_frames(heard: [Heard]) -> (List<Used>, WentBack?) {
   var used = List<Used>(), latest_at = -1
   for i, one in heard {
     latest: Heard? = copy heard.get(latest_at)

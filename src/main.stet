@@ -75,23 +75,23 @@ type Recording { summary: Text?, problems: List<Failure> }
 // reading, and never a write.
 fn record(compiled: SlotMap, edit input: io.Reader, folder: Path) -> Recording {
   var recorder = tasks.uncanceled(forever, () => Recorder.create(folder, compiled))
-  var splitter = Splitter.new(compiled), output = Output {}
+  var splitter = Splitter.new(compiled), outputs: List<Output> = [Output {}]
   var stops = List<Failure>()
   frame_size = frame.size_in_bytes(compiled.timing.slots)
-  pump(edit input, frame_size, edit splitter, edit output, edit recorder) catch e {
+  pump(edit input, frame_size, edit splitter, edit outputs, edit recorder) catch e {
     match e {
-      io.Error(error) => return unwritten(stream_problems(splitter), error)
-      WentBack(restart) => stops.push(went_back(restart))
+      io.Error(error) => return unwritten(stream_problems(splitter, folder), error)
+      WentBack(restart) => stops.push(:bad_stream("stopped {where_it_goes_back(restart)}"))
       Failure(failure) => stops.push(failure)
     }
   }
 
-  splitter.finish(edit output)
-  var problems = stream_problems(splitter) + stops
+  splitter.finish(edit outputs)
+  var problems = stream_problems(splitter, folder) + stops
   if stops.is_empty() and splitter.totals.confirmed == 0 { problems.push(nothing_used(splitter)) }
 
   tasks.uncanceled(forever, () => {
-    recorder.drain(edit output)
+    recorder.drain(edit outputs)
     recorder.flush()
     io.sync_tree(folder)
   }) catch e {
@@ -116,14 +116,14 @@ fn pump(
   edit input: io.Reader,
   frame_size: Int,
   edit splitter: Splitter,
-  edit output: Output,
+  edit outputs: List<Output>,
   edit recorder: Recorder,
 ) {
   while read_block(edit input) is some(block) {
     tasks.uncanceled(forever, () => {
       for piece in block.chunks(frame_size) {
-        splitter.push(piece, edit output)
-        recorder.drain(edit output)
+        splitter.push(piece, edit outputs)
+        recorder.drain(edit outputs)
       }
 
       recorder.flush()
@@ -153,8 +153,13 @@ fn summary(splitter: Splitter, recorder: Recorder) -> Text {
     """
 }
 
-fn stream_problems(splitter: Splitter) -> List<Failure> {
+fn stream_problems(splitter: Splitter, folder: Path) -> List<Failure> {
   var problems = List<Failure>()
+  for i, restart in splitter.restarts() {
+    place = recorder.part_folder(folder, i + 1)
+    problems.push(:bad_stream("{place.text()} begins {where_it_goes_back(restart)}"))
+  }
+
   if not splitter.undefined_maps.is_empty() {
     maps = splitter.undefined_maps.map(id => "map {id}").join(", ")
     problems.push(:bad_stream("the stream uses {maps}, which the slot map doesn't define"))
@@ -168,9 +173,9 @@ fn nothing_used(splitter: Splitter) -> Failure {
   :bad_stream("found no frame with the slot map's number of slots")
 }
 
-fn went_back(restart: WentBack) -> Failure {
+fn where_it_goes_back(restart: WentBack) -> Text {
   WentBack { from, to, bit } = restart
-  :bad_stream("stopped at byte {bit / 8}, where the frame counter goes back from {from} to {to}")
+  "at byte {bit / 8}, where the frame counter goes back from {from} to {to}"
 }
 
 fn plan_for(compiled: SlotMap, options: Simulate) -> Plan {

@@ -101,13 +101,53 @@ test "split writes each series and the gaps" with scenarios {
 
 fn complaint(result: CommandResult) -> CommandResult { CommandResult { ..result, stdout: "" } }
 
-test "a counter that starts again stops the run, and what came before is kept" with scenarios {
+test "a counter that starts again begins a part, and what came before is kept" with scenarios {
   with_tool(() => {
     expect complaint(split_stream(stream([4, 5, 6, 0, 1, 2, 3, 4, 5, 6, 7, 8])))
-      == failure(1, "stopped at byte 96, where the frame counter goes back from 6 to 0")
+      == failure(1, "out/part2 begins at byte 96, where the frame counter goes back from 6 to 0")
     expect read_file("out/series/strain.csv") == "time,value\n0.425000000,262149\n"
     expect read_file("out/gaps.csv")
       == "sensor,first,last,readings,reason\nstrain,0.625000000,0.625000000,1,missing_half\n"
+  })
+}
+
+// The summary's six numbers.
+fn counts(result: CommandResult) -> List<Int> {
+  result.stdout.words().filter_map(word => word.to_int())
+}
+
+test "each part has the files that it would have alone, and the summary adds them up"
+    with scenarios {
+  (first, second) = match each(0..3) {
+    0 => (stream([10, 11, 12]), stream(List.filled_by(1000, n => n)))
+    1 => (stream([0, 1, 2, 3]), stream([2, 3, 4, 5]))
+    else => (stream([0, 1, 5, 6], 9), stream([1, 2, 7, 8]))
+  }
+
+  with_tool(() => {
+    (a, b) = (counts(split_stream(first, "a")), counts(split_stream(second, "b")))
+    result = split_stream(first + second)
+    expect result.exit_code == 1 and counts(result) == List.filled_by(6, i => a[i] + b[i])
+    power_loss()
+    expect files_in("out") == files_in("a") and files_in("out/part2") == files_in("b")
+  })
+}
+
+test "the run stops where a 101st part would begin" with scenarios {
+  runs = each(100, 101, 102)
+  with_tool(() => {
+    result = split_stream(stream(List.filled_by(3 * runs, n => n % 3)))
+    var stderr = ""
+    for part in 2..=min(runs, 101) {
+      event = if part == 101 { "stopped" } else { "out/part{part} begins" }
+      stderr += "towersplit: {event} at byte {96 * (part - 1)}, "
+      stderr += "where the frame counter goes back from 2 to 0\n"
+    }
+
+    expect complaint(result) == CommandResult { exit_code: 1, stderr }
+    expect counts(result) == [300, 0, if runs > 100 { 2 } else { 0 }, 0, 700, 100]
+    expect files_in("out/part100") == files_in("out")
+    expect read_file("out/part101/gaps.csv") is none
   })
 }
 
@@ -140,10 +180,12 @@ type Mishap = no_mishap | closed_output | full_disk
 
 test "each of a run's problems is reported once, whatever others it has" with scenarios {
   is_undefined = each(false, true)
+  goes_back = each(false, true)
   mishap = each(Mishap.all)
   map: u8 = if is_undefined { 9 } else { 1 }
   with_tool(() => {
     live = scenarios.start_command("split small.map -o out")
+    if goes_back { live.type_bytes(stream([4, 5])) }
     live.type_bytes(stream([0, 1], map))
     expect live.wait_for_exit(1s) is none
     match mishap {
@@ -157,13 +199,17 @@ test "each of a run's problems is reported once, whatever others it has" with sc
     exit_code = live.wait_for_exit(10s)
 
     lines = live.stderr().lines().map(line => "{line}")
-    problems = [("map 9", is_undefined), ("the output is incomplete", mishap != :no_mishap)]
+    problems = [
+      ("map 9", is_undefined),
+      ("part2", goes_back),
+      ("the output is incomplete", mishap != :no_mishap),
+    ]
     expect lines.size == problems.count(problem => problem.1)
     for (words, is_present) in problems {
       expect lines.any(line => line.contains(words)) == is_present
     }
 
-    is_bad = is_undefined
+    is_bad = is_undefined or goes_back
     expect exit_code == match mishap {
       :no_mishap => if is_bad { 1 } else { 0 }
       :closed_output => if is_bad { 1 } else { 3 }
@@ -255,6 +301,20 @@ test "wherever the disk fills, every file is left with whole rows" with scenario
   })
 }
 
+test "a disk that fills in any part is reported, and leaves whole rows" with scenarios {
+  with_tool(() => {
+    expect split_stream(stream([1, 2, 1, 2]), "whole").exit_code == 1
+    whole = files_in("whole") + files_in("whole/part2")
+    for room in 0..whole.sum(text => text.size) by 7 {
+      main_host().edit_disk(disk => { disk.free_bytes = room })
+      expect run_command("split small.map in -o out{room}").exit_code == 3
+      for i, text in files_in("out{room}") + files_in("out{room}/part2") {
+        expect whole[i].starts_with(text) and (text.is_empty() or text.ends_with("\n"))
+      }
+    }
+  })
+}
+
 test "whatever fails, a run that exits with 0 has all of its output on the disk" with scenarios {
   with_tool(() => {
     expect split_stream(stream([0, 1, 2, 7, 8, 9]), "whole").exit_code == 0
@@ -283,6 +343,31 @@ test "a simulated stream can be split" with scenarios {
     expect run_command("simulate small.map --frames 4 -o in") == CommandResult {}
     expect run_command("split small.map in -o out").stdout.contains("samples:          10\n")
     expect read_file("out/gaps.csv") == "sensor,first,last,readings,reason\n"
+  })
+}
+
+const two_slot_map = """
+  rate 10
+  slots 2
+  sensor sway i16
+  sensor strain u32
+  map 1 turns 2
+    sway 0
+    strain 1@0+1@1
+  """
+
+fn split_simulated(options: Str) -> CommandResult {
+  write_file("two.map", two_slot_map)
+  expect run_command("simulate two.map {options} --out in") == CommandResult {}
+  run_command("split two.map in --out out")
+}
+
+test "each simulated run is a part" with scenarios {
+  with_tool(() => {
+    result = split_simulated("--frames 3 --runs 2")
+    expect counts(result) == [6, 0, 0, 0, 8, 2]
+    expect complaint(result)
+      == failure(1, "out/part2 begins at byte 84, where the frame counter goes back from 2 to 0")
   })
 }
 

@@ -8,7 +8,6 @@ import ./link { Heard, slots }
 import ./receiver { Layout, Place }
 import ./slot_map
 import ./splitter { Splitter, Totals }
-import ./tracker { WentBack }
 
 const frame_count = 60
 const map_count = 3
@@ -107,7 +106,7 @@ fn random_tower(edit rng: Rng) -> Tower {
   Tower { layouts, frames, maps }
 }
 
-data Outcome { reasons: List<Reason>, was_misled: Bool, has_stopped: Bool }
+data Outcome { reasons: List<Reason>, was_misled: Bool, has_gone_back: Bool }
 
 fn check_recording(seed: Int) -> Outcome {
   var rng = random.new(seed)
@@ -118,34 +117,33 @@ fn check_recording(seed: Int) -> Outcome {
 
 // The slot map has only the first `defined` of the tower's maps.
 fn check(tower: Tower, stream: [u8], heard: [Heard], defined: Int, chunk_size: Int) -> Outcome {
-  (used, expected_stop) = link.used_frames(heard)
+  (parts, restarts) = link.parts_of(heard)
   layouts = tower.layouts[..defined]
-  var splitter = Splitter.new(slot_map.compile(map_text(layouts))), output = Output {}
-  var stop: WentBack? = none
-  for chunk in stream.chunks(chunk_size) {
-    splitter.push(chunk, edit output) catch e {
-      stop = e
-      break
-    }
+  var splitter = Splitter.new(slot_map.compile(map_text(layouts)))
+  var outputs: List<Output> = [Output {}]
+  for chunk in stream.chunks(chunk_size) { splitter.push(chunk, edit outputs) }
+  splitter.finish(edit outputs)
+  expect splitter.restarts() == restarts and outputs.size == parts.size
+
+  var totals = Totals { intact: heard.size }
+  for part, used in parts {
+    output = outputs[part]
+    counters = used.map(one => Int(one.heard.frame.counter))
+    totals.confirmed += used.size
+    if counters.last() is some(last) { totals.missing += last + 1 - counters[0] - used.size }
+    expect_same(output, receiver.receive(used, layouts, sensor_count))
+
+    believed =
+      used.filter(one => one.heard.has_wrong_counter).map(one => Int(one.heard.frame.counter))
+    expect_samples_as_sent(output, counters, believed, tower, defined)
+    if believed.is_empty() { expect_gaps_as_sent(output, counters, tower, defined) }
   }
 
-  splitter.finish(edit output)
-  expect stop == expected_stop
-
-  counters = used.map(one => Int(one.heard.frame.counter))
-  missing = if counters.last() is some(last) { last + 1 - counters[0] - used.size } else { 0 }
-  intact = if stop is some(back) { heard.count(one => one.bit <= back.bit) + 1 } else { heard.size }
-  expect splitter.totals == Totals { intact, confirmed: used.size, missing }
-  expect_same(output, receiver.receive(used, layouts, sensor_count))
-
-  believed =
-    used.filter(one => one.heard.has_wrong_counter).map(one => Int(one.heard.frame.counter))
-  expect_samples_as_sent(output, counters, believed, tower, defined)
-  if believed.is_empty() { expect_gaps_as_sent(output, counters, tower, defined) }
+  expect splitter.totals == totals
   Outcome {
-    reasons: output.gaps.map(gap => gap.reason),
-    was_misled: not believed.is_empty(),
-    has_stopped: stop is not none,
+    reasons: outputs.flat_map(output => output.gaps.map(gap => gap.reason)),
+    was_misled: parts.any(used => used.any(one => one.heard.has_wrong_counter)),
+    has_gone_back: not restarts.is_empty(),
   }
 }
 
@@ -242,7 +240,24 @@ test "the recordings reach every outcome, and few of them mislead the splitter" 
   outcomes = List.filled_by(100, seed => check_recording(seed))
   for reason in Reason.all { expect outcomes.count(one => one.reasons.has(reason)) >= 30 }
   expect 5 <= outcomes.count(one => one.was_misled) <= 25
-  expect outcomes.any(one => one.has_stopped)
+  expect outcomes.any(one => one.has_gone_back)
+}
+
+test "wherever the counter goes back, each part is a recording of its own" (seed: Int) {
+  var rng = random.new(seed), frames = List<Frame>()
+  tower = random_tower(edit rng)
+  for _ in 0..5 {
+    start = rng.below(frame_count / 2)
+    frames.extend(tower.frames[start..][..rng.below(frame_count / 2)])
+  }
+
+  (stream, heard) = if each(false, true) {
+    link.damage(frames, edit rng)
+  } else {
+    link.deliver(frames)
+  }
+
+  _ = check(tower, stream, heard, map_count - rng.below(2), 1 + rng.below(1000))
 }
 
 test "a wrong counter is never believed if it's the only fault" (seed: Int) {
@@ -255,7 +270,7 @@ test "a wrong counter is never believed if it's the only fault" (seed: Int) {
 
     // No frame is marked as wrong, so `check` makes no allowance for one.
     (stream, heard) = link.deliver(frames)
-    expect not check(tower, stream, heard, map_count, 100).has_stopped
+    expect not check(tower, stream, heard, map_count, 100).has_gone_back
   }
 }
 

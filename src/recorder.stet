@@ -1,4 +1,5 @@
-// Writes the output folder: series/NAME.csv for each sensor, and gaps.csv.
+// Writes the output folder: series/NAME.csv for each sensor, and gaps.csv. Each part after the
+// first has the same files in a folder of its own.
 import io
 import ./channels { Output, Sample }
 import ./clock { Timing }
@@ -12,8 +13,10 @@ const max_open_series = 200
 const max_unwritten_gap_bytes = 1 << 16
 
 pub type Recorder {
+  folder: Path,
   timing: Timing,
   sensors: List<Sensor>,
+  part: Size = 0,         // The part that's being written, from 0.
   series: List<CsvFile>,  // By sensor.
   gaps: CsvFile,
   pub readonly sample_count: Size = 0,
@@ -22,18 +25,43 @@ pub type Recorder {
 
 // It never replaces a file.
 pub fn Recorder.create(folder: Path, slot_map: SlotMap) -> Recorder {
+  (gaps, series) = create_files(folder, slot_map.sensors)
+  Recorder { folder, timing: slot_map.timing, sensors: slot_map.sensors, series, gaps }
+}
+
+// Returns one part's gaps and series.
+fn create_files(folder: Path, sensors: [Sensor]) -> (CsvFile, List<CsvFile>) {
   io.make_folders("{folder}/series")
   gaps = CsvFile.create("{folder}/gaps.csv", rows.gaps_header, true)
-  series = List.filled_by(slot_map.sensors.size, id => {
-    name = slot_map.sensors[id].name
+  series = List.filled_by(sensors.size, id => {
+    name = sensors[id].name
     CsvFile.create("{folder}/series/{name}.csv", rows.series_header, id < max_open_series)
   })
 
-  Recorder { timing: slot_map.timing, sensors: slot_map.sensors, series, gaps }
+  (gaps, series)
 }
 
-// Turns the output into rows, and empties it.
-pub fn Recorder.drain(edit self, edit output: Output) {
+// Turns each part's output into rows, and empties it.
+pub fn Recorder.drain(edit self, edit outputs: [Output]) {
+  @drain_part(edit outputs[@part])
+  while @part + 1 < outputs.size {
+    @begin_part()
+    @drain_part(edit outputs[@part])
+  }
+}
+
+fn Recorder.begin_part(edit self) {
+  @flush()
+  @series.clear()  // This closes the files, so that two parts' series are never open at once.
+
+  @part += 1
+  (@gaps, @series) = create_files(part_folder(@folder, @part), @sensors)
+}
+
+// Where a part after the first is written.
+pub fn part_folder(folder: Path, part: Size) -> Path { "{folder}/part{part + 1}" }
+
+fn Recorder.drain_part(edit self, edit output: Output) {
   // Each series gets the rows of its own sensor's samples, in order, and no others.
   claim @has_added_rows(old self, old output.samples)
   claim if succeeds { output.samples.is_empty() and output.gaps.is_empty() }

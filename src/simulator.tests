@@ -7,14 +7,15 @@ fn tower() -> SlotMap { slot_map.compile(tower_text.utf8_lossy()) }
 
 fn received(faults: Faults, seed: Int) -> Output {
   changes: List<Change> = [Change { at: 100, to: 2 }, Change { at: 104, to: 1 }]
-  var splitter = Splitter.new(tower()), output = Output {}
+  var splitter = Splitter.new(tower()), outputs: List<Output> = [Output {}]
   transmit(
     tower(),
     Plan { frames: 200, changes, faults, seed },
-    bytes => splitter.push(bytes, edit output),
+    bytes => splitter.push(bytes, edit outputs),
   )
-  splitter.finish(edit output)
-  output
+  splitter.finish(edit outputs)
+  expect outputs.size == 1
+  outputs[0]
 }
 
 test "a clean stream has no gaps" {

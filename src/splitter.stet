@@ -5,13 +5,13 @@ import ./clock { Tick }
 import ./frame { Announcement, Frame, MapId }
 import ./framer { Framer }
 import ./slot_map { SlotMap }
-import ./tracker { Confirmed, Tracker }
+import ./tracker { Confirmed, Tracker, WentBack }
 
-// Counts of frames.
+// Counts of frames, over all the parts.
 pub data Totals {
   intact: Size = 0,
   confirmed: Size = 0,
-  missing: Size = 0,  // Between the first confirmed frame and the last.
+  missing: Size = 0,  // Between a part's first confirmed frame and its last.
 }
 
 // Where the last confirmed frame left off.
@@ -22,6 +22,7 @@ pub type Splitter {
   framer: Framer,
   tracker: Tracker,
   channels: Channels,
+  part: Size = 0,  // The part that's being split, from 0.
   progress: Progress? = none,
   mapping: Mapping = :not_begun,
   pub readonly totals: Totals = Totals {},
@@ -31,11 +32,11 @@ pub type Splitter {
   history: ProofOnly<List<Confirmed>> = proof_only([]),
 }
   claim @history.size == @totals.confirmed
-  // A half only waits under a known map, and it came from a confirmed frame of that map.
+  // A half only waits under a known map, and it came from a confirmed frame of that map and part.
   claim channels.are_halves_from(
     @channels.halves,
     [],
-    if @mapping is :known(map) { words_under(map, @history, @slot_map) } else { [] },
+    if @mapping is :known(map) { words_under(@part, map, @history, @slot_map) } else { [] },
   )
 
 type Mapping = not_begun | known(MapId) | unknown(since: Tick)
@@ -50,34 +51,60 @@ pub fn Splitter.new(take slot_map: SlotMap) -> Splitter {
   }
 }
 
-// Takes the stream's next bytes. If it fails, `output` still has all that came before the failure.
-pub fn Splitter.push(edit self, bytes: [u8], edit output: Output) {
-  // Every new sample has the time and the sensor that a confirmed counter and a slot give it.
-  claim @has_added_sound_samples(old output.samples, output.samples)
+// Takes the stream's next bytes. `outputs` has an item for each part so far, and gains one for each
+// that begins. If it fails, they still have all that came before the failure.
+pub fn Splitter.push(edit self, bytes: [u8], edit outputs: List<Output>) {
+  require outputs.size == @part + 1
+
+  // Every new sample has the time and the sensor that a confirmed counter and a slot give it, and
+  // is in the output of the one part that its words came from.
+  claim @has_added_to_own_parts(old outputs, outputs)
   claim identical(@slot_map, old @slot_map)
 
   @framer.push(bytes)
   while @framer.next_arrival() is some(arrival) {
-    invariant @has_added_sound_samples(old output.samples, output.samples)
+    invariant @has_added_to_own_parts(old outputs, outputs)
 
     @totals.intact += 1
-    for confirmed in @tracker.admit(arrival) { @split(confirmed, edit output) }
+    for confirmed in @tracker.admit(arrival) {
+      if confirmed.part != @part {
+        @finish(edit outputs)
+        @part = confirmed.part
+        outputs.push(Output {})
+      }
+
+      @split(confirmed, edit outputs[@part])
+    }
   }
 }
 
-pub fn Splitter.finish(edit self, edit output: Output) {
+// Ends the part that's being split.
+pub fn Splitter.finish(edit self, edit outputs: [Output]) {
   // A frame that's still unconfirmed gives no samples.
-  claim output.samples == old output.samples
+  claim every part, output in outputs { output.samples == (old outputs)[part].samples }
 
-  if @progress is some(progress) { @end_mapping(@start_of(progress.next_counter), edit output) }
+  // Nothing is left to carry over to another part.
+  claim @progress is none and @mapping is :not_begun
+  claim every half in @channels.halves { half is none }
+
+  if @progress.take() is some(progress) {
+    @end_mapping(@start_of(progress.next_counter), edit outputs[@part])
+  }
+
+  @channels = Channels.new(@slot_map.sensors.size)
+  @mapping = :not_begun
 }
 
 // How much of the stream so far wasn't in any intact frame.
 pub fn Splitter.stray_bytes(self) -> Int { @framer.stray_bits() / 8 }
 
+pub fn Splitter.restarts(self) -> [WentBack] { @tracker.restarts }
+
 fn Splitter.split(edit self, confirmed: Confirmed, edit output: Output) {
+  proved require confirmed.part == @part
+
   claim @history == old @history + [confirmed] and identical(@slot_map, old @slot_map)
-  claim @has_added_sound_samples(old output.samples, output.samples)
+  claim @has_added_sound_samples(@part, old output.samples, output.samples)
 
   // No whole word of a confirmed frame is left out.
   claim every word in words_of(confirmed.frame, @slot_map) {
@@ -103,9 +130,9 @@ fn Splitter.split(edit self, confirmed: Confirmed, edit output: Output) {
     @channels.backdate(if has_changed { @start_of(announcement.at) } else { 0 })
   }
 
-  spec earlier = words_under(map, @history, @slot_map)
+  spec earlier = words_under(@part, map, @history, @slot_map)
   spec heard = words_of(confirmed.frame, @slot_map)
-  prove words_under(map, @history + [confirmed], @slot_map) == earlier + heard
+  prove words_under(@part, map, @history + [confirmed], @slot_map) == earlier + heard
   if @slot_map.tables.get(map) is some(table) {
     spec waiting = @channels.halves
     proof row_is_that_of_turn(counter, table.actions.size, @slot_map.timing.slots)
@@ -243,19 +270,38 @@ spec fn words_of(frame: Frame, slot_map: SlotMap) -> [Word] {
   })
 }
 
-spec fn words_under(map: MapId, history: [Confirmed], slot_map: SlotMap) -> [Word] {
-  history.flat_map(one => if map_of(one.frame) == map { words_of(one.frame, slot_map) } else { [] })
+spec fn words_under(part: Int, map: MapId, history: [Confirmed], slot_map: SlotMap) -> [Word] {
+  history.flat_map(one => if one.part == part and map_of(one.frame) == map {
+    words_of(one.frame, slot_map)
+  } else {
+    []
+  })
 }
 
-// A sample is sound if it's made of words from confirmed frames, all of one map.
-spec fn Splitter.is_sound(self, sample: Sample) -> Bool {
+// A sample is sound if it's made of words from this part's confirmed frames, all of one map.
+spec fn Splitter.is_sound(self, part: Int, sample: Sample) -> Bool {
   any map: MapId {
-    channels.is_made_of(sample, [], words_under(map, @history, @slot_map))
+    channels.is_made_of(sample, [], words_under(part, map, @history, @slot_map))
   }
 }
 
-spec fn Splitter.has_added_sound_samples(self, before: [Sample], after: [Sample]) -> Bool {
-  before.is_prefix_of(after) and every sample in after[before.size..] { @is_sound(sample) }
+spec fn Splitter.has_added_sound_samples(
+  self,
+  part: Int,
+  before: [Sample],
+  after: [Sample],
+) -> Bool {
+  before.is_prefix_of(after) and every sample in after[before.size..] { @is_sound(part, sample) }
+}
+
+spec fn Splitter.has_added_to_own_parts(self, before: [Output], after: [Output]) -> Bool {
+  before.size <= after.size and every part, output in after {
+    @has_added_sound_samples(part, samples_of(before, part), output.samples)
+  }
+}
+
+spec fn samples_of(outputs: [Output], part: Int) -> [Sample] {
+  if outputs.get(part) is some(output) { output.samples } else { [] }
 }
 
 spec fn Splitter.has_same_frames(self, other: Splitter) -> Bool {

@@ -30,16 +30,22 @@ fn frames(announcement: Announcement, counters: [Int]) -> List<u8> {
   counters.flat_map(counter => Frame { counter, announcement, words: [0] }.encode())
 }
 
+fn parts_of(stream: [u8]) -> List<Output> {
+  var splitter = Splitter.new(slot_map.compile(maps)), outputs: List<Output> = [Output {}]
+  splitter.push(stream, edit outputs)
+  splitter.finish(edit outputs)
+  outputs
+}
+
 fn output_of(stream: [u8]) -> Output {
-  var splitter = Splitter.new(slot_map.compile(maps)), output = Output {}
-  splitter.push(stream, edit output)
-  splitter.finish(edit output)
+  [output] = parts_of(stream) else panic("this stream has one part")
   output
 }
 
+fn outcome(stream: [u8]) -> List<Text> { describe(output_of(stream)) }
+
 // Returns the samples, as sensor@tick, and then each gap.
-fn outcome(stream: [u8]) -> List<Text> {
-  output = output_of(stream)
+fn describe(output: Output) -> List<Text> {
   names = slot_map.compile(maps).sensors.map(sensor => sensor.name)
   var lines: List<Text> = [output.samples.map(one => "{names[one.sensor]}@{one.tick}").join(" ")]
   for gap in output.gaps {
@@ -151,11 +157,20 @@ test "two counters that are wrong by the same amount are believed" {
     == ["a@0 b@1 b@3 a@4 b@5", "a 2-2 lost_frames"]
 
   // They're two too high, so the counter then seems to go back.
-  expect outcome(frames(change(0, 5, 5, 0), [0, 1, 4, 5, 4, 5])) fails tracker.WentBack {
-    from: 5,
-    to: 4,
-    ..,
-  }
+  expect parts_of(frames(change(0, 5, 5, 0), [0, 1, 4, 5, 4, 5])).map(describe)
+    == [["a@0 b@1 a@4 b@5", "a 2-2 lost_frames", "b 3-3 lost_frames"], ["a@4 b@5"]]
+}
+
+test "halves aren't joined across two parts, even if their times fit" {
+  expect parts_of(frames(change(0, 6, 6, 0), [1, 2, 3, 4, 3, 4, 5, 6])).map(describe)
+    == [["", "wide 1-1 missing_half"], ["", "wide 1-1 missing_half"]]
+}
+
+test "a stretch under an undefined map ends with its part" {
+  expect parts_of(frames(change(0, 9, 9, 0), [5, 6, 0, 1])).map(describe) == [
+    ["", "a 5-6 unknown_map", "b 5-6 unknown_map", "wide 5-6 unknown_map"],
+    ["", "a 0-1 unknown_map", "b 0-1 unknown_map", "wide 0-1 unknown_map"],
+  ]
 }
 
 test "the counter can jump to its very last value" {
@@ -168,17 +183,23 @@ type Small = u8 where it < 8
 data Header { step: Small, serial: Small, at: u8, from: Small, to: Small }
 
 // A broken transmitter can put anything under a good checksum.
-test "whatever the headers say, no sensor's rows overlap or go back in time" (
+test "whatever the headers say, no sensor's rows overlap or go back in time within a part" (
   headers: List<Header>,
 ) {
-  var splitter = Splitter.new(slot_map.compile(maps)), output = Output {}, counter = 0
+  var splitter = Splitter.new(slot_map.compile(maps))
+  var outputs: List<Output> = [Output {}]
+  var counter = 0
   for header in headers {
     counter += header.step
     announcement = change(header.serial, header.from, header.to, header.at)
-    splitter.push(frames(announcement, [counter, counter + 1]), edit output) catch _ { break }
+    splitter.push(frames(announcement, [counter, counter + 1]), edit outputs) catch _ { break }
   }
 
-  splitter.finish(edit output)
+  splitter.finish(edit outputs)
+  for output in outputs { expect_in_order(output) }
+}
+
+fn expect_in_order(output: Output) {
   for sensor in 0..3 {
     samples = output.samples.filter(one => one.sensor == sensor).map(one => (one.tick, one.tick))
     gaps = output.gaps.filter(gap => gap.sensor == sensor).map(gap => (gap.first, gap.last))

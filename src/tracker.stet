@@ -3,9 +3,14 @@
 // A checksum only shows that a frame arrived as it was sent, and a transmitter's counter can
 // glitch. But the stream has a fixed cycle, so the distance between two frames says how far apart
 // their counters should be. A counter is confirmed when another frame agrees with it in that way.
+//
+// Two frames that agree on counters that have gone by come from a restart or a replay. The stream
+// can't tell which, so they begin a new part, which is a recording of its own.
 import ./clock { Counter, SlotCount }
 import ./frame { Frame }
 import ./framer { Arrival }
+
+const max_parts = 100
 
 // A counter, and the bit of the stream at which its frame began.
 type Sighting { counter: Counter, bit: Size }
@@ -13,11 +18,12 @@ type Sighting { counter: Counter, bit: Size }
 // Only this module can make one, and the splitter takes nothing else.
 pub type Confirmed {
   pub readonly frame: Frame,
+  pub readonly part: Size,  // From 0.
   // Whether an intact frame was discarded, for its counter, since the last confirmed one.
   pub readonly follows_doubt: Bool,
 }
 
-// The counter has started again, so there's no telling when the frames from `bit` on were sent.
+// The frame that begins at `bit` has the counter `to`, and the last confirmed one had `from`.
 pub data WentBack { from: Counter, to: Counter, bit: Size }
 
 pub type Tracker {
@@ -25,7 +31,9 @@ pub type Tracker {
   latest: Sighting? = none,  // The last frame that was confirmed.
   waiting: Arrival? = none,  // A frame that didn't agree with it. This is the only one that's held.
   has_discarded: Bool = false,
+  pub readonly restarts: List<WentBack> = [],  // Where each part after the first began.
 }
+  claim @restarts.size + 1 <= 100
 
 pub fn Tracker.new(slots: SlotCount) -> Tracker { Tracker { slots } }
 
@@ -38,15 +46,20 @@ pub fn Tracker.admit(edit self, take arrival: Arrival) -> List<Confirmed> {
   spec follows_waiting =
     before.waiting is some(other) and is_in_step(sighting_of(other), sighting_of(new), before.slots)
   spec confirms_waiting = follows_waiting and not follows_latest
+  spec goes_back = confirms_waiting and not before.is_new(new.frame.counter)
 
   // This frame is let through exactly when another vouches for its counter.
   claim if succeeds { (result.size > 0) == (follows_latest or follows_waiting) }
   claim if succeeds and result.last() is some(last) { last.frame == new.frame }
 
-  // The waiting frame is let through exactly when this one vouches for it alone, unless it's old.
+  // The waiting frame is let through exactly when this one vouches for it alone, unless it's a
+  // lone repeat.
   claim if succeeds {
     (result.size > 1)
-      == (confirms_waiting and before.waiting is some(held) and before.is_new(held.frame.counter))
+      == (goes_back
+        or (confirms_waiting
+          and before.waiting is some(held)
+          and before.is_new(held.frame.counter)))
   }
 
   claim if succeeds and result.size > 1 {
@@ -66,8 +79,8 @@ pub fn Tracker.admit(edit self, take arrival: Arrival) -> List<Confirmed> {
 
   claim if succeeds { @has_discarded == (result.size == 0 and has_doubt) }
 
-  // No frame is used twice or out of order.
-  claim if succeeds and before.latest is some(other) {
+  // Within a part, no frame is used twice or out of order.
+  claim if succeeds and @restarts.size == before.restarts.size and before.latest is some(other) {
     every one in result { one.frame.counter > other.counter }
   }
 
@@ -75,8 +88,20 @@ pub fn Tracker.admit(edit self, take arrival: Arrival) -> List<Confirmed> {
   claim @latest == if succeeds and result.size > 0 { some(sighting_of(new)) } else { before.latest }
   claim @slots == before.slots
 
-  // It fails exactly when two frames agree on a counter that has already gone by.
-  claim fails == (confirms_waiting and not before.is_new(new.frame.counter))
+  // A part begins exactly when two frames agree on a counter that has gone by, and it has them
+  // both.
+  claim if not goes_back { @restarts == before.restarts }
+  claim if succeeds and goes_back and before.latest is some(last) and before.waiting is some(held) {
+    @restarts
+      == before.restarts + [WentBack { from: last.counter, to: held.frame.counter, bit: held.bit }]
+  }
+
+  claim if succeeds {
+    every one in result { one.part == @restarts.size }
+  }
+
+  // It fails exactly where a 101st part would begin.
+  claim fails == (goes_back and before.restarts.size + 1 == 100)
   claim if fails { self == before }
 
   seen = sighting_of(arrival)
@@ -85,7 +110,11 @@ pub fn Tracker.admit(edit self, take arrival: Arrival) -> List<Confirmed> {
     @discard_waiting()
   } else if @waiting is some(waiting) and agree(sighting_of(waiting), seen, @slots) {
     if @latest is some(latest) and seen.counter <= latest.counter {
-      fail WentBack { from: latest.counter, to: waiting.frame.counter, bit: waiting.bit }
+      restart = WentBack { from: latest.counter, to: waiting.frame.counter, bit: waiting.bit }
+      if @restarts.size + 1 == max_parts { fail restart }
+
+      @restarts.push(restart)
+      @latest = none
     }
 
     // A frame that was sent twice can confirm the next, but isn't used again.
@@ -108,7 +137,11 @@ fn Tracker.discard_waiting(edit self) {
 
 fn Tracker.confirm(edit self, take arrival: Arrival) -> Confirmed {
   @latest = sighting_of(arrival)
-  Confirmed { frame: arrival.frame, follows_doubt: replace(edit @has_discarded, false) }
+  Confirmed {
+    frame: arrival.frame,
+    part: @restarts.size,
+    follows_doubt: replace(edit @has_discarded, false),
+  }
 }
 
 fn sighting_of(arrival: Arrival) -> Sighting {

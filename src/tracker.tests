@@ -2,13 +2,17 @@ import ./frame { Announcement }
 
 const frame_bits = 8 * frame.size_in_bytes(1)
 
-// Takes each frame's counter and first bit. Returns what each confirms, with a ? after any doubt.
+// Takes each frame's counter and first bit. Returns what each confirms, with a ? after any doubt,
+// and a ' for each part before its own.
 fn verdicts_at(sightings: [(Int, Int)]) -> Text {
   announcement = Announcement { serial: 0, at: 0, from: 1, to: 1 }
   var tracker = Tracker.new(1), answers = List<Text>()
   for (counter, bit) in sightings {
     confirmed = tracker.admit(Arrival { frame: Frame { counter, announcement, words: [0] }, bit })
-    names = confirmed.map(one => "{one.frame.counter}{if one.follows_doubt { "?" } else { "" }}")
+    names = confirmed.map(one => {
+      "{one.frame.counter}{"'".repeat(one.part)}{if one.follows_doubt { "?" } else { "" }}"
+    })
+
     answers.push(if names.is_empty() { "-" } else { names.join("+") })
   }
 
@@ -45,6 +49,13 @@ test "a frame is discarded if those on either side agree, and only the later agr
 
 test "a frame that's sent twice is used once" { expect verdicts([1, 2, 2, 3]) == "- 1+2 - 3" }
 
-test "a counter that starts again is reported" {
-  expect verdicts([7, 8, 0, 1]) fails WentBack { from: 8, to: 0, bit: 416 }
+test "a restart or a replay begins a part, with the first of the two frames that agree" {
+  expect verdicts([7, 8, 0, 1, 2, 0, 1]) == "- 7+8 - 0'+1' 2' - 0''+1''"
+  expect verdicts([0, 1, 2, 3, 2, 3, 4, 5]) == "- 0+1 2 3 - 2'+3' 4' 5'"
+}
+
+test "there's no 101st part" {
+  hundred = List.filled_by(200, i => 7 + i % 2)
+  expect verdicts(hundred) succeeds
+  expect verdicts(hundred + [0, 1]) fails WentBack { from: 8, to: 0, bit: 41_600 }
 }

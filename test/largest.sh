@@ -32,3 +32,19 @@ grep -qx 'samples: *327680' summary
 grep -qx 's65535,0.000639998,0.000639998,1,lost_frames' cut/gaps.csv
 [ "$(cut -d, -f1 cut/series/s65535.csv | tr '\n' ' ')" = \
   "time 0.000127998 0.000383998 0.000895998 0.001151998 0.001407998 " ]
+
+# The most parts, each with more series than are kept open. A part's files are closed when it ends.
+awk 'BEGIN {
+  print "rate 1\nslots 201"
+  for (s = 0; s < 201; s++) print "sensor s" s " u16"
+  print "map 0"
+  for (s = 0; s < 201; s++) print "s" s, s
+}' > wide.map
+
+code=0
+"$PROGRAM" simulate wide.map --frames 2 --runs 100 |
+  "$PROGRAM" split wide.map --out parts > summary 2> problems || code=$?
+[ "$code" -eq 1 ]
+[ "$(wc -l < problems)" -eq 99 ]
+grep -qx 'samples: *40200' summary
+cmp parts/series/s200.csv parts/part100/series/s200.csv
