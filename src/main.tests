@@ -176,6 +176,14 @@ test "a counter that goes back doesn't hide an undefined map" with scenarios {
   })
 }
 
+test "two good frames and 999 unconfirmed ones aren't a success" with scenarios {
+  tail = each(stream(List.filled(999, 0)), List.filled(999 * 32, u8(0x55)))
+  with_tool(() => {
+    expect complaint(split_stream(stream([0, 1]) + tail))
+      == failure(1, "an unconfirmed stretch begins at byte 64, and is 31968 bytes long")
+  })
+}
+
 type Mishap = no_mishap | closed_output | full_disk
 
 test "each of a run's problems is reported once, whatever others it has" with scenarios {
@@ -368,6 +376,20 @@ test "each simulated run is a part" with scenarios {
     expect counts(result) == [6, 0, 0, 0, 8, 2]
     expect complaint(result)
       == failure(1, "out/part2 begins at byte 84, where the frame counter goes back from 2 to 0")
+  })
+}
+
+test "a simulated stream that ends in 100 glitches fails, and one with 99 doesn't" with scenarios {
+  glitches = each(99, 100)
+  with_tool(() => {
+    result = split_simulated("--frames {65 + glitches} --glitch 0.97 --seed 16")
+    expect counts(result) == [4, 48, 61 + glitches, 0, 4, 8]
+    expect complaint(result)
+      == if glitches == 99 {
+        CommandResult {}
+      } else {
+        failure(1, "an unconfirmed stretch begins at byte 1820, and is 2800 bytes long")
+      }
   })
 }
 
