@@ -1,6 +1,7 @@
 // These tests run the real main on a simulated machine.
 import unix
 import server/scenarios { CommandResult, main_host, power_loss, read_file, run_command, write_file }
+import ./bit_writer { BitWriter }
 import ./frame { Announcement, Frame }
 
 const small_map = """
@@ -184,15 +185,69 @@ test "two good frames and 999 unconfirmed ones aren't a success" with scenarios 
   })
 }
 
+const frame_bits = 256
+
+fn noise(frames: Int) -> List<u8> { List.filled(frames * frame_bits / 8, u8(0x55)) }
+
+test "a stretch outside every part is reported just if it has 100 frames' bits" with scenarios {
+  filler = each(stream(List.filled(101, 9999)), noise(101))
+  var link = BitWriter.new(), bit = 0, expected = List<Text>()
+  for next_part in [stream([4, 5]), stream([0, 1]), stream([])] {
+    var bits = each(0, 100 * frame_bits - 8, 100 * frame_bits - 1, 100 * frame_bits)
+    if next_part.is_empty() { bits = (bit + bits).round_up(8) - bit }  // A file ends with a byte.
+    if bits >= 100 * frame_bits {
+      place = "begins at byte {bit / 8}, and is {bits / 8} bytes long"
+      expected.push("towersplit: an unconfirmed stretch {place}")
+    }
+
+    link.put_bits(filler, bits)
+    link.put_bytes(next_part)
+    bit += bits + 8 * next_part.size
+  }
+
+  bytes = link.finish()
+  with_tool(() => {
+    result = split_stream(bytes)
+    expect result.stderr.lines().filter(line => line.contains("unconfirmed")).join("\n")
+      == expected.join("\n")
+
+    _ = split_stream(stream([4, 5, 0, 1]), "clean")
+    for part in ["", "/part2"] { expect files_in("out{part}") == files_in("clean{part}") }
+  })
+}
+
+test "a long stretch isn't reported inside a part, or if nothing is confirmed" with scenarios {
+  with_tool(() => {
+    expect complaint(split_stream(stream([0, 1]) + noise(200) + stream([7, 8]), "a"))
+      == CommandResult {}
+    expect complaint(split_stream(noise(200), "b"))
+      == failure(1, "found no frame with the slot map's number of slots")
+    expect complaint(split_stream(stream(List.filled(200, 0)), "c"))
+      == failure(1, "the frame counter was never confirmed")
+  })
+}
+
+test "the stretch after the 100th part ends where the run stops" with scenarios {
+  frames = each(99, 100)
+  with_tool(() => {
+    hundred = stream(List.filled_by(200, n => n % 2))
+    stderr = split_stream(hundred + noise(frames) + stream([0, 1]) + noise(200)).stderr
+    expect stderr.count("unconfirmed") == frames - 99 and stderr.contains("stopped at")
+    expect stderr.contains("at byte 6400, and is 3200 bytes long") == (frames == 100)
+  })
+}
+
 type Mishap = no_mishap | closed_output | full_disk
 
 test "each of a run's problems is reported once, whatever others it has" with scenarios {
   is_undefined = each(false, true)
   goes_back = each(false, true)
+  is_noisy = each(false, true)
   mishap = each(Mishap.all)
   map: u8 = if is_undefined { 9 } else { 1 }
   with_tool(() => {
     live = scenarios.start_command("split small.map -o out")
+    if is_noisy { live.type_bytes(noise(100)) }
     if goes_back { live.type_bytes(stream([4, 5])) }
     live.type_bytes(stream([0, 1], map))
     expect live.wait_for_exit(1s) is none
@@ -210,6 +265,7 @@ test "each of a run's problems is reported once, whatever others it has" with sc
     problems = [
       ("map 9", is_undefined),
       ("part2", goes_back),
+      ("unconfirmed", is_noisy),
       ("the output is incomplete", mishap != :no_mishap),
     ]
     expect lines.size == problems.count(problem => problem.1)
@@ -217,7 +273,7 @@ test "each of a run's problems is reported once, whatever others it has" with sc
       expect lines.any(line => line.contains(words)) == is_present
     }
 
-    is_bad = is_undefined or goes_back
+    is_bad = is_undefined or goes_back or is_noisy
     expect exit_code == match mishap {
       :no_mishap => if is_bad { 1 } else { 0 }
       :closed_output => if is_bad { 1 } else { 3 }
