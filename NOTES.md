@@ -32,6 +32,8 @@ hold within it.
   would have begun it count as discarded.
 - Damage before the first confirmed frame, after the last or between two parts has no known time. It's
   counted in the summary, and isn't in the list of gaps.
+- Such a stretch gives exit code 1 if it has the bits of 100 frames or more. Its first byte and its
+  length are both rounded down. The last one ends where the run does, even at a signal or a 101st part.
 - A run reports each of its problems when it ends. A failed write of the files decides the exit code,
   then a failed read, then a problem in the stream, and last a summary that can't be printed.
 - `simulate --runs` starts only the transmitter again. The link goes on, so each run has faults of its

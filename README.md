@@ -42,9 +42,14 @@ and 2 to 5 in part 2. One repeated frame is just discarded.
   over. The summary counts the whole run, and no frame counts as missing between two parts.
 - There are at most 100 parts. Where a 101st would begin, the run stops and keeps what came before.
 
+A stretch before the first confirmed frame, after the last or between two parts has no known time, so
+it isn't in the gaps. If it has as many bits as 100 frames or more, a line on standard error calls it
+unconfirmed, and gives the byte where it begins and its length in bytes.
+
 It exits with 0 if the stream was split, with or without gaps. 1 means that no frame was confirmed, a
-map was undefined or the counter went back. 2 is a bad argument, slot map or input file, and 3 is a
-failed write. A run with several problems reports each on a line of standard error.
+map was undefined, the counter went back or there was such a long stretch. 2 is a bad argument, slot
+map or input file, and 3 is a failed write. A run with several problems reports each on a line of
+standard error.
 
 Ctrl-C, SIGTERM and SIGHUP end the recording at the last byte that was read. `split` completes the
 files and prints the summary, and then ends by that signal. SIGKILL or a power cut may leave a file's

@@ -76,19 +76,23 @@ type Recording { summary: Text?, problems: List<Failure> }
 fn record(compiled: SlotMap, edit input: io.Reader, folder: Path) -> Recording {
   var recorder = tasks.uncanceled(forever, () => Recorder.create(folder, compiled))
   var splitter = Splitter.new(compiled), outputs: List<Output> = [Output {}]
-  var stops = List<Failure>()
+  var stop: WentBack? = none, failed_read: Failure? = none
   frame_size = frame.size_in_bytes(compiled.timing.slots)
   pump(edit input, frame_size, edit splitter, edit outputs, edit recorder) catch e {
     match e {
-      io.Error(error) => return unwritten(stream_problems(splitter, folder), error)
-      WentBack(restart) => stops.push(:bad_stream("stopped {where_it_goes_back(restart)}"))
-      Failure(failure) => stops.push(failure)
+      io.Error(error) => return unwritten(stream_problems(splitter, none, folder), error)
+      WentBack(restart) => stop = restart
+      Failure(failure) => failed_read = failure
     }
   }
 
   splitter.finish(edit outputs)
-  var problems = stream_problems(splitter, folder) + stops
-  if stops.is_empty() and splitter.totals.confirmed == 0 { problems.push(nothing_used(splitter)) }
+  var problems = stream_problems(splitter, stop, folder)
+  if failed_read is some(failure) {
+    problems.push(failure)
+  } else if splitter.totals.confirmed == 0 {
+    problems.push(nothing_used(splitter))
+  }
 
   tasks.uncanceled(forever, () => {
     recorder.drain(edit outputs)
@@ -153,16 +157,26 @@ fn summary(splitter: Splitter, recorder: Recorder) -> Text {
     """
 }
 
-fn stream_problems(splitter: Splitter, folder: Path) -> List<Failure> {
+fn stream_problems(splitter: Splitter, stop: WentBack?, folder: Path) -> List<Failure> {
   var problems = List<Failure>()
   for i, restart in splitter.restarts() {
     place = recorder.part_folder(folder, i + 1)
     problems.push(:bad_stream("{place.text()} begins {where_it_goes_back(restart)}"))
   }
 
+  for stretch in splitter.long_stretches(stop) {
+    (start, size) = (stretch.from / 8, (stretch.to - stretch.from) / 8)
+    message = "an unconfirmed stretch begins at byte {start}, and is {size} bytes long"
+    problems.push(:bad_stream(message))
+  }
+
   if not splitter.undefined_maps.is_empty() {
     maps = splitter.undefined_maps.map(id => "map {id}").join(", ")
     problems.push(:bad_stream("the stream uses {maps}, which the slot map doesn't define"))
+  }
+
+  if stop is some(restart) {
+    problems.push(:bad_stream("stopped {where_it_goes_back(restart)}"))
   }
 
   problems

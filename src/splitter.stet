@@ -5,7 +5,7 @@ import ./clock { Tick }
 import ./frame { Announcement, Frame, MapId }
 import ./framer { Framer }
 import ./slot_map { SlotMap }
-import ./tracker { Confirmed, Tracker, WentBack }
+import ./tracker { Confirmed, Stretch, Tracker, WentBack }
 
 // Counts of frames, over all the parts.
 pub data Totals {
@@ -99,6 +99,12 @@ pub fn Splitter.finish(edit self, edit outputs: [Output]) {
 pub fn Splitter.stray_bytes(self) -> Int { @framer.stray_bits() / 8 }
 
 pub fn Splitter.restarts(self) -> [WentBack] { @tracker.restarts }
+
+// The recording ends at `stop`, if `push` failed with that, and otherwise with the last byte so
+// far.
+pub fn Splitter.long_stretches(self, stop: WentBack?) -> List<Stretch> {
+  @tracker.long_stretches(stop?.bit else @framer.bits_pushed())
+}
 
 fn Splitter.split(edit self, confirmed: Confirmed, edit output: Output) {
   proved require confirmed.part == @part

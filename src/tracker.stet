@@ -11,6 +11,7 @@ import ./frame { Frame }
 import ./framer { Arrival }
 
 const max_parts = 100
+const long_stretch_frames = 100
 
 // A counter, and the bit of the stream at which its frame began.
 type Sighting { counter: Counter, bit: Size }
@@ -26,12 +27,17 @@ pub type Confirmed {
 // The frame that begins at `bit` has the counter `to`, and the last confirmed one had `from`.
 pub data WentBack { from: Counter, to: Counter, bit: Size }
 
+// The bits `from..to` of the stream, which are outside every part and so have no known time. `to`
+// can be a little before `from`, since a frame can begin inside the checksum of the one before.
+pub data Stretch { from: Int, to: Int }
+
 pub type Tracker {
   slots: SlotCount,
   latest: Sighting? = none,  // The last frame that was confirmed.
   waiting: Arrival? = none,  // A frame that didn't agree with it. This is the only one that's held.
   has_discarded: Bool = false,
   pub readonly restarts: List<WentBack> = [],  // Where each part after the first began.
+  stretches: List<Stretch> = [],               // The one before each part.
 }
   claim @restarts.size + 1 <= 100
 
@@ -100,6 +106,15 @@ pub fn Tracker.admit(edit self, take arrival: Arrival) -> List<Confirmed> {
     every one in result { one.part == @restarts.size }
   }
 
+  // A part's first frame ends a stretch, which began with the stream or where the last part ended.
+  claim if succeeds {
+    if (goes_back or (before.latest is none and result.size > 0)) and before.waiting is some(held) {
+      @stretches == before.stretches + [before.stretch_to(held.bit)]
+    } else {
+      @stretches == before.stretches
+    }
+  }
+
   // It fails exactly where a 101st part would begin.
   claim fails == (goes_back and before.restarts.size + 1 == 100)
   claim if fails { self == before }
@@ -114,7 +129,10 @@ pub fn Tracker.admit(edit self, take arrival: Arrival) -> List<Confirmed> {
       if @restarts.size + 1 == max_parts { fail restart }
 
       @restarts.push(restart)
+      @stretches.push(@stretch_to(waiting.bit))
       @latest = none
+    } else if @latest is none {
+      @stretches.push(@stretch_to(waiting.bit))
     }
 
     // A frame that was sent twice can confirm the next, but isn't used again.
@@ -129,6 +147,29 @@ pub fn Tracker.admit(edit self, take arrival: Arrival) -> List<Confirmed> {
 
   confirmed.push(@confirm(arrival))
   confirmed
+}
+
+// The stretches to report, in order, if the recording ends at the bit `end`.
+pub fn Tracker.long_stretches(self, end: Size) -> List<Stretch> {
+  claim every stretch: Stretch {
+    result.has(stretch)
+      == (@latest is not none
+        and (@stretches.has(stretch) or stretch == @stretch_to(end))
+        and stretch.to - stretch.from >= 100 * (192 + 16 * @slots))
+  }
+
+  if @latest is none { return [] }
+
+  limit = long_stretch_frames * 8 * frame.size_in_bytes(@slots)
+  (@stretches + [@stretch_to(end)]).filter(stretch => stretch.to - stretch.from >= limit)
+}
+
+fn Tracker.stretch_to(self, bit: Size) -> Stretch {
+  claim result.to == bit
+  claim result.from == if @latest is some(last) { last.bit + 192 + 16 * @slots } else { 0 }
+
+  latest = @latest else return Stretch { from: 0, to: bit }
+  Stretch { from: latest.bit + 8 * frame.size_in_bytes(@slots), to: bit }
 }
 
 fn Tracker.discard_waiting(edit self) {
