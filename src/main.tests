@@ -324,6 +324,13 @@ test "an earlier run's output is left alone" with scenarios {
   })
 }
 
+test "a folder given as the stream is refused, and the corrected command works" with scenarios {
+  with_tool(() => {
+    expect run_command("split small.map . --out out") == failure(2, "\".\": it's a folder")
+    expect split_stream(stream([0, 1])).exit_code == 0
+  })
+}
+
 test "a missing stream and a full disk are reported" with scenarios {
   with_tool(() => {
     expect run_command("split small.map x -o out") == failure(2, "\"x\": no such file or folder")
