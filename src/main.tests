@@ -331,6 +331,13 @@ test "a folder given as the stream is refused, and the corrected command works" 
   })
 }
 
+test "output that can't be made is reported before a live stream's first byte" with scenarios {
+  with_tool(() => {
+    main_host().edit_disk(disk => { disk.free_bytes = 0 })
+    expect scenarios.start_command("split small.map -o out").wait_for_exit(1s) == 3
+  })
+}
+
 test "a missing stream and a full disk are reported" with scenarios {
   with_tool(() => {
     expect run_command("split small.map x -o out") == failure(2, "\"x\": no such file or folder")

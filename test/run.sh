@@ -35,6 +35,23 @@ code=0
 "$PROGRAM" split "$map" bad.bin --out unsaid >&- 2> unsaid.txt || code=$?
 [ "$code" -eq 3 ] || fail "a lost summary gave the exit code $code"
 
+# A stream that can't be read at all is refused, with no summary and no output folder.
+refused() {
+  code=0
+  "$PROGRAM" split "$map" "$2" --out unread > unread.txt 2> unread.log || code=$?
+  [ "$code" -eq 2 ] && [ -s unread.log ] || fail "$1 wasn't refused"
+  [ ! -s unread.txt ] && [ ! -e unread ] || fail "$1 left output"
+}
+
+ln -s clean shortcut
+refused "a missing file" missing
+refused "a name below a file" bad.bin/below
+refused "a link to a folder" shortcut
+refused "a folder" .
+refused "a folder on standard input" - < .
+refused "a closed standard input" - <&-
+refused "a standard input that's open for writing" - 0> written
+
 # While a live stream is still open, the rows of its latest frame are already in the files.
 mkfifo link
 "$PROGRAM" split "$map" --out live < link > live.txt &
