@@ -34,6 +34,8 @@ hold within it.
   counted in the summary, and isn't in the list of gaps.
 - Such a stretch gives exit code 1 if it has the bits of 100 frames or more. Its first byte and its
   length are both rounded down. The last one ends where the run does, even at a signal or a 101st part.
+- A stream that can't be read at all, such as a folder, is refused with no summary and no output
+  folder. If a later read fails, the output is completed up to there. Both give exit code 2.
 - A run reports each of its problems when it ends. A failed write of the files decides the exit code,
   then a failed read, then a problem in the stream, and last a summary that can't be printed.
 - `simulate --runs` starts only the transmitter again. The link goes on, so each run has faults of its

@@ -57,6 +57,7 @@ fn split(compiled: SlotMap, stream: Path?, folder: Path) -> List<Failure> {
   var input = io.reader_or_stdin(stream) catch e { fail Failure.bad_input("{e}") }
   require_empty(folder) catch e { fail Failure.bad_input("{e}") }
   (recording, received) = sockets.until_signal([:int, :term, :hup], forever, () => {
+    require_readable(edit input) catch e { fail Failure.bad_input("{e}") }
     record(compiled, edit input, folder) catch e { fail write_failed(e) }
   })
 
@@ -109,6 +110,14 @@ fn unwritten(problems: [Failure], error: io.Error) -> Recording {
   Recording { summary: none, problems: problems + [write_failed(error)] }
 }
 
+// A folder or a closed standard input can be opened, and fails as soon as it's read. A live stream
+// that's still quiet isn't waited for, so that a problem with the output is found before it begins.
+fn require_readable(edit input: io.Reader) {
+  _ = tasks.limit_waits(50ms, () => input.fill(1)) catch e {
+    if e.reason is not :busy | :canceled { fail e }
+  }
+}
+
 // A series left by another run could be taken for one of this run's.
 fn require_empty(folder: Path) {
   names = io.list_names(folder) catch io.Error { reason: :missing, .. } { return }
@@ -135,9 +144,9 @@ fn pump(
   }
 }
 
-// Returns none at the end of the stream, or after a signal.
+// Returns none at the end of the stream, or after a signal once all that was read is used.
 fn read_block(edit input: io.Reader) -> List<u8>? {
-  if not tasks.yield_now() { return none }
+  if input.buffered().is_empty() and not tasks.yield_now() { return none }
 
   input.next() catch e {
     if e.reason is :canceled { return none }
