@@ -119,7 +119,7 @@ fn Compiler.place_sensor(edit self, name: Str, places: [Str]) {
   if table.readings.has(sensor) { fail mistake("{name} is already in map {shape.id}") }
   if places.is_empty() { fail mistake("{name} needs at least one slot") }
 
-  readings = places.flat_map(place => shape.readings_at(place, @sensors[sensor]))
+  readings = shape.readings_of(places, @sensors[sensor])
   table.assign(sensor, readings) catch conflict {
     fail mistake(match conflict {
       :taken(at) => "{shape.describe(at)} is used twice"
@@ -127,6 +127,11 @@ fn Compiler.place_sensor(edit self, name: Str, places: [Str]) {
       :interleaved(at) => "{shape.describe(at)} is between the halves of another reading of {name}"
     })
   }
+}
+
+// Reads all of a line's places.
+fn Shape.readings_of(self, places: [Str], sensor: Sensor) -> List<Reading> {
+  places.flat_map(place => @readings_at(place, sensor))
 }
 
 // Reads a place such as "3", "3@1", "3+4" or "3@0+3@1".

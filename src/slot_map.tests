@@ -71,6 +71,15 @@ test "mistakes in a map" {
     == "7: slot 1 of turn 0 is between the halves of another reading of strain"
 }
 
+test "a line that repeats a slot is refused, without a list of every turn of every repeat" {
+  places = " 0".repeat(1000)
+  expect complaint("{preamble}map 1 turns 256\nsway{places}") == "7: slot 0 of turn 0 is used twice"
+
+  shape = Shape { id: 1, turns: 256, slots: 4 }
+  sway = Sensor { name: "sway", encoding: :i16 }
+  expect shape.readings_of(places.words().list(), sway).size <= 2 * 256 * 4
+}
+
 const vocabulary: List<Text> = [
   "\nsway", "\nstrain", "\nheat", "\nmap", "turns", "0", "1", "3", "0@1", "0+1", "1+0", "0@0+0@1",
   "+", "@", "-1", "256", "99999999999999999999", "#",
