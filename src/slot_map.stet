@@ -131,6 +131,9 @@ fn Compiler.place_sensor(edit self, name: Str, places: [Str]) {
 
 // Reads all of a line's places.
 fn Shape.readings_of(self, places: [Str], sensor: Sensor) -> List<Reading> {
+  // However long the line is, the list is limited by the size of the map's cycle.
+  claim if succeeds { result.size <= 2 * @turns * @slots }
+
   places.flat_map(place => @readings_at(place, sensor))
 }
 
