@@ -129,12 +129,24 @@ fn Compiler.place_sensor(edit self, name: Str, places: [Str]) {
   }
 }
 
-// Reads all of a line's places.
+// Reads all of a line's places. If their readings can't fit, it may return just the earliest.
 fn Shape.readings_of(self, places: [Str], sensor: Sensor) -> List<Reading> {
   // However long the line is, the list is limited by the size of the map's cycle.
   claim if succeeds { result.size <= 2 * @turns * @slots }
 
-  places.flat_map(place => @readings_at(place, sensor))
+  cycle = @turns * @slots
+  var readings = List<Reading>()
+  for place in places {
+    readings.append(@readings_at(place, sensor))
+
+    // A table reports the earliest conflict, and any `cycle + 1` readings are sure to have one.
+    if readings.size > 2 * cycle {
+      readings.sort_by(reading => reading.first)
+      readings.truncate(cycle + 1)
+    }
+  }
+
+  readings
 }
 
 // Reads a place such as "3", "3@1", "3+4" or "3@0+3@1".

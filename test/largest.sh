@@ -48,3 +48,14 @@ code=0
 [ "$(wc -l < problems)" -eq 99 ]
 grep -qx 'samples: *40200' summary
 cmp parts/series/s200.csv parts/part100/series/s200.csv
+
+# A map line with 25 million readings, all for one slot.
+awk 'BEGIN {
+  printf "rate 1\nslots 4\nsensor sway i16\nmap 1 turns 256\nsway"
+  for (i = 0; i < 100000; i++) printf " 0"
+}' > repeats.map
+
+code=0
+"$PROGRAM" actions repeats.map 2> problems || code=$?
+[ "$code" -eq 2 ]
+grep -qx 'towersplit: repeats.map:5: slot 0 of turn 0 is used twice' problems
