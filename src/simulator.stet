@@ -35,6 +35,8 @@ pub fn parse_change(text: Str) -> Change? {
 }
 
 pub fn transmit<E>(slot_map: SlotMap, plan: Plan, add: fn([u8]) fails E) {
+  if plan.frames == 0 { return }  // Counting through empty runs could take years.
+
   var rng = random.new(plan.seed), link = BitWriter.new()
   for _ in 0..plan.runs {
     each_frame(slot_map, plan, frame => {

@@ -52,5 +52,10 @@ test "each run sends the same frames and changes, from frame 0" {
   expect bytes_of(Plan { ..once, runs }) == List.filled(runs, once).flat_map(bytes_of)
 }
 
+test "any number of empty runs is an empty stream" {
+  plan = Plan { frames: 0, changes: [], runs: Int.max_value(), faults: Faults {}, seed: 1 }
+  expect bytes_of(plan).is_empty()
+}
+
 expect parse_change("500:2") == Change { at: 500, to: 2 }
 expect parse_change(each("500", "500:", ":2", "-1:2", "5:256")) is none
