@@ -79,3 +79,15 @@ grep -Eqx 'stray bytes: *[0-9]{1,10}' stopped.txt || fail "SIGTERM didn't end th
 for file in stopped/series/*.csv; do
   head -n "$(wc -l < "$file")" "bad/${file#stopped/}" | cmp -s - "$file" || fail "$file is wrong"
 done
+
+# A read that fails later, here because the file shrinks, keeps the output and the other problems.
+"$PROGRAM" simulate "$map" --frames 3 --runs 2 --out shrinks.bin
+dd of=shrinks.bin bs=1048576 seek=65536 count=0 2> /dev/null
+"$PROGRAM" split "$map" shrinks.bin --out shrunk > shrunk.txt 2> shrunk.log &
+until [ -d shrunk/part2 ]; do kill -0 $!; done
+: > shrinks.bin
+code=0
+wait $! || code=$?
+[ "$code" -eq 2 ] || fail "a failed read gave the exit code $code"
+grep -qx 'frames used: *6' shrunk.txt || fail "a failed read lost the summary"
+grep -q part2 shrunk.log && grep -q shrinks.bin shrunk.log || fail "a problem wasn't reported"
