@@ -119,10 +119,17 @@ These are proved for every input. Each item ends with where its proof stops.
   confirmed frame is split, that two halves which both arrive are always joined, and that a series'
   times only rise are only tested.
 - **Counters.** A frame is confirmed, held or discarded exactly as described above, and is never let
-  through twice or out of order. A doubt is passed to the next confirmed frame and to no other. If
-  two frames are where their true counters put them, they agree only if both are right or both are
-  wrong by the same amount. It isn't proved that a confirmed counter is right, since it may not be.
-  That one tracker is given every intact frame of the stream is only tested.
+  through twice or out of order within a part. A doubt is passed to the next confirmed frame and to no
+  other. If two frames are where their true counters put them, they agree only if both are right or
+  both are wrong by the same amount. It isn't proved that a confirmed counter is right, since it may
+  not be. That one tracker is given every intact frame of the stream is only tested.
+- **Parts.** A new part begins exactly when two frames confirm each other and neither is later than
+  the last confirmed one, and it has them both. Only a 101st is refused. Every sample is made from
+  the frames of one part, and is in that part's output. That no map or gap carries over, and writing
+  each part to its own folder, are only tested.
+- **Unconfirmed stretches.** The stretch before each part, and the one after the last, is picked for a
+  report exactly when it has 100 frames' bits or more. Where the recording ends, the message and the
+  exit code are only tested.
 - **Halves.** A low half is joined only to its own sensor's high half, from the slot that the table
   names. Without that it's a gap, unless that slot was before its map took effect. A high half that's
   dropped for an outage is a gap. No word touches another sensor's half, and no half waits on once the
@@ -132,7 +139,8 @@ These are proved for every input. Each item ends with where its proof stops.
   count of a run of its sensor's readings that end in it. Choosing the outage's limits, maps and reason
   is only tested, and so is the rule that each missing reading is listed exactly once.
 - **Tables.** A table's actions match its lists of readings, no word has two sensors, and no reading
-  lies between the halves of another from its sensor. Reading the slot map's text is only tested.
+  lies between the halves of another from its sensor. However long a line is, it gives the table at
+  most two readings for each word of the cycle. Reading the slot map's text is only tested.
 - **Frames.** A frame's bytes are accepted exactly when their checksum is right, its fields are read
   as laid out above, and that can't crash. While the search for frames waits for input, it holds no
   more than one frame's bytes. Finding the frames, and the bits at which they begin, is only tested.
@@ -146,5 +154,6 @@ The main test draws maps, changes, undefined maps, outages, repeated frames, los
 bits, and counters that are wrong by a little or a lot. It compares every sample, and every missing
 reading and its reason, with a plain receiver's. It also compares them with what was really sent. If a
 wrong counter was believed, that second check covers just the samples outside the time that it names.
-Other tests draw transmitters that replace an announcement or are reset during an outage. And they
-stop `split` by a signal, kill it, cut the power, and fail or fill the disk as it writes.
+It checks each part as a recording of its own, and also draws restarts and replays. Other tests draw
+transmitters that replace an announcement or are reset during an outage. And they stop `split` by a
+signal, kill it, cut the power, and fail or fill the disk as it writes.

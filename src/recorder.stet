@@ -43,6 +43,18 @@ fn create_files(folder: Path, sensors: [Sensor]) -> (CsvFile, List<CsvFile>) {
 
 // Turns each part's output into rows, and empties it.
 pub fn Recorder.drain(edit self, edit outputs: [Output]) {
+  // Unless a part has begun, the files that are open get just their own part's rows.
+  claim if outputs.size == old @part + 1 {
+    @has_added_rows(old self, (old outputs)[old @part].samples)
+  }
+
+  // No part is passed over.
+  claim if succeeds {
+    @part + 1 == outputs.size and every part in old @part..outputs.size {
+      outputs[part].samples.is_empty() and outputs[part].gaps.is_empty()
+    }
+  }
+
   @drain_part(edit outputs[@part])
   while @part + 1 < outputs.size {
     @begin_part()
