@@ -127,9 +127,9 @@ These are proved for every input. Each item ends with where its proof stops.
   the last confirmed one, and it has them both. Only a 101st is refused. Every sample is made from
   the frames of one part, and is in that part's output. That no map or gap carries over, and writing
   each part to its own folder, are only tested.
-- **Unconfirmed stretches.** The stretch before each part, and the one after the last, is picked for a
-  report exactly when it has 100 frames' bits or more. Where the recording ends, the message and the
-  exit code are only tested.
+- **Unconfirmed stretches.** Once a frame is confirmed, the stretch before each part, and the one after
+  the last, is picked for a report exactly when it has 100 frames' bits or more. Where the recording
+  ends, the message and the exit code are only tested.
 - **Halves.** A low half is joined only to its own sensor's high half, from the slot that the table
   names. Without that it's a gap, unless that slot was before its map took effect. A high half that's
   dropped for an outage is a gap. No word touches another sensor's half, and no half waits on once the
