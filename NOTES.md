@@ -1,7 +1,9 @@
 # Notes
 
 ## Open questions
-None.
+- Periods with no confirmed frame share a row. Is that row due 256 frames after its own `end`, or after
+  the end of its first period? I took its own `end`, since the low half of a reading that began in the
+  outage may still be on its way until then.
 
 ## Rules that must always hold
 These take a confirmed counter to be right. A second fault can get a wrong one confirmed, and the
@@ -23,6 +25,10 @@ hold within it.
    read in blocks.
 8. No reading is made from frames of two parts, and no half, map or gap carries over.
 9. A stream whose counter never goes back is one part, written at the top of the output folder.
+10. `stats` counts every reading that `split` would write or count as missing in exactly one row, of its
+    own part and sensor.
+11. A missing reading never moves a mean, deviation or peak.
+12. The memory that `stats` takes grows with neither the stream's length nor the period's.
 
 ## Other rules
 - A frame with a wrong checksum or an unconfirmed counter gives no samples, even from fixed slots.
@@ -36,8 +42,9 @@ hold within it.
   length are both rounded down. The last one ends where the run does, even at a signal or a 101st part.
 - A stream that can't be read at all, such as a folder, is refused with no summary and no output
   folder. If a later read fails, the output is completed up to there. Both give exit code 2.
-- A run reports each of its problems when it ends. A failed write of the files decides the exit code,
-  then a failed read, then a problem in the stream, and last a summary that can't be printed.
+- A run reports each of its problems when it ends. A failed write of the files or the statistics decides
+  the exit code, then a failed read, then a problem in the stream, and last a summary that can't be
+  printed.
 - `simulate --runs` starts only the transmitter again. The link goes on, so each run has faults of its
   own, and begins at the bit where the last one ended.
 - Both halves of a reading are in one cycle, the high half first, with no other reading of that
@@ -51,6 +58,12 @@ hold within it.
   The serial wraps, so an outage that hides exactly 65,536 announcements can seem to hide none.
 - An undefined map gives exit code 1 only if a confirmed frame uses it.
 - A frame that loses its last bits is used if the bits that follow complete it, and so is the next.
-- A run that exits with 0 has all of its output on the disk. One that can't write takes back the
+- A `split` that exits with 0 has all of its output on the disk. One that can't write takes back the
   write that failed, so every file ends with a whole row, unless the disk refuses that too.
 - A second Ctrl-C ends a run at once, as SIGKILL does. It leaves the rows that it had written.
+- A unit is one word, and `#` begins a comment there too. `unit` with no word after it is a bad slot map.
+  The control characters are Unicode's, so U+0080 to U+009F are refused too.
+- `split --units` keeps the header `time,value`, and doesn't write the unit.
+- `stats` prints its header once the stream has given a byte or ended, or a signal has ended the run.
+- A reader that closes the pipe, as `head` does, is a failed write for `stats`. A failed write can't be
+  taken back there, so the last row may be cut short.
