@@ -2,7 +2,7 @@
 //
 //   rate 50              # frames in a second
 //   slots 4              # 16-bit words in a frame
-//   sensor sway i16
+//   sensor sway i16 scale 0.05 offset -1.5 unit mm
 //   sensor strain u32
 //   map 1 turns 2
 //     sway 0 2           # slots 0 and 2 of every frame
@@ -10,6 +10,7 @@
 import ./actions { Reading, SensorId, Table, TurnCount, max_turns }
 import ./clock { Rate, SlotCount, Timing, max_rate, max_slots }
 import ./frame { MapId }
+import ./units { Calibration, Written }
 
 pub table Encoding | is_split: Bool {
   u16              | false
@@ -18,7 +19,12 @@ pub table Encoding | is_split: Bool {
   i32              | true
 }
 
-pub data Sensor { name: Text, encoding: Encoding }
+pub data Sensor {
+  name: Text,
+  encoding: Encoding,
+  calibration: Calibration = Calibration {},
+  unit: Text = "",
+}
 
 // A SensorId is an index into `sensors`.
 pub data SlotMap { timing: Timing, sensors: List<Sensor>, tables: Map<MapId, Table> }
@@ -71,19 +77,21 @@ fn Compiler.add_line(edit self, words: [Str]) {
       if @slots is not none { fail mistake("the number of slots is already set") }
       @slots = number(slots, "the number of slots", 1, max_slots)
     }
-    ["sensor", name, encoding] => @declare_sensor(name, encoding)
+    ["sensor", name, encoding, ..] => @declare_sensor(name, encoding, words[3..])
     ["map", id] => @begin_map(id, 1)
     ["map", id, "turns", turns] =>
       @begin_map(id, number(turns, "the number of turns", 1, max_turns))
     ["rate", ..] => fail mistake("expected: rate FRAMES_PER_SECOND")
     ["slots", ..] => fail mistake("expected: slots WORDS_PER_FRAME")
-    ["sensor", ..] => fail mistake("expected: sensor NAME TYPE")
+    ["sensor", ..] => fail mistake(sensor_usage)
     ["map", ..] => fail mistake("expected: map NUMBER [turns COUNT]")
     else => @place_sensor(words[0], words[1..])
   }
 }
 
-fn Compiler.declare_sensor(edit self, name: Str, encoding_name: Str) {
+const sensor_usage = "expected: sensor NAME TYPE [scale S] [offset O] [unit U]"
+
+fn Compiler.declare_sensor(edit self, name: Str, encoding_name: Str, settings: [Str]) {
   if not is_name(name) {
     fail mistake("a sensor's name is up to {max_name_size} of a-z, 0-9 and _")
   }
@@ -91,9 +99,49 @@ fn Compiler.declare_sensor(edit self, name: Str, encoding_name: Str) {
   if name is "rate" | "slots" | "sensor" | "map" { fail mistake("a sensor can't be called {name}") }
   if @ids.has(name) { fail mistake("{name} is already declared") }
   encoding = Encoding.from_name(encoding_name) else fail mistake("a type is u16, i16, u32 or i32")
+  (calibration, unit) = read_settings(settings)
 
   @ids[name] = SensorId.of(@sensors.size) else fail mistake("there are over 65536 sensors")
-  @sensors.push(Sensor { name, encoding })
+  @sensors.push(Sensor { name, encoding, calibration, unit })
+}
+
+// Reads the end of a sensor's line, and returns its calibration and its unit.
+fn read_settings(words: [Str]) -> (Calibration, Text) {
+  var scale = Written { digits: 1 }, offset = Written { digits: 0 }, unit = ""
+  var seen = Set<Text>()
+  for pair in words.chunks(2) {
+    setting = pair[0]
+    if seen.has(setting) { fail mistake("the {setting} is already set") }
+    seen.add(setting)
+
+    match pair {
+      ["scale", word] => scale = decimal_number(word, "the scale")
+      ["offset", word] => offset = decimal_number(word, "the offset")
+      ["unit", word] => unit = unit_name(word)
+      ["scale" | "offset" | "unit"] => fail mistake("the {setting} needs a value")
+      else => fail mistake("{setting} isn't a setting; {sensor_usage}")
+    }
+  }
+
+  if scale.digits == 0 { fail mistake("the scale can't be zero") }
+  (Calibration.new(scale, offset), unit)
+}
+
+fn decimal_number(word: Str, what: Str) -> Written {
+  if units.parse_number(word) is some(number) { return number }
+  fail mistake("{what} has to be a number such as 2 or -0.05, with up to 9 digits on each side")
+}
+
+const max_unit_size = 16
+
+// A unit has to be safe as a CSV field.
+fn unit_name(word: Str) -> Text {
+  if word.size > max_unit_size { fail mistake("the unit is over {max_unit_size} bytes long") }
+  if word.has(',') or word.has('"') or word.has_controls() {
+    fail mistake("the unit can't have a comma, a double quote or a control character")
+  }
+
+  word
 }
 
 const max_name_size = 200

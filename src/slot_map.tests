@@ -53,6 +53,58 @@ test "mistakes in declarations" {
   expect complaint(preamble + "heat 0") == "6: a map line has to come before a sensor's slots"
 }
 
+fn sensor_with(settings: Str) -> Sensor {
+  compile("sensor x i16 {settings}\nrate 1\nslots 1\nmap 1").sensors[0]
+}
+
+test "a sensor's settings come in any order" {
+  settings = ["scale 0.05", "offset -1.5", "unit mm"]
+  (first, step) = (each(0..3), each(1, 2))
+  sensor = sensor_with(List.filled_by(3, i => settings[(first + i * step) % 3]).join(" "))
+  expect sensor.calibration == Calibration { scale: 5, offset: -150, decimals: 2 }
+  expect sensor.unit == "mm"
+}
+
+fn calibration_of(settings: Str) -> (Int, Int, Int) {
+  Calibration { scale, offset, decimals } = sensor_with(settings).calibration
+  (scale, offset, decimals)
+}
+
+test calibration_of {
+  "unit scale"                         => (1, 0, 0)
+  "scale -007"                         => (-7, 0, 0)
+  "scale 2.50 # offset 1"              => (250, 0, 2)
+  "offset -0.000"                      => (1000, 0, 3)
+  "offset -0.5"                        => (10, -5, 1)
+  "scale -999999999.999999999"         => (-999_999_999_999_999_999, 0, 9)
+  "scale 0.000000001 offset 999999999" => (1, 999_999_999_000_000_000, 9)
+}
+
+test "a scale or an offset in any other form is refused by name" {
+  setting = each("scale", "offset")
+  words = "- +1 --1 1. .5 -.5 1.-5 1.+5 1.2.3 1e3 1,5 1_0 0x1 ٣ 0000000001 1.0000000000 unit"
+  for word in words.words() {
+    expect complaint("sensor x i16 {setting} {word}")
+      == "1: the {setting} has to be a number such as 2 or -0.05, with up to 9 digits on each side"
+  }
+}
+
+test "a unit is up to 16 bytes that are safe in CSV" {
+  expect sensor_with("unit {"µ".repeat(8)}").unit == "µµµµµµµµ"
+  expect complaint("sensor x i16 unit {"µ".repeat(8)}m") == "1: the unit is over 16 bytes long"
+  expect complaint("sensor x i16 unit a{each(",", "\"", "\u{0}", "\u{1b}", "\u{7f}", "\u{85}")}b")
+    == "1: the unit can't have a comma, a double quote or a control character"
+}
+
+test "other mistakes in a sensor's settings" {
+  name = each("scale", "offset", "unit")
+  expect complaint("sensor x i16 {name}") == "1: the {name} needs a value"
+  expect complaint("sensor x i16 {name} 1 {name} 1") == "1: the {name} is already set"
+  expect complaint("sensor x i16 scale {each("0", "-0.00")}") == "1: the scale can't be zero"
+  expect complaint("sensor x i16 gain 2")
+    == "1: gain isn't a setting; expected: sensor NAME TYPE [scale S] [offset O] [unit U]"
+}
+
 fn complaint_in_map(lines: Str) -> Text { complaint("{preamble}map 1 turns 2\n{lines}") }
 
 test "mistakes in a map" {
