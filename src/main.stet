@@ -23,6 +23,7 @@ type Command =
 
 data Split {
   out: cli.File,  // the folder to write, which has to be new or empty
+  units: Bool,    // write values in real units, in place of counts
 }
 
 data Simulate {
@@ -242,8 +243,11 @@ fn make_stream(map: cli.File, options: Simulate) {
 fn run(command: Command) -> List<Failure> {
   match command {
     :simulate(map, options) => make_stream(map, options)
-    :split(map, stream, options) =>
-      return split(load_slot_map(map), stream?.path(), options.out.path())
+    :split(map, stream, options) => {
+      var compiled = load_slot_map(map)
+      if not options.units { compiled.drop_calibrations() }
+      return split(compiled, stream?.path(), options.out.path())
+    }
     :actions(map) => {
       compiled = load_slot_map(map)
       io.with_stdout(add => listing.write(compiled, add)) catch e { fail write_failed(e) }

@@ -81,8 +81,8 @@ fn Recorder.drain_part(edit self, edit output: Output) {
   for i, sample in output.samples {
     invariant @has_added_rows(old self, output.samples[..i])
 
-    encoding = @sensors[sample.sensor].encoding
-    rows.put_sample(edit @series[sample.sensor].unwritten, sample, encoding, @timing)
+    sensor = @sensors[sample.sensor]
+    rows.put_sample(edit @series[sample.sensor].unwritten, sample, sensor, @timing)
   }
 
   for gap in output.gaps {
@@ -101,7 +101,7 @@ spec fn Recorder.has_added_rows(self, before: Recorder, samples: [Sample]) -> Bo
   @series.size == before.series.size and every id, file in before.series {
     if before.sensors.get(id) is some(sensor) {
       own = samples.filter(sample => sample.sensor == id)
-      added = own.flat_map(sample => rows.sample_row(sample, sensor.encoding, before.timing))
+      added = own.flat_map(sample => rows.sample_row(sample, sensor, before.timing))
       @series[id].unwritten == file.unwritten + added
     }
   }

@@ -1,17 +1,18 @@
 // Formats samples and gaps as rows of CSV.
 import ./channels { Gap, Sample }
 import ./clock { Time, Timing }
-import ./slot_map { Encoding }
+import ./slot_map { Encoding, Sensor }
+import ./units
 
 pub const series_header = "time,value\n"
 pub const gaps_header = "sensor,first,last,readings,reason\n"
 
-pub fn put_sample(edit out: List<u8>, sample: Sample, encoding: Encoding, timing: Timing) {
-  claim out == old out + sample_row(sample, encoding, timing)
+pub fn put_sample(edit out: List<u8>, sample: Sample, sensor: Sensor, timing: Timing) {
+  claim out == old out + sample_row(sample, sensor, timing)
 
   put_time(edit out, timing.time_of(sample.tick))
   out.push(',')
-  out.extend_number(value_of(sample.bits, encoding), 10)
+  sensor.calibration.put_value(edit out, count_of(sample.bits, sensor.encoding))
   out.push('\n')
 }
 
@@ -25,8 +26,8 @@ pub fn put_gap(edit out: List<u8>, gap: Gap, sensor_name: Str, timing: Timing) {
   out.extend(",{gap.reason.name}\n")
 }
 
-fn value_of(bits: u32, encoding: Encoding) -> Int {
-  claim result == exact_value(bits, encoding)
+fn count_of(bits: u32, encoding: Encoding) -> Int {
+  claim result == exact_count(bits, encoding)
 
   match encoding {
     :u16 | :u32 => bits
@@ -47,10 +48,12 @@ fn put_time(edit out: List<u8>, time: Time) {
   out[point] = '.'
 }
 
-pub spec fn sample_row(sample: Sample, encoding: Encoding, timing: Timing) -> [u8] {
+pub spec fn sample_row(sample: Sample, sensor: Sensor, timing: Timing) -> [u8] {
   nanos = sample.tick * 1_000_000_000 / (timing.rate * timing.slots)
   time = seconds_text(nanos / 1_000_000_000, nanos % 1_000_000_000)
-  time + [','] + signed_decimal(exact_value(sample.bits, encoding)) + ['\n']
+  calibration = sensor.calibration
+  value = exact_count(sample.bits, sensor.encoding) * calibration.scale + calibration.offset
+  time + [','] + units.decimal_text(value, calibration.decimals) + ['\n']
 }
 
 spec fn seconds_text(seconds: Int, nanos: Int) -> [u8] {
@@ -58,7 +61,7 @@ spec fn seconds_text(seconds: Int, nanos: Int) -> [u8] {
 }
 
 // Signed readings are in two's complement.
-spec fn exact_value(bits: Int, encoding: Encoding) -> Int {
+spec fn exact_count(bits: Int, encoding: Encoding) -> Int {
   match encoding {
     :u16 | :u32 => bits
     :i16 => (bits + (1 << 15)) % (1 << 16) - (1 << 15)
@@ -66,9 +69,9 @@ spec fn exact_value(bits: Int, encoding: Encoding) -> Int {
   }
 }
 
-expect value_of(0xffff, :u16) == 65_535 and value_of(0xffff_ffff, :u32) == 4_294_967_295
-expect value_of(0x7fff, :i16) == 32_767 and value_of(0x8000, :i16) == -32_768
-expect value_of(0xffff, :i32) == 65_535 and value_of(0x8000_0000, :i32) == -2_147_483_648
+expect count_of(0xffff, :u16) == 65_535 and count_of(0xffff_ffff, :u32) == 4_294_967_295
+expect count_of(0x7fff, :i16) == 32_767 and count_of(0x8000, :i16) == -32_768
+expect count_of(0xffff, :i32) == 65_535 and count_of(0x8000_0000, :i32) == -2_147_483_648
 
 test "a time is written as the plain way would write it" (seconds: Size, nanos: clock.Nanos) {
   var out = List<u8>()

@@ -30,6 +30,11 @@ pub data Sensor {
 pub data SlotMap { timing: Timing, sensors: List<Sensor>, tables: Map<MapId, Table> }
   where every _, table in tables { table.actions.size % timing.slots == 0 }
 
+// Makes every sensor's value its raw count.
+pub fn SlotMap.drop_calibrations(edit self) {
+  for edit sensor in @sensors { sensor.calibration = Calibration {} }
+}
+
 // `line` is none if the mistake is something that the whole file lacks.
 pub data Invalid { line: Int?, problem: Text }
 

@@ -35,3 +35,40 @@ pub fn Calibration.new(scale: Written, offset: Written) -> Calibration {
     decimals,
   }
 }
+
+// Returns the value in steps of its last decimal.
+pub fn Calibration.value_of(self, count: Int) -> i128 { i128(count) * @scale + @offset }
+
+pub inline fn Calibration.put_value(self, edit out: List<u8>, count: Int) {
+  claim out == old out + decimal_text(count * @scale + @offset, @decimals)
+
+  put_decimal(edit out, @value_of(count), @decimals)
+}
+
+// Writes `digits` with a point before the last `decimals` of them. The whole part of any value fits
+// in an Int, since it's under 2^32 * 10^9.
+pub inline fn put_decimal(edit out: List<u8>, digits: i128, decimals: Size) {
+  claim out == old out + decimal_text(digits, decimals)
+
+  if decimals == 0 {
+    out.extend_number(Int(digits), 10)
+    return
+  }
+
+  one = 10.pow(decimals)
+  if digits < 0 { out.push('-') }
+  out.extend_number(Int(digits.abs() / one), 10)
+
+  // A leading 1 keeps the fraction's zeros, and the point then takes its place.
+  point = out.size
+  out.extend_number(one + Int(digits.abs() % one), 10)
+  out[point] = '.'
+}
+
+pub spec fn decimal_text(digits: Int, decimals: Size) -> [u8] {
+  if decimals == 0 { return signed_decimal(digits) }
+
+  (size, one) = (max(digits, -digits), 10.power(decimals))
+  unsigned = signed_decimal(size / one) + ['.'] + signed_decimal(one + size % one)[1..]
+  if digits < 0 { ['-'] + unsigned } else { unsigned }
+}
