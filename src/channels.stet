@@ -2,6 +2,7 @@
 // samples and its gaps.
 import ./actions { Action, Reading, SensorId, Table }
 import ./clock { Tick }
+import ./frame { MapId }
 
 // A reading's time is that of its first word.
 pub data Sample { sensor: SensorId, tick: Tick, bits: u32 }
@@ -12,7 +13,12 @@ pub type Reason = missing_half | lost_frames | uncertain_counter | unknown_map
 // unknown, they're the first and last ticks of the stretch instead, and there's no count.
 pub data Gap { sensor: SensorId, first: Tick, last: Tick, count: Int?, reason: Reason }
 
-pub data Output { samples: List<Sample> = [], gaps: List<Gap> = [] }
+// The frames `from..to`, which are either one confirmed frame or a piece of an outage. Their map is
+// none if it's unknown.
+pub data Span { from: Int, to: Int, is_confirmed: Bool, map: MapId? }
+
+// `spans` has the frames that were passed while the samples and the gaps were made, in order.
+pub data Output { samples: List<Sample> = [], gaps: List<Gap> = [], spans: List<Span> = [] }
 
 // A high half that's waiting for its low half.
 pub data Half { tick: Tick, word: u16 }

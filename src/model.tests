@@ -2,7 +2,7 @@
 // It also compares it with a plain receiver, which knows the reason for each gap.
 // The model keeps the whole recording in memory, and uses no action table.
 import random { Rng }
-import ./channels { Gap, Output, Reason, Sample }
+import ./channels { Gap, Output, Reason, Sample, Span }
 import ./frame { Announcement, Frame }
 import ./link { Heard, slots }
 import ./receiver { Layout, Place }
@@ -165,6 +165,13 @@ fn expect_same(output: Output, plain: Output) {
   }
 
   expect matched == singles.size
+
+  var frames = List<Span>()
+  for span in output.spans {
+    for from in span.from..span.to { frames.push(Span { ..span, from, to: from + 1 }) }
+  }
+
+  expect frames == plain.spans
 }
 
 // Whether a reading belongs in its series. `used` has the counters of the frames that are used.

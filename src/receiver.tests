@@ -1,6 +1,6 @@
 // A plain receiver for the model test. From the frames that are used, it says exactly what becomes
 // of every reading. It visits each tick of the recording, and uses no action table.
-import ./channels { Gap, Output, Reason, Sample }
+import ./channels { Gap, Output, Reason, Sample, Span }
 import ./frame { Announcement, Frame }
 import ./link { Used, slots }
 
@@ -57,8 +57,8 @@ fn periods_of(used: [Used], map_count: Int) -> Map<Int, Period> {
   periods
 }
 
-// Returns the samples, a gap for each reading that's missing, and each sensor's gap for each
-// stretch whose map is unknown. They're all in the order in which they begin.
+// Returns the samples, a span for each frame, a gap for each reading that's missing, and each
+// sensor's gap for each stretch whose map is unknown. They're all in the order in which they begin.
 pub fn receive(used: [Used], layouts: [Layout], sensor_count: Int) -> Output {
   opening = used.first() else return Output {}
   periods = periods_of(used, layouts.size)
@@ -68,6 +68,8 @@ pub fn receive(used: [Used], layouts: [Layout], sensor_count: Int) -> Output {
   }
 
   for counter, period in periods {
+    is_confirmed = period.content is :words(_)
+    output.spans.push(Span { from: counter, to: counter + 1, is_confirmed, map: period.map })
     if period.map is some(map) {
       for tick in counter * slots..(counter + 1) * slots {
         place = layouts[map].place_at(tick) else continue

@@ -76,7 +76,7 @@ pub fn part_folder(folder: Path, part: Size) -> Path { "{folder}/part{part + 1}"
 fn Recorder.drain_part(edit self, edit output: Output) {
   // Each series gets the rows of its own sensor's samples, in order, and no others.
   claim @has_added_rows(old self, old output.samples)
-  claim if succeeds { output.samples.is_empty() and output.gaps.is_empty() }
+  claim if succeeds { output == Output {} }
 
   for i, sample in output.samples {
     invariant @has_added_rows(old self, output.samples[..i])
@@ -95,6 +95,7 @@ fn Recorder.drain_part(edit self, edit output: Output) {
   @gap_count += output.gaps.size
   output.samples.clear()
   output.gaps.clear()
+  output.spans.clear()
 }
 
 spec fn Recorder.has_added_rows(self, before: Recorder, samples: [Sample]) -> Bool {

@@ -1,6 +1,6 @@
 // Turns a stream's bytes into samples and gaps, and follows its changes of map.
 import ./actions { SensorId }
-import ./channels { Channels, Gap, Output, Reason, Sample, Word }
+import ./channels { Channels, Gap, Output, Reason, Sample, Span, Word }
 import ./clock { Tick }
 import ./frame { Announcement, Frame, MapId }
 import ./framer { Framer }
@@ -130,6 +130,7 @@ fn Splitter.split(edit self, confirmed: Confirmed, edit output: Output) {
   }
 
   @use_map(map, counter, edit output)
+  output.spans.push(Span { from: counter, to: counter + 1, is_confirmed: true, map: @known_map() })
   if @progress is none {
     // Only a past change from another map says when this one began.
     has_changed = announcement.from != map
@@ -201,6 +202,7 @@ fn Splitter.skip(edit self, map: MapId?, from: Int, to: Int, reason: Reason, edi
   if from == to { return }
 
   @use_map(map, from, edit output)
+  output.spans.push(Span { from, to, is_confirmed: false, map: @known_map() })
   if map is some(id) and @slot_map.tables.get(id) is some(table) {
     @channels.skip(table, @start_of(from), @start_of(to), reason, edit output)
   }
@@ -250,6 +252,10 @@ fn Splitter.end_mapping(edit self, end: Tick, edit output: Output) {
       })
     }
   }
+}
+
+fn Splitter.known_map(self) -> MapId? {
+  if @mapping is :known(id) { id } else { none }
 }
 
 fn Splitter.start_of(self, counter: Int) -> Tick { counter * @slot_map.timing.slots }
