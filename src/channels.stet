@@ -221,9 +221,9 @@ fn missing_half(sensor: SensorId, tick: Tick) -> Gap {
 }
 
 // One sensor's readings, repeated in every cycle since tick 0, and numbered from 0.
-type Schedule { readings: [Reading], cycle: Int }
+pub data Schedule { readings: [Reading], cycle: Int }
 
-fn Schedule.count_ended_before(self, tick: Tick) -> Int {
+pub fn Schedule.count_ended_before(self, tick: Tick) -> Int {
   proved require @is_valid()
 
   claim 0 <= result <= tick
@@ -234,7 +234,15 @@ fn Schedule.count_ended_before(self, tick: Tick) -> Int {
   tick / @cycle * @readings.size + in_last_cycle
 }
 
-fn Schedule.tick_of(self, number: Int) -> Int {
+// Readings don't overlap, so at most one has begun and not ended.
+pub fn Schedule.count_begun_before(self, tick: Tick) -> Int {
+  proved require @is_valid()
+
+  ended = @count_ended_before(tick)
+  if @tick_of(ended) < tick { ended + 1 } else { ended }
+}
+
+pub fn Schedule.tick_of(self, number: Int) -> Int {
   number / @readings.size * @cycle + @readings[number % @readings.size].first
 }
 
@@ -248,7 +256,7 @@ spec fn Schedule.end_of(self, number: Tick) -> Int {
   number / @readings.size * @cycle + @readings[number % @readings.size].last
 }
 
-spec fn Schedule.is_valid(self) -> Bool {
+pub spec fn Schedule.is_valid(self) -> Bool {
   @readings.size > 0
     and actions.is_in_order(@readings)
     and every reading in @readings { reading.last < @cycle }

@@ -26,7 +26,7 @@ pub fn put_gap(edit out: List<u8>, gap: Gap, sensor_name: Str, timing: Timing) {
   out.extend(",{gap.reason.name}\n")
 }
 
-fn count_of(bits: u32, encoding: Encoding) -> Int {
+pub fn count_of(bits: u32, encoding: Encoding) -> Int {
   claim result == exact_count(bits, encoding)
 
   match encoding {

@@ -19,6 +19,8 @@ pub type Tally {
   highest: Point? = none,
 }
 
+pub fn Tally.new() -> Tally { Tally {} }
+
 // Points have to come in time order, so that each peak keeps its earliest time.
 pub fn Tally.add(edit self, point: Point) {
   @samples += 1
