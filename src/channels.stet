@@ -20,6 +20,12 @@ pub data Span { from: Int, to: Int, is_confirmed: Bool, map: MapId? }
 // `spans` has the frames that were passed while the samples and the gaps were made, in order.
 pub data Output { samples: List<Sample> = [], gaps: List<Gap> = [], spans: List<Span> = [] }
 
+pub fn Output.clear(edit self) {
+  @samples.clear()
+  @gaps.clear()
+  @spans.clear()
+}
+
 // A high half that's waiting for its low half.
 pub data Half { tick: Tick, word: u16 }
 

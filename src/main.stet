@@ -8,8 +8,11 @@ import ./channels { Output }
 import ./clock { Counter }
 import ./frame
 import ./listing
+import ./periods { Seconds }
 import ./recorder { Recorder }
+import ./reporter { Reporter }
 import ./simulator { Chance, Change, Faults, Plan, RunCount }
+import ./sink { Sink }
 import ./slot_map { SlotMap }
 import ./splitter { Splitter }
 import ./tracker { WentBack }
@@ -18,12 +21,18 @@ import ./tracker { WentBack }
 type Command =
   // write each sensor's series, and the gaps
   | split(map: cli.File, stream: cli.FileOrDash?, Split)
+  // print each sensor's mean, deviation and peaks for each period
+  | stats(map: cli.File, stream: cli.FileOrDash?, Stats)
   | actions(map: cli.File)             // print the action tables that a slot map compiles to
   | simulate(map: cli.File, Simulate)  // make a stream
 
 data Split {
   out: cli.File,  // the folder to write, which has to be new or empty
   units: Bool,    // write values in real units, in place of counts
+}
+
+data Stats {
+  period: Seconds = 600,  // the length of a period
 }
 
 data Simulate {
@@ -40,6 +49,7 @@ data Simulate {
 
 Command is cli.Cli
 Split is cli.Cli { out as "-o --out FOLDER" }
+Stats is cli.Cli { period as "--period SECONDS" }
 Simulate is cli.Cli { out as "-o --out", changes as "--change FRAME:MAP" }
 
 // The ways that a run can fail. Each holds the message for the user.
@@ -53,16 +63,20 @@ fn load_slot_map(file: cli.File) -> SlotMap {
   }
 }
 
-// A live stream may never end, so a signal ends the recording just as the stream's end would.
 fn split(compiled: SlotMap, stream: Path?, folder: Path) -> List<Failure> {
   var input = io.reader_or_stdin(stream) catch e { fail Failure.bad_input("{e}") }
   require_empty(folder) catch e { fail Failure.bad_input("{e}") }
-  (recording, received) = sockets.until_signal([:int, :term, :hup], forever, () => {
-    require_readable(edit input) catch e { fail Failure.bad_input("{e}") }
-    record(compiled, edit input, folder) catch e { fail write_failed(e) }
+  recording = until_signal(() => {
+    // A live stream that's still quiet isn't waited for, so that a problem with the output is found
+    // before it begins.
+    require_readable(edit input, 50ms)
+    recorder = tasks.uncanceled(forever, () => Recorder.create(folder, compiled)) catch e {
+      fail write_failed(e)
+    }
+
+    record(compiled, edit input, :files(recorder))
   })
 
-  if received is some(signal) { Signals.exit_with_signal(signal) }
   if recording.summary is some(text) {
     io.write_stdout("{text}\n") catch e { return [write_failed(e)] + recording.problems }
   }
@@ -70,26 +84,43 @@ fn split(compiled: SlotMap, stream: Path?, folder: Path) -> List<Failure> {
   recording.problems
 }
 
-// There's no summary if the files couldn't be written.
+fn stats(compiled: SlotMap, stream: Path?, period: Seconds) -> List<Failure> {
+  var input = io.reader_or_stdin(stream) catch e { fail Failure.bad_input("{e}") }
+  recording = until_signal(() => {
+    // Not even the header is printed if the first read fails, however long that takes.
+    require_readable(edit input, forever)
+    record(compiled, edit input, :statistics(Reporter.new(compiled, period)))
+  })
+
+  recording.problems
+}
+
+// A live stream may never end, so a signal ends the recording just as the stream's end would.
+fn until_signal(work: fn() -> Recording fails Failure) -> Recording {
+  (recording, received) = sockets.until_signal([:int, :term, :hup], forever, work)
+  if received is some(signal) { Signals.exit_with_signal(signal) }
+  recording
+}
+
+// Only files have a summary, and only if they could be written.
 type Recording { summary: Text?, problems: List<Failure> }
 
 // Whatever stops the stream, the output is completed up to that point. So a signal cancels the
 // reading, and never a write.
-fn record(compiled: SlotMap, edit input: io.Reader, folder: Path) -> Recording {
-  var recorder = tasks.uncanceled(forever, () => Recorder.create(folder, compiled))
+fn record(compiled: SlotMap, edit input: io.Reader, take sink: Sink) -> Recording {
   var splitter = Splitter.new(compiled), outputs: List<Output> = [Output {}]
   var stop: WentBack? = none, failed_read: Failure? = none
   frame_size = frame.size_in_bytes(compiled.timing.slots)
-  pump(edit input, frame_size, edit splitter, edit outputs, edit recorder) catch e {
+  pump(edit input, frame_size, edit splitter, edit outputs, edit sink) catch e {
     match e {
-      io.Error(error) => return unwritten(stream_problems(splitter, none, folder), error)
+      io.Error(error) => return unwritten(stream_problems(splitter, none, sink), error)
       WentBack(restart) => stop = restart
       Failure(failure) => failed_read = failure
     }
   }
 
   splitter.finish(edit outputs)
-  var problems = stream_problems(splitter, stop, folder)
+  var problems = stream_problems(splitter, stop, sink)
   if failed_read is some(failure) {
     problems.push(failure)
   } else if splitter.totals.confirmed == 0 {
@@ -97,13 +128,13 @@ fn record(compiled: SlotMap, edit input: io.Reader, folder: Path) -> Recording {
   }
 
   tasks.uncanceled(forever, () => {
-    recorder.drain(edit outputs)
-    recorder.flush()
-    io.sync_tree(folder)
+    sink.drain(edit outputs)
+    sink.finish()
   }) catch e {
     return unwritten(problems, e)
   }
 
+  :files(recorder) = sink else return Recording { summary: none, problems }
   Recording { summary: summary(splitter, recorder), problems }
 }
 
@@ -111,11 +142,10 @@ fn unwritten(problems: [Failure], error: io.Error) -> Recording {
   Recording { summary: none, problems: problems + [write_failed(error)] }
 }
 
-// A folder or a closed standard input can be opened, and fails as soon as it's read. A live stream
-// that's still quiet isn't waited for, so that a problem with the output is found before it begins.
-fn require_readable(edit input: io.Reader) {
-  _ = tasks.limit_waits(50ms, () => input.fill(1)) catch e {
-    if e.reason is not :busy | :canceled { fail e }
+// A folder or a closed standard input can be opened, and fails as soon as it's read.
+fn require_readable(edit input: io.Reader, patience: Duration) {
+  _ = tasks.limit_waits(patience, () => input.fill(1)) catch e {
+    if e.reason is not :busy | :canceled { fail Failure.bad_input("{e}") }
   }
 }
 
@@ -131,16 +161,16 @@ fn pump(
   frame_size: Int,
   edit splitter: Splitter,
   edit outputs: List<Output>,
-  edit recorder: Recorder,
+  edit sink: Sink,
 ) {
   while read_block(edit input) is some(block) {
     tasks.uncanceled(forever, () => {
       for piece in block.chunks(frame_size) {
         splitter.push(piece, edit outputs)
-        recorder.drain(edit outputs)
+        sink.drain(edit outputs)
       }
 
-      recorder.flush()
+      sink.flush()
     })
   }
 }
@@ -167,11 +197,10 @@ fn summary(splitter: Splitter, recorder: Recorder) -> Text {
     """
 }
 
-fn stream_problems(splitter: Splitter, stop: WentBack?, folder: Path) -> List<Failure> {
+fn stream_problems(splitter: Splitter, stop: WentBack?, sink: Sink) -> List<Failure> {
   var problems = List<Failure>()
   for i, restart in splitter.restarts() {
-    place = recorder.part_folder(folder, i + 1)
-    problems.push(:bad_stream("{place.text()} begins {where_it_goes_back(restart)}"))
+    problems.push(:bad_stream("{sink.part_name(i + 1)} begins {where_it_goes_back(restart)}"))
   }
 
   for stretch in splitter.long_stretches(stop) {
@@ -248,6 +277,7 @@ fn run(command: Command) -> List<Failure> {
       if not options.units { compiled.drop_calibrations() }
       return split(compiled, stream?.path(), options.out.path())
     }
+    :stats(map, stream, options) => return stats(load_slot_map(map), stream?.path(), options.period)
     :actions(map) => {
       compiled = load_slot_map(map)
       io.with_stdout(add => listing.write(compiled, add)) catch e { fail write_failed(e) }

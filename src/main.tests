@@ -509,3 +509,109 @@ test "without --units, a sensor's settings change no output" with scenarios {
     expect files_in("scaled") == files_in("small")
   })
 }
+
+const first_map_only = """
+  rate 3
+  slots 2
+  sensor sway i16 scale 0.05 offset -1.5 unit mm
+  sensor strain u32 unit kN scale -0.001
+  sensor heat i16
+  map 1 turns 2
+    sway 0
+    strain 1@0+1@1
+
+  """
+
+const stats_header =
+  "part,start,end,sensor,unit,samples,missing,unknown_frames,mean,std,min,min_time,max,max_time\n"
+
+// t.map has both maps, and one.map only the first. `plan` makes s.bin.
+fn with_stream(plan: Str, scene: fn()) {
+  with_tool(() => {
+    write_file("one.map", first_map_only)
+    write_file("t.map", first_map_only + "map 2\n  sway 0\n  heat 1\n")
+    expect run_command("simulate t.map {plan} --out s.bin") == CommandResult {}
+    scene()
+  })
+}
+
+test "stats prints a row for each period and sensor, across an outage and a change" with scenarios {
+  by_second = """
+    1,0.333333333,1.000000000,sway,mm,2,0,0,573.45000,168.20000,405.25,0.333333333,741.65,0.666666666
+    1,0.333333333,1.000000000,strain,kN,1,1,0,-10954.783000,0.000000,-10954.783,0.833333333,-10954.783,0.833333333
+    1,0.333333333,1.000000000,heat,,0,0,0,,,,,,
+    1,1.000000000,2.000000000,sway,mm,2,1,0,971.27500,21.72500,949.55,1.000000000,993.00,1.333333333
+    1,1.000000000,2.000000000,strain,kN,0,1,0,,,,,,
+    1,1.000000000,2.000000000,heat,,0,0,0,,,,,,
+    1,2.000000000,5.000000000,sway,mm,0,9,0,,,,,,
+    1,2.000000000,5.000000000,strain,kN,0,5,0,,,,,,
+    1,2.000000000,5.000000000,heat,,0,0,0,,,,,,
+    1,5.000000000,5.666666666,sway,mm,2,0,0,201.87500,203.37500,-1.50,5.000000000,405.25,5.333333333
+    1,5.000000000,5.666666666,strain,kN,0,0,0,,,,,,
+    1,5.000000000,5.666666666,heat,,1,0,0,12161.000,0.000,12161,5.500000000,12161,5.500000000
+
+    """
+  by_default = """
+    1,0.333333333,5.666666666,sway,mm,6,10,0,582.20000,349.39358,-1.50,5.000000000,993.00,1.333333333
+    1,0.333333333,5.666666666,strain,kN,1,7,0,-10954.783000,0.000000,-10954.783,0.833333333,-10954.783,0.833333333
+    1,0.333333333,5.666666666,heat,,1,0,0,12161.000,0.000,12161,5.500000000,12161,5.500000000
+
+    """
+  with_stream("--frames 18 --change 16:2 --drop 0.4 --seed 101", () => {
+    expect run_command("stats t.map s.bin --period 1")
+      == CommandResult { stdout: stats_header + by_second }
+    expect run_command("stats t.map s.bin") == CommandResult { stdout: stats_header + by_default }
+  })
+}
+
+test "stats counts each part by itself, and the frames of an undefined map" with scenarios {
+  rows = """
+    1,0.000000000,2.000000000,sway,mm,5,0,1,617.59000,372.79530,-1.50,0.000000000,993.00,1.333333333
+    1,0.000000000,2.000000000,strain,kN,2,1,1,-10938.646500,16.136500,-10954.783,0.833333333,-10922.510,0.166666666
+    1,0.000000000,2.000000000,heat,,0,0,1,,,,,,
+    1,2.000000000,2.333333333,sway,mm,0,0,1,,,,,,
+    1,2.000000000,2.333333333,strain,kN,0,0,1,,,,,,
+    1,2.000000000,2.333333333,heat,,0,0,1,,,,,,
+    2,0.000000000,2.000000000,sway,mm,5,0,1,617.59000,372.79530,-1.50,0.000000000,993.00,1.333333333
+    2,0.000000000,2.000000000,strain,kN,2,1,1,-10938.646500,16.136500,-10954.783,0.833333333,-10922.510,0.166666666
+    2,0.000000000,2.000000000,heat,,0,0,1,,,,,,
+    2,2.000000000,2.333333333,sway,mm,0,0,1,,,,,,
+    2,2.000000000,2.333333333,strain,kN,0,0,1,,,,,,
+    2,2.000000000,2.333333333,heat,,0,0,1,,,,,,
+
+    """
+  stderr = """
+    towersplit: part2 begins at byte 196, where the frame counter goes back from 6 to 0
+    towersplit: the stream uses map 2, which the slot map doesn't define
+
+    """
+  with_stream("--frames 7 --change 5:2 --runs 2", () => {
+    expect run_command("stats one.map s.bin --period 2")
+      == CommandResult { exit_code: 1, stdout: stats_header + rows, stderr }
+  })
+}
+
+test "stats prints just the header if no frame is confirmed" with scenarios {
+  with_tool(() => {
+    refusal = failure(1, "found no frame with the slot map's number of slots")
+    expect run_command("stats small.map") == CommandResult { ..refusal, stdout: stats_header }
+  })
+}
+
+test "stats prints nothing for a bad period, slot map or stream" with scenarios {
+  with_stream("--frames 2", () => {
+    expect run_command("stats t.map s.bin --period 86400").exit_code == 0
+    for period in ["0", "-1", "86401", "1.5", "10m"] {
+      result = run_command("stats t.map s.bin --period {period}")
+      expect result.exit_code == 2 and result.stdout == "" and result.stderr.contains("--period")
+    }
+
+    expect run_command("stats t.map x") == failure(2, "\"x\": no such file or folder")
+    expect run_command("stats t.map .") == failure(2, "\".\": it's a folder")
+
+    write_file("zero.map", "rate 3\nslots 1\nsensor sway i16 scale -0.00\nmap 1\n  sway 0\n")
+    for command in ["stats zero.map s.bin", "split zero.map --units --out out"] {
+      expect run_command(command) == failure(2, "zero.map:3: the scale can't be zero")
+    }
+  })
+}

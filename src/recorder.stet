@@ -13,7 +13,7 @@ const max_open_series = 200
 const max_unwritten_gap_bytes = 1 << 16
 
 pub type Recorder {
-  folder: Path,
+  pub readonly folder: Path,
   timing: Timing,
   sensors: List<Sensor>,
   part: Size = 0,         // The part that's being written, from 0.
@@ -93,9 +93,7 @@ fn Recorder.drain_part(edit self, edit output: Output) {
 
   @sample_count += output.samples.size
   @gap_count += output.gaps.size
-  output.samples.clear()
-  output.gaps.clear()
-  output.spans.clear()
+  output.clear()
 }
 
 spec fn Recorder.has_added_rows(self, before: Recorder, samples: [Sample]) -> Bool {
@@ -112,6 +110,11 @@ pub fn Recorder.flush(edit self) {
   // The gaps go first, so that a run that's killed never leaves a series with an unlisted hole.
   @gaps.flush()
   for edit file in @series { file.flush() }
+}
+
+pub fn Recorder.finish(edit self) {
+  @flush()
+  io.sync_tree(@folder)
 }
 
 type CsvFile { path: Path, handle: io.File?, size: Size, unwritten: List<u8> = [] }

@@ -37,7 +37,7 @@ pub fn count_of(bits: u32, encoding: Encoding) -> Int {
 }
 
 // Writes seconds, to nine places.
-fn put_time(edit out: List<u8>, time: Time) {
+pub fn put_time(edit out: List<u8>, time: Time) {
   claim out == old out + seconds_text(time.seconds, time.nanos)
 
   out.extend_number(time.seconds, 10)
