@@ -3,6 +3,7 @@ import unix
 import server/scenarios { CommandResult, main_host, power_loss, read_file, run_command, write_file }
 import ./bit_writer { BitWriter }
 import ./frame { Announcement, Frame }
+import ./model
 
 const small_map = """
   rate 10
@@ -613,5 +614,16 @@ test "stats prints nothing for a bad period, slot map or stream" with scenarios 
     for command in ["stats zero.map s.bin", "split zero.map --units --out out"] {
       expect run_command(command) == failure(2, "zero.map:3: the scale can't be zero")
     }
+  })
+}
+
+test "stats agrees with a plain version, whatever the maps and the damage" (seed: Int)
+    with scenarios {
+  (rate, seconds) = each((1, 1), (2, 1), (1, 3), (3, 2), (7, 2), (1, 600))
+  (map_text, bytes, rows) = model.random_statistics(seed, rate, seconds)
+  with_tool(() => {
+    write_file("random.map", map_text)
+    write_file("in", bytes)
+    expect run_command("stats random.map in --period {seconds}").stdout == stats_header + rows
   })
 }

@@ -5,6 +5,7 @@ import random { Rng }
 import ./channels { Gap, Output, Reason, Sample, Span }
 import ./frame { Announcement, Frame }
 import ./link { Heard, slots }
+import ./plain_stats
 import ./receiver { Layout, Place }
 import ./slot_map
 import ./splitter { Splitter, Totals }
@@ -53,10 +54,10 @@ fn map_text(layouts: [Layout]) -> Text {
 }
 
 // Returns frames of noise, and the map that each one uses.
-fn random_frames(start: Int, edit rng: Rng) -> (List<Frame>, List<u8>) {
+fn random_frames(start: Int, count: Int, edit rng: Rng) -> (List<Frame>, List<u8>) {
   var announcement = Announcement { serial: 0xfffe, at: start, from: 0, to: 0 }
   var frames = List<Frame>(), maps = List<u8>(), map = u8(0)
-  for counter in start..start + frame_count {
+  for counter in start..start + count {
     if counter > announcement.at and rng.chance(0.2) {
       serial = announcement.serial +% 1
       to = u8((Int(map) + 1 + rng.below(map_count - 1)) % map_count)
@@ -100,9 +101,9 @@ fn readings_in(frames: [Frame], maps: [u8], layouts: [Layout]) -> List<Sent> {
 // What a tower sent: its frames, and the map that each one used.
 data Tower { layouts: List<Layout>, frames: List<Frame>, maps: List<u8> }
 
-fn random_tower(edit rng: Rng) -> Tower {
+fn random_tower(edit rng: Rng, count: Int = frame_count) -> Tower {
   layouts = List.filled_by(map_count, _ => random_layout(edit rng))
-  (frames, maps) = random_frames(rng.below(1 << 40), edit rng)
+  (frames, maps) = random_frames(rng.below(1 << 40), count, edit rng)
   Tower { layouts, frames, maps }
 }
 
@@ -296,4 +297,24 @@ test "a recording that opens on a lone low half, just before a change" {
 
   (stream, heard) = link.deliver(frames[2..])
   _ = check(Tower { layouts: [layout, layout], frames, maps: [0, 1, 1, 0] }, stream, heard, 2, 100)
+}
+
+// Returns a slot map, a damaged stream that may start again, and the rows that `stats` should give.
+pub fn random_statistics(seed: Int, rate: Int, seconds: Int) -> (Text, List<u8>, Text) {
+  var rng = random.new(seed)
+  tower = random_tower(edit rng, 320)  // That's enough for periods to be complete before the end.
+  var frames = tower.frames[rng.below(5)..] + tower.frames[rng.below(frame_count)..frame_count]
+  if rng.chance(0.5) {
+    // With few different words, peaks are often tied.
+    for edit frame in frames { frame.words = frame.words.map(word => word & 0x8001) }
+  }
+
+  (stream, heard) = link.damage(frames, edit rng)
+  layouts = tower.layouts[..map_count - rng.below(2)]
+  var rows = ""
+  for i, used in link.parts_of(heard).0 {
+    rows += plain_stats.rows_of(i + 1, receiver.receive(used, layouts, sensor_count), rate, seconds)
+  }
+
+  (plain_stats.calibrated(map_text(layouts), rate), stream, rows)
 }
