@@ -627,3 +627,64 @@ test "stats agrees with a plain version, whatever the maps and the damage" (seed
     expect run_command("stats random.map in --period {seconds}").stdout == stats_header + rows
   })
 }
+
+test "stats has the messages and the exit code that split has" with scenarios {
+  bytes = match each(0..4) {
+    0 => stream([1, 5])
+    1 => noise(100) + stream([4, 5]) + stream([0, 1], 9) + noise(100)
+    2 => stream(List.filled_by(2 * 102, n => n % 2))
+    else => stream([0, 1]) + noise(200) + stream([7, 8])
+  }
+
+  with_tool(() => {
+    written = split_stream(bytes)
+    printed = run_command("stats small.map in")
+    expect printed.exit_code == written.exit_code
+    expect printed.stderr == written.stderr.replace("out/part", "part")
+    expect printed.stdout.lines().filter_map(row => row.split(',').list()[5].to_int()).sum()
+      == counts(written)[4]
+  })
+}
+
+test "a live period is printed within 256 frames, or when the next part begins" with scenarios {
+  map: u8 = each(1, 9)
+  with_tool(() => {
+    live = scenarios.start_command("stats small.map --period 1")
+    live.type_bytes(stream(List.filled_by(10 + 256, n => n), map))
+    expect live.wait_for_exit(1s) is none
+    expect live.stdout().count("\n1,0.000000000,1.000000000,") == 2
+
+    live.type_bytes(stream([0, 1]))
+    expect live.wait_for_exit(1s) is none
+    expect live.stdout().count("\n1,") == 2 * 27 and live.stdout().ends_with("\n")
+    live.close_input()
+    expect live.wait_for_exit(10s) == 1
+  })
+}
+
+test "a signal ends stats just as the end of its stream would" with scenarios {
+  signal: unix.SignalKind = each(:int, :term, :hup)
+  bytes = stream([0, 1, 2, 27, 28][..each(0, 3, 5)])
+  with_tool(() => {
+    write_file("in", bytes)
+    ended = run_command("stats small.map in --period 1")
+    live = scenarios.start_command("stats small.map - --period 1")
+    live.type_bytes(bytes)
+    expect live.wait_for_exit(1s) is none
+    live.signal(signal)
+    expect live.wait_for_exit(10s) == signal.exit_code()
+    expect live.stdout() == ended.stdout and live.stderr() == ended.stderr
+  })
+}
+
+test "a failed write ends stats with 3, and hides no other problem" with scenarios {
+  with_tool(() => {
+    live = scenarios.start_command("stats small.map --period 1")
+    live.type_bytes(stream([0, 1], 9))
+    expect live.wait_for_exit(1s) is none
+    live.close_output()
+    if each(false, true) { live.close_input() } else { live.type_bytes(stream([900, 901])) }
+    expect live.wait_for_exit(10s) == 3
+    expect live.stderr().contains("map 9") and live.stderr().contains("the output is incomplete")
+  })
+}

@@ -33,6 +33,11 @@ grep -qx 's65535,0.000639998,0.000639998,1,lost_frames' cut/gaps.csv
 [ "$(cut -d, -f1 cut/series/s65535.csv | tr '\n' ' ')" = \
   "time 0.000127998 0.000383998 0.000895998 0.001151998 0.001407998 " ]
 
+# Its statistics, over the longest period.
+{ head -c $((256 * frame)) long.bin; tail -c $((384 * frame)) long.bin; } |
+  "$PROGRAM" stats largest.map --period 86400 > cut.csv
+[ "$(grep -c '^1,0.000000000,0.001536000,s[0-9]*,,5,1,0,' cut.csv)" -eq 65536 ]
+
 # The most parts, each with more series than are kept open. A part's files are closed when it ends.
 awk 'BEGIN {
   print "rate 1\nslots 201"

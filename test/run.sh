@@ -17,6 +17,7 @@ hour="--frames 180000 --change 60000:2 --change 120000:1"
 "$PROGRAM" simulate "$map" $hour | "$PROGRAM" split "$map" --out clean > clean.txt
 "$PROGRAM" simulate "$map" $hour --drop 0.02 --flip 0.02 --slip 0.02 --glitch 0.02 --out bad.bin
 "$PROGRAM" split "$map" bad.bin --out bad > bad.txt
+"$PROGRAM" stats "$map" bad.bin --period 1 > bad.csv
 grep -qx 'gaps: *0' clean.txt || fail "a clean link left gaps"
 
 for series in clean/series/*.csv; do
@@ -28,6 +29,9 @@ for series in clean/series/*.csv; do
   missing=$(comm -23 sent received | wc -l)
   listed=$(awk -F, -v name="$name" '$1 == name { n += $4 } END { print n }' bad/gaps.csv)
   [ "$missing" -eq "$listed" ] || fail "$name lacks $missing readings, but $listed are listed"
+
+  counted=$(awk -F, -v name="$name" '$4 == name { n += $6; m += $7 } END { print n, m }' bad.csv)
+  [ "$counted" = "$(($(wc -l < received) - 1)) $listed" ] || fail "stats counts $counted for $name"
 done
 
 # A summary that can't be printed is a failed write.
@@ -35,12 +39,20 @@ code=0
 "$PROGRAM" split "$map" bad.bin --out unsaid >&- 2> unsaid.txt || code=$?
 [ "$code" -eq 3 ] || fail "a lost summary gave the exit code $code"
 
+# So are statistics that can't be printed, even if it's their reader that has left.
+{ "$PROGRAM" stats "$map" bad.bin --period 1 2> unsaid.txt || echo $? > code; } | head -n 1 > header
+[ "$(cat code)" -eq 3 ] || fail "a closed pipe wasn't a failed write"
+
 # A stream that can't be read at all is refused, with no summary and no output folder.
 refused() {
   code=0
   "$PROGRAM" split "$map" "$2" --out unread > unread.txt 2> unread.log || code=$?
   [ "$code" -eq 2 ] && [ -s unread.log ] || fail "$1 wasn't refused"
   [ ! -s unread.txt ] && [ ! -e unread ] || fail "$1 left output"
+
+  code=0
+  "$PROGRAM" stats "$map" "$2" > unread.txt 2> unread.log || code=$?
+  [ "$code" -eq 2 ] && [ -s unread.log ] && [ ! -s unread.txt ] || fail "stats didn't refuse $1"
 }
 
 ln -s clean shortcut
