@@ -17,12 +17,20 @@ pub type Tally {
   sum_of_squares: i128 = 0,
   lowest: Point? = none,
   highest: Point? = none,
+  points: ProofOnly<List<Point>> = proof_only([]),  // Only the proofs keep them.
 }
+  claim @samples == @points.size and @sum == @points.sum(one => one.count)
+  claim @sum_of_squares == @points.sum(one => one.count * one.count)
+  claim if @lowest is some(peak) { is_first_least(peak, @points, 1) } else { @samples == 0 }
+  claim if @highest is some(peak) { is_first_least(peak, @points, -1) } else { @samples == 0 }
 
 pub fn Tally.new() -> Tally { Tally {} }
 
 // Points have to come in time order, so that each peak keeps its earliest time.
 pub fn Tally.add(edit self, point: Point) {
+  claim @points == old @points + [point]
+
+  @points = proof_only(@points + [point])
   @samples += 1
   @sum += point.count
   @sum_of_squares += i128(point.count) * point.count
@@ -35,6 +43,26 @@ pub data Figures { mean: i128, deviation: i128, least: Point, greatest: Point }
 
 // Returns none if there are no samples.
 pub fn Tally.figures(self, calibration: Calibration) -> Figures? {
+  claim (result is none) == (@points.size == 0)
+  claim if result is some(figures) {
+    is_first_least(figures.least, @points, if calibration.scale < 0 { -1 } else { 1 })
+      and is_first_least(figures.greatest, @points, if calibration.scale < 0 { 1 } else { -1 })
+  }
+
+  // No value is outside the peaks, whatever the scale.
+  claim if result is some(figures) {
+    every one in @points {
+      figures.least.count * calibration.scale
+        <= one.count * calibration.scale
+        <= figures.greatest.count * calibration.scale
+    }
+  }
+
+  spec total = @points.sum(one => one.count * calibration.scale + calibration.offset)
+  claim if result is some(figures) {
+    big.is_rounded_quotient(figures.mean, 1000 * total, @points.size, :half_up)
+  }
+
   (lowest, highest) = (try @lowest, try @highest)
   (least, greatest) = if calibration.scale < 0 { (highest, lowest) } else { (lowest, highest) }
   Figures { mean: @mean(calibration), deviation: @deviation(calibration), least, greatest }
@@ -61,4 +89,12 @@ fn Tally.deviation(self, calibration: Calibration) -> i128 {
 fn rounded_quotient(dividend: Integer, divisor: Integer) -> i128 {
   quotient = dividend.div_rounded(divisor, :half_up) else panic("a tally with peaks has samples")
   quotient.to_i128() else panic("a figure is no larger than the largest value")
+}
+
+// With a `sign` of -1, it's the first of the greatest.
+spec fn is_first_least(peak: Point, points: [Point], sign: Int) -> Bool {
+  any at, point in points {
+    point == peak
+      and every i, other in points { (sign * peak.count, at) <= (sign * other.count, i) }
+  }
 }
