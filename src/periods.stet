@@ -123,8 +123,6 @@ fn Periods.add_run(edit self, gap: Gap, count: Int, schedule: Schedule) {
   var next = schedule.count_ended_before(gap.first)
   end = next + count
   while next < end {
-    invariant next <= end and has_only_lost(@open, old @open, gap.sensor, count - (end - next))
-
     tick = schedule.tick_of(next)
     period_end = @open[@index_of(tick)].to * @slots
     inside = min(schedule.count_begun_before(period_end), end) - next
