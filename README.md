@@ -3,12 +3,14 @@
 Unweaves a skyscraper's fixed-cycle sensor stream into a timed series for each sensor, and a list of
 gaps. Fast sensors take several slots of a frame, slow ones take turns in a shared slot, and 32-bit
 readings are split across two words. It follows the changes of map that the stream announces.
+It can also reduce the stream to each sensor's ten-minute statistics, in real units.
 
     stet build -o tmp/towersplit
     tmp/towersplit actions examples/tower.map
     tmp/towersplit simulate examples/tower.map --frames 3000 --change 1500:2 \
       --drop 0.01 --flip 0.01 --slip 0.01 --glitch 0.01 --out tmp/storm.bin
     tmp/towersplit split examples/tower.map tmp/storm.bin --out tmp/storm
+    tmp/towersplit stats examples/tower.map tmp/storm.bin --period 10
 
 `actions` prints the compiled action tables, and `simulate` makes a stream. With `--runs K`, it sends
 its frames and changes K times over, each time from frame 0. `split` reads a file, or standard input
@@ -19,8 +21,9 @@ million samples, takes about 2.5 seconds and under 10 MB of memory.
 
 `split` prints a summary, and fills a new or empty folder with:
 
-- `series/NAME.csv`: `time,value`. A value is the sensor's raw count. A time is in seconds since
-  frame 0, and is that of the reading's first slot: `(counter + slot / slots) / rate`.
+- `series/NAME.csv`: `time,value`. A value is the sensor's raw count, or with `--units` its value in
+  real units. A time is in seconds since frame 0, and is that of the reading's first slot:
+  `(counter + slot / slots) / rate`.
 - `gaps.csv`: `sensor,first,last,readings,reason`. A row has the times of the first and last
   readings that are missing, and how many there are.
 
@@ -55,13 +58,37 @@ Ctrl-C, SIGTERM and SIGHUP end the recording at the last byte that was read. `sp
 files and prints the summary, and then ends by that signal. SIGKILL or a power cut may leave a file's
 last row cut short, so ignore a last line that has no newline.
 
+## Statistics
+
+`stats MAP [STREAM] [--period SECONDS]` prints CSV, and makes no files or summary. A period is 1 to
+86,400 seconds, or 600 by default, and periods are counted from frame 0. There's a row for each part,
+period and declared sensor, in that order.
+
+| Columns | Meaning |
+|-|-|
+| `part` | From 1. |
+| `start`, `end` | The period's limits, cut to the part's first and last confirmed frames. Consecutive periods with no confirmed frame share a row. |
+| `sensor`, `unit` | As declared. |
+| `samples`, `missing` | The readings that `split` would write, and those that it would count in its gaps. |
+| `unknown_frames` | The frames that it would list as `unknown_map`. |
+| `mean`, `std` | Exact, and rounded once to three more decimals than the values, with halves away from zero. `std` divides by the number of samples. |
+| `min`, `min_time`, `max`, `max_time` | The least and greatest values, each with its earliest time. |
+
+The last six are empty if there are no samples. A reading belongs to the period of its own time, which
+includes its start and not its end. A missing one from before the part's first frame is in its first.
+
+Damage, parts and signals give the same messages and exit codes as in `split`, except that a part is
+just called `part2`. On a live stream, a row is out once a frame 256 past its `end` is confirmed, or
+the next part begins. A day of the example tower takes about a second. Memory doesn't grow with the
+stream or the period, and is about 60 MB for 65,536 sensors.
+
 ## The slot map
 
     rate 50              # frames in a second, up to 500,000
     slots 6              # 16-bit words in a frame, up to 1,024
 
     sensor sway i16      # u16, i16, u32 or i32
-    sensor pressure u32
+    sensor pressure u32 scale 0.05 offset -1.5 unit Pa
     sensor heat i16
     sensor strain i32
 
@@ -70,6 +97,14 @@ last row cut short, so ignore a last line that has no newline.
       pressure 1+2       # the high half, and then the low half
       heat 5@0           # slot 5, when counter % turns is 0
       strain 5@1+5@2     # split across two frames
+
+A sensor's line may end with `scale S`, `offset O` and `unit U`, in any order, each at most once. Its
+value is then exactly count × S + O, with as many decimals as the longer fraction of S and O as written.
+Only `stats` and `split --units` use them.
+
+- S and O are an optional minus, 1 to 9 digits, and optionally a point and 1 to 9 more. They're 1 and 0
+  by default, and S can't be zero.
+- U is up to 16 bytes, with no comma, double quote or control character. It's empty by default.
 
 Each map's table takes up to 16 bytes for each slot of each turn, so 4 MB at the most.
 
@@ -144,9 +179,18 @@ These are proved for every input. Each item ends with where its proof stops.
 - **Frames.** A frame's bytes are accepted exactly when their checksum is right, its fields are read
   as laid out above, and that can't crash. While the search for frames waits for input, it holds no
   more than one frame's bytes. Finding the frames, and the bits at which they begin, is only tested.
-- **Rows.** Each sample becomes one row of its own sensor's series, with its value and its exact time,
-  rounded down to a nanosecond. Passing the samples and the gaps on to that step, the rows of
-  gaps.csv and writing the files are only tested.
+- **Rows.** Each sample becomes one row of its own sensor's series, with exactly its count × scale +
+  offset, and its exact time rounded down to a nanosecond. Reading the scale and the offset, leaving
+  them out without `--units`, passing the samples and the gaps on to that step, the rows of gaps.csv
+  and writing the files are only tested.
+- **Periods.** Each sample and each missing reading that's given to a part's periods is counted exactly
+  once, for its own sensor. Counting a missing one changes no mean, deviation or peak. The periods that
+  are held never overlap, and once the complete ones are taken, at most 256 are left, none of which
+  ended 256 frames ago. Their limits, that each reading lands in the right period and part, the count
+  of unknown frames and printing the rows are only tested.
+- **Figures.** A mean is the exact mean of the values that were counted, rounded once with halves away
+  from zero. The peaks are the first of the least and of the greatest of them, whatever the scale's
+  sign. The deviation is only tested, and so is that the right values are counted, in time order.
 
 Checked at run time: that each table is a whole number of frames, and other indexes and sums.
 
@@ -156,4 +200,5 @@ reading and its reason, with a plain receiver's. It also compares them with what
 wrong counter was believed, that second check covers just the samples outside the time that it names.
 It checks each part as a recording of its own, and also draws restarts and replays. Other tests draw
 transmitters that replace an announcement or are reset during an outage. And they stop `split` by a
-signal, kill it, cut the power, and fail or fill the disk as it writes.
+signal, kill it, cut the power, and fail or fill the disk as it writes. The whole output of
+`stats` is compared with a plain version's, on such maps and damage. Its memory was measured by hand.

@@ -46,7 +46,7 @@ pub inline fn Calibration.put_value(self, edit out: List<u8>, count: Int) {
 }
 
 // Writes `digits` with a point before the last `decimals` of them. The whole part of any value fits
-// in an Int, since it's under 2^32 * 10^9.
+// in an Int, since it's at most 2^32 * 10^9. It's inline so that raw counts stay quick to write.
 pub inline fn put_decimal(edit out: List<u8>, digits: i128, decimals: Size) {
   claim out == old out + decimal_text(digits, decimals)
 
