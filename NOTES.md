@@ -1,9 +1,11 @@
 # Notes
 
 ## Open questions
-- Periods with no confirmed frame share a row. Is that row due 256 frames after its own `end`, or after
-  the end of its first period? I took its own `end`, since the low half of a reading that began in the
-  outage may still be on its way until then.
+- A reading with its sensor's invalid count is left out of its series, but is it listed anywhere? Rule 5
+  says that it has to be, so I made it a gap with the reason `invalid_count`. It therefore counts in the
+  summary's `gaps`, and in the `missing` of `stats`.
+- Should a run of such readings share a row of gaps.csv? I gave each its own, since a row that waited for
+  the gauge to recover would be missing from a live run's files, and lost if the run were killed.
 
 ## Rules that must always hold
 These take a confirmed counter to be right. A second fault can get a wrong one confirmed, and the
@@ -29,6 +31,9 @@ hold within it.
     own part and sensor.
 11. A missing reading never moves a mean, deviation or peak.
 12. The memory that `stats` takes grows with neither the stream's length nor the period's.
+13. No series, mean, deviation or peak ever includes a sensor's invalid count, and every other sample
+    keeps its value and its time.
+14. A slot map without `invalid` has no invalid count, so no reading is left out for its value.
 
 ## Other rules
 - A frame with a wrong checksum or an unconfirmed counter gives no samples, even from fixed slots.
@@ -67,3 +72,6 @@ hold within it.
 - `stats` prints its header once the stream has given a byte or ended, or a signal has ended the run.
 - A reader that closes the pipe, as `head` does, is a failed write for `stats`. A failed write can't be
   taken back there, so the last row may be cut short.
+- A row of `stats` that's shared by periods with no confirmed frame is due 256 frames after its own `end`.
+- `invalid -0` means 0, even for an unsigned sensor, and leading zeros count among the 10 digits.
+- A reading with a missing half is `missing_half`, even if the half that came fits the invalid count.
