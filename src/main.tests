@@ -688,3 +688,22 @@ test "a failed write ends stats with 3, and hides no other problem" with scenari
     expect live.stderr().contains("map 9") and live.stderr().contains("the output is incomplete")
   })
 }
+
+test "every command refuses a bad invalid count by name" with scenarios {
+  sensors = [
+    "i16 invalid 32768",
+    "u16 invalid -1",
+    "i16 scale 0.5 invalid 1.0",
+    "i16 invalid 0 unit mm invalid 1",
+  ]
+  command =
+    each("stats t.map", "split t.map --out out", "actions t.map", "simulate t.map --frames 1")
+  with_tool(() => {
+    for sensor in sensors {
+      write_file("t.map", "rate 3\nslots 1\nsensor sway {sensor}\nmap 1\n  sway 0\n")
+      result = run_command(command)
+      expect result.exit_code == 2 and result.stdout == ""
+      expect result.stderr.starts_with("towersplit: t.map:3: the invalid count ")
+    }
+  })
+}

@@ -2,7 +2,7 @@
 //
 //   rate 50              # frames in a second
 //   slots 4              # 16-bit words in a frame
-//   sensor sway i16 scale 0.05 offset -1.5 unit mm
+//   sensor sway i16 scale 0.05 offset -1.5 unit mm invalid -32768
 //   sensor strain u32
 //   map 1 turns 2
 //     sway 0 2           # slots 0 and 2 of every frame
@@ -12,11 +12,12 @@ import ./clock { Rate, SlotCount, Timing, max_rate, max_slots }
 import ./frame { MapId }
 import ./units { Calibration, Written }
 
-pub table Encoding | is_split: Bool {
-  u16              | false
-  i16              | false
-  u32              | true
-  i32              | true
+// `least` and `most` are the limits of its counts.
+pub table Encoding | is_split: Bool | least: Int     | most: Int {
+  u16              | false          | 0              | 65_535
+  i16              | false          | -32_768        | 32_767
+  u32              | true           | 0              | 4_294_967_295
+  i32              | true           | -2_147_483_648 | 2_147_483_647
 }
 
 pub data Sensor {
@@ -24,6 +25,7 @@ pub data Sensor {
   encoding: Encoding,
   calibration: Calibration = Calibration {},
   unit: Text = "",
+  invalid: Int? = none,  // The raw count that it sends when it has failed.
 }
 
 // A SensorId is an index into `sensors`.
@@ -94,7 +96,7 @@ fn Compiler.add_line(edit self, words: [Str]) {
   }
 }
 
-const sensor_usage = "expected: sensor NAME TYPE [scale S] [offset O] [unit U]"
+const sensor_usage = "expected: sensor NAME TYPE [scale S] [offset O] [unit U] [invalid N]"
 
 fn Compiler.declare_sensor(edit self, name: Str, encoding_name: Str, settings: [Str]) {
   if not is_name(name) {
@@ -104,32 +106,47 @@ fn Compiler.declare_sensor(edit self, name: Str, encoding_name: Str, settings: [
   if name is "rate" | "slots" | "sensor" | "map" { fail mistake("a sensor can't be called {name}") }
   if @ids.has(name) { fail mistake("{name} is already declared") }
   encoding = Encoding.from_name(encoding_name) else fail mistake("a type is u16, i16, u32 or i32")
-  (calibration, unit) = read_settings(settings)
+  sensor = read_sensor(name, encoding, settings)
 
   @ids[name] = SensorId.of(@sensors.size) else fail mistake("there are over 65536 sensors")
-  @sensors.push(Sensor { name, encoding, calibration, unit })
+  @sensors.push(sensor)
 }
 
-// Reads the end of a sensor's line, and returns its calibration and its unit.
-fn read_settings(words: [Str]) -> (Calibration, Text) {
+// Reads the settings at the end of a sensor's line.
+fn read_sensor(name: Str, encoding: Encoding, settings: [Str]) -> Sensor {
   var scale = Written { digits: 1 }, offset = Written { digits: 0 }, unit = ""
-  var seen = Set<Text>()
-  for pair in words.chunks(2) {
+  var invalid: Int? = none, seen = Set<Text>()
+  for pair in settings.chunks(2) {
     setting = pair[0]
-    if seen.has(setting) { fail mistake("the {setting} is already set") }
+    what = if setting == "invalid" { "the invalid count" } else { "the {setting}" }
+    if seen.has(setting) { fail mistake("{what} is already set") }
     seen.add(setting)
 
     match pair {
-      ["scale", word] => scale = decimal_number(word, "the scale")
-      ["offset", word] => offset = decimal_number(word, "the offset")
+      ["scale", word] => scale = decimal_number(word, what)
+      ["offset", word] => offset = decimal_number(word, what)
       ["unit", word] => unit = unit_name(word)
-      ["scale" | "offset" | "unit"] => fail mistake("the {setting} needs a value")
+      ["invalid", word] => invalid = raw_count(word, what, encoding)
+      ["scale" | "offset" | "unit" | "invalid"] => fail mistake("{what} needs a value")
       else => fail mistake("{setting} isn't a setting; {sensor_usage}")
     }
   }
 
   if scale.digits == 0 { fail mistake("the scale can't be zero") }
-  (Calibration.new(scale, offset), unit)
+  Sensor { name, encoding, calibration: Calibration.new(scale, offset), unit, invalid }
+}
+
+const max_count_digits = 10
+
+fn raw_count(word: Str, what: Str, encoding: Encoding) -> Int {
+  digits = word.trim_prefix("-")
+  if digits.size <= max_count_digits and digits.parse_digits(10) is some(size) {
+    count = if word.starts_with("-") { -size } else { size }
+    if encoding.least <= count <= encoding.most { return count }
+  }
+
+  range = "from {encoding.least} to {encoding.most}"
+  fail mistake("{what} has to be a whole number {range}, with up to {max_count_digits} digits")
 }
 
 fn decimal_number(word: Str, what: Str) -> Written {

@@ -58,11 +58,11 @@ fn sensor_with(settings: Str) -> Sensor {
 }
 
 test "a sensor's settings come in any order" {
-  settings = ["scale 0.05", "offset -1.5", "unit mm"]
-  (first, step) = (each(0..3), each(1, 2))
-  sensor = sensor_with(List.filled_by(3, i => settings[(first + i * step) % 3]).join(" "))
+  var settings: List<Text> = ["scale 0.05", "offset -1.5", "unit mm", "invalid -32768"]
+  for i in 1..settings.size { settings.swap(i, each(0..i + 1)) }
+  sensor = sensor_with(settings.join(" "))
   expect sensor.calibration == Calibration { scale: 5, offset: -150, decimals: 2 }
-  expect sensor.unit == "mm"
+  expect sensor.unit == "mm" and sensor.invalid == -32_768
 }
 
 fn calibration_of(settings: Str) -> (Int, Int, Int) {
@@ -96,13 +96,48 @@ test "a unit is up to 16 bytes that are safe in CSV" {
     == "1: the unit can't have a comma, a double quote or a control character"
 }
 
+fn invalid_of(declaration: Str) -> Int? {
+  compile("sensor x {declaration}\nrate 1\nslots 1\nmap 1").sensors[0].invalid
+}
+
+test invalid_of {
+  "i16"                        => none
+  "i16 unit invalid"           => none
+  "i16 unit invalid invalid 7" => 7
+  "u16 invalid -0"             => 0
+  "i16 invalid -0000000012"    => -12
+}
+
+test "an invalid count is anything in its type's range, and nothing outside it" {
+  (encoding, least, most) = each(
+    ("u16", 0, (1 << 16) - 1),
+    ("i16", -(1 << 15), (1 << 15) - 1),
+    ("u32", 0, (1 << 32) - 1),
+    ("i32", -(1 << 31), (1 << 31) - 1),
+  )
+
+  for count in [least, most] { expect invalid_of("{encoding} invalid {count}") == count }
+
+  malformed = "- +1 --1 -+1 1- 1.0 1. 1e3 1,5 1_0 0x1 ٣ 00000000001 99999999999999999999 unit"
+  for word in "{least - 1} {most + 1} {malformed}".words() {
+    expect complaint("sensor x {encoding} invalid {word}")
+      == "1: the invalid count has to be a whole number from {least} to {most}, with up to 10 digits"
+  }
+}
+
+test "an invalid count is given once, with a value" {
+  expect complaint("sensor x i16 invalid") == "1: the invalid count needs a value"
+  expect complaint("sensor x i16 invalid 0 unit mm invalid {each(0, 1)}")
+    == "1: the invalid count is already set"
+}
+
 test "other mistakes in a sensor's settings" {
   name = each("scale", "offset", "unit")
   expect complaint("sensor x i16 {name}") == "1: the {name} needs a value"
   expect complaint("sensor x i16 {name} 1 {name} 1") == "1: the {name} is already set"
   expect complaint("sensor x i16 scale {each("0", "-0.00")}") == "1: the scale can't be zero"
   expect complaint("sensor x i16 gain 2")
-    == "1: gain isn't a setting; expected: sensor NAME TYPE [scale S] [offset O] [unit U]"
+    == "1: gain isn't a setting; expected: sensor NAME TYPE [scale S] [offset O] [unit U] [invalid N]"
 }
 
 fn complaint_in_map(lines: Str) -> Text { complaint("{preamble}map 1 turns 2\n{lines}") }
