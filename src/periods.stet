@@ -2,8 +2,7 @@
 import ./actions { SensorId, max_turns }
 import ./channels { Gap, Output, Schedule, Span }
 import ./clock { Counter, SlotCount, Tick, Timing }
-import ./rows
-import ./slot_map { SlotMap }
+import ./slot_map { SlotMap, count_of }
 import ./tally { Point, Tally }
 
 pub type Seconds = Int where 1 <= it <= 86_400, "has to be from 1 to 86400"
@@ -51,7 +50,7 @@ pub fn Periods.add(edit self, output: Output, slot_map: SlotMap) {
   }
 
   for sample in output.samples {
-    count = rows.count_of(sample.bits, slot_map.sensors[sample.sensor].encoding)
+    count = count_of(sample.bits, slot_map.sensors[sample.sensor].encoding)
     @add_sample(sample.sensor, Point { count, tick: sample.tick })
   }
 

@@ -1,7 +1,7 @@
 // Formats samples and gaps as rows of CSV.
 import ./channels { Gap, Sample }
 import ./clock { Time, Timing }
-import ./slot_map { Encoding, Sensor }
+import ./slot_map { Sensor, count_of, exact_count }
 import ./units
 
 pub const series_header = "time,value\n"
@@ -24,16 +24,6 @@ pub fn put_gap(edit out: List<u8>, gap: Gap, sensor_name: Str, timing: Timing) {
   out.push(',')
   if gap.count is some(count) { out.extend_number(count, 10) }
   out.extend(",{gap.reason.name}\n")
-}
-
-pub fn count_of(bits: u32, encoding: Encoding) -> Int {
-  claim result == exact_count(bits, encoding)
-
-  match encoding {
-    :u16 | :u32 => bits
-    :i16 => i16.wrap(bits)
-    :i32 => i32.wrap(bits)
-  }
 }
 
 // Writes seconds, to nine places.
@@ -59,19 +49,6 @@ pub spec fn sample_row(sample: Sample, sensor: Sensor, timing: Timing) -> [u8] {
 spec fn seconds_text(seconds: Int, nanos: Int) -> [u8] {
   signed_decimal(seconds) + ['.'] + signed_decimal(1_000_000_000 + nanos)[1..]
 }
-
-// Signed readings are in two's complement.
-spec fn exact_count(bits: Int, encoding: Encoding) -> Int {
-  match encoding {
-    :u16 | :u32 => bits
-    :i16 => (bits + (1 << 15)) % (1 << 16) - (1 << 15)
-    :i32 => (bits + (1 << 31)) % (1 << 32) - (1 << 31)
-  }
-}
-
-expect count_of(0xffff, :u16) == 65_535 and count_of(0xffff_ffff, :u32) == 4_294_967_295
-expect count_of(0x7fff, :i16) == 32_767 and count_of(0x8000, :i16) == -32_768
-expect count_of(0xffff, :i32) == 65_535 and count_of(0x8000_0000, :i32) == -2_147_483_648
 
 test "a time is written as the plain way would write it" (seconds: Size, nanos: clock.Nanos) {
   var out = List<u8>()

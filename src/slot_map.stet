@@ -20,6 +20,29 @@ pub table Encoding | is_split: Bool | least: Int     | most: Int {
   i32              | true           | -2_147_483_648 | 2_147_483_647
 }
 
+pub fn count_of(bits: u32, encoding: Encoding) -> Int {
+  claim result == exact_count(bits, encoding)
+
+  match encoding {
+    :u16 | :u32 => bits
+    :i16 => i16.wrap(bits)
+    :i32 => i32.wrap(bits)
+  }
+}
+
+// Signed readings are in two's complement.
+pub spec fn exact_count(bits: Int, encoding: Encoding) -> Int {
+  match encoding {
+    :u16 | :u32 => bits
+    :i16 => (bits + (1 << 15)) % (1 << 16) - (1 << 15)
+    :i32 => (bits + (1 << 31)) % (1 << 32) - (1 << 31)
+  }
+}
+
+expect count_of(0xffff, :u16) == 65_535 and count_of(0xffff_ffff, :u32) == 4_294_967_295
+expect count_of(0x7fff, :i16) == 32_767 and count_of(0x8000, :i16) == -32_768
+expect count_of(0xffff, :i32) == 65_535 and count_of(0x8000_0000, :i32) == -2_147_483_648
+
 pub data Sensor {
   name: Text,
   encoding: Encoding,
