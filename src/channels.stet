@@ -3,11 +3,12 @@
 import ./actions { Action, Reading, SensorId, Table }
 import ./clock { Tick }
 import ./frame { MapId }
+import ./slot_map { Sensor }
 
 // A reading's time is that of its first word.
 pub data Sample { sensor: SensorId, tick: Tick, bits: u32 }
 
-pub type Reason = missing_half | lost_frames | uncertain_counter | unknown_map
+pub type Reason = missing_half | lost_frames | uncertain_counter | unknown_map | invalid_count
 
 // `first` and `last` are the times of the first and last readings that are missing. If the map is
 // unknown, they're the first and last ticks of the stretch instead, and there's no count.
@@ -24,6 +25,16 @@ pub fn Output.clear(edit self) {
   @samples.clear()
   @gaps.clear()
   @spans.clear()
+}
+
+// Adds a reading whose words have all arrived. A failed gauge measured nothing, so that's a gap.
+fn Output.add_reading(edit self, reading: Sample, sensors: [Sensor]) {
+  Sample { sensor, tick, bits } = reading
+  if sensors[sensor].is_invalid(bits) {
+    @gaps.push(Gap { sensor, first: tick, last: tick, count: 1, reason: :invalid_count })
+  } else {
+    @samples.push(reading)
+  }
 }
 
 // A high half that's waiting for its low half.
@@ -48,7 +59,14 @@ pub fn Channels.begin(edit self, start: Tick) { (@start, @map_start) = (start, s
 pub fn Channels.backdate(edit self, map_start: Tick) { @map_start = map_start }
 
 // Hands out the words of the frame that begins at `start`.
-pub fn Channels.split(edit self, table: Table, start: Tick, words: [u16], edit output: Output) {
+pub fn Channels.split(
+  edit self,
+  sensors: [Sensor],
+  table: Table,
+  start: Tick,
+  words: [u16],
+  edit output: Output,
+) {
   spec heard = words_from(table, start, words)
   spec earlier = old output.samples
 
@@ -71,11 +89,18 @@ pub fn Channels.split(edit self, table: Table, start: Tick, words: [u16], edit o
     }
 
     prove heard[slot] == Word { tick: start + slot, action: row[slot], bits: word }
-    @apply(row[slot], start + slot, word, edit output)
+    @apply(sensors, row[slot], start + slot, word, edit output)
   }
 }
 
-fn Channels.apply(edit self, action: Action, tick: Tick, word: u16, edit output: Output) {
+fn Channels.apply(
+  edit self,
+  sensors: [Sensor],
+  action: Action,
+  tick: Tick,
+  word: u16,
+  edit output: Output,
+) {
   // A whole word is one sample, at its own tick.
   claim if action is :whole(sensor) {
     output.samples == old output.samples + [Sample { sensor, tick, bits: word }]
@@ -110,12 +135,13 @@ fn Channels.apply(edit self, action: Action, tick: Tick, word: u16, edit output:
 
   match action {
     :skip => {}
-    :whole(sensor) => output.samples.push(Sample { sensor, tick, bits: word })
+    :whole(sensor) => output.add_reading(Sample { sensor, tick, bits: word }, sensors)
     :high(sensor) => @halves[sensor] = Half { tick, word }
     :low(sensor, distance) => {
       began = tick - distance
       if @halves[sensor].take() is some(high) and high.tick == began {
-        output.samples.push(Sample { sensor, tick: began, bits: (u32(high.word) << 16) + word })
+        bits = (u32(high.word) << 16) + word
+        output.add_reading(Sample { sensor, tick: began, bits }, sensors)
       } else if began >= @map_start {
         output.gaps.push(missing_half(sensor, began))
       }

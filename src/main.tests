@@ -707,3 +707,128 @@ test "every command refuses a bad invalid count by name" with scenarios {
     }
   })
 }
+
+fn write_two_maps(name: Str, sensors: [Str]) {
+  lines = sensors.map(sensor => "sensor {sensor}\n").join("")
+  maps = "map 1 turns 2\n  sway 0\n  strain 1@0+1@1\nmap 2\n  sway 0\n  heat 1\n"
+  write_file(name, "rate 3\nslots 2\n{lines}{maps}")
+}
+
+test "a scaled value, a half or another sensor's count isn't taken for an invalid count"
+    with scenarios {
+  rows = """
+    1,0.000000000,1.000000000,sway,mm,3,0,0,15332.000,12153.700,0,0.000000000,29726,0.666666666
+    1,0.000000000,1.000000000,strain,,2,0,0,10938646.500,16136.500,10922510,0.166666666,10954783,0.833333333
+    1,0.000000000,1.000000000,heat,,0,0,0,,,,,,
+    1,1.000000000,2.000000000,sway,mm,3,0,0,37488.000,2133.846,34642,1.666666666,39780,1.333333333
+    1,1.000000000,2.000000000,strain,,0,1,0,,,,,,
+    1,1.000000000,2.000000000,heat,,1,0,0,-9659.000,0.000,-9659,1.833333333,-9659,1.833333333
+    1,2.000000000,2.333333333,sway,mm,1,0,0,23512.000,0.000,23512,2.000000000,23512,2.000000000
+    1,2.000000000,2.333333333,strain,,0,0,0,,,,,,
+    1,2.000000000,2.333333333,heat,,1,0,0,-14392.000,0.000,-14392,2.166666666,-14392,2.166666666
+
+    """
+  with_tool(() => {
+    // One sway has the count 8,135, and one strain has the low half 43,534.
+    write_two_maps("t.map", [
+      "sway i16 scale 2 invalid 16270 unit mm",
+      "strain u32 invalid 43534",
+      "heat i16 invalid 8135",
+    ])
+    expect run_command("simulate t.map --frames 7 --change 5:2 --out s.bin") == CommandResult {}
+    expect run_command("stats t.map s.bin --period 1")
+      == CommandResult { stdout: stats_header + rows }
+
+    result = run_command("split t.map s.bin --units --out out")
+    expect complaint(result) == CommandResult {} and counts(result) == [7, 0, 0, 0, 11, 1]
+  })
+}
+
+test "an invalid count may be at the edge of its type's range" with scenarios {
+  rows = """
+    1,0.000000000,2.333333333,sway,,7,0,0,12998.000,6547.432,0,0.000000000,19890,1.333333333
+    1,0.000000000,2.333333333,strain,,2,1,0,10938646.500,16136.500,10922510,0.166666666,10954783,0.833333333
+    1,0.000000000,2.333333333,heat,invalid,2,0,0,-12025.500,2366.500,-14392,2.166666666,-9659,1.833333333
+    1,0.000000000,2.333333333,spare,,0,0,0,,,,,,
+
+    """
+  with_stream("--frames 7 --change 5:2", () => {
+    write_two_maps("edge.map", [
+      "sway i16 invalid -32768",
+      "strain u32 invalid 4294967295",
+      "heat i16 unit invalid invalid 32767",
+      "spare i32 invalid -2147483648",
+    ])
+    expect run_command("stats edge.map s.bin") == CommandResult { stdout: stats_header + rows }
+  })
+}
+
+// In a `stream`, these are frame 1's second sway, and the strain of frames 2 and 3.
+fn write_dead_map() {
+  text = small_map.replace("i16", "i16 scale 2 invalid -1 offset 1")
+  write_file("dead.map", text.replace("u32", "u32 invalid {2 * 65_536 + 3}"))
+}
+
+test "split lists an invalid count as a gap, in every part, with or without units" with scenarios {
+  units = each("", "--units")
+  with_tool(() => {
+    write_dead_map()
+    write_file("in", stream([0, 1, 2, 3, 0, 1, 2, 3]))
+    expect counts(run_command("split dead.map in -o out {units}")) == [8, 0, 0, 0, 16, 4]
+    expect read_file("out/gaps.csv") == """
+      sensor,first,last,readings,reason
+      sway,0.150000000,0.150000000,1,invalid_count
+      strain,0.225000000,0.225000000,1,invalid_count
+
+      """
+
+    var sways = "time,value\n"
+    for (time, count) in [(0, 0), (5, 0), (10, 1), (20, 2), (25, -2), (30, 3), (35, -3)] {
+      sways += "0.{time.zero_pad(2)}0000000,{if units == "" { count } else { 2 * count + 1 }}\n"
+    }
+
+    expect read_file("out/series/sway.csv") == sways
+    expect read_file("out/series/strain.csv") == "time,value\n0.025000000,1\n"
+    expect files_in("out/part2") == files_in("out")
+  })
+}
+
+test "stats counts an invalid count as missing, and it moves no figure" with scenarios {
+  rows = """
+    1,0.100000000,0.400000000,sway,,5,1,0,1.400,4.630,-5,0.350000000,7,0.300000000
+    1,0.100000000,0.400000000,strain,,0,2,0,,,,,,
+
+    """
+  with_tool(() => {
+    write_dead_map()
+    write_file("in", stream([1, 2, 3]))
+    expect run_command("stats dead.map in") == CommandResult { stdout: stats_header + rows }
+  })
+}
+
+test "an invalid count changes neither actions, simulate nor an exit code" with scenarios {
+  with_tool(() => {
+    write_file("zero.map", small_map.replace("i16", "i16 invalid 0"))
+    expect run_command("actions zero.map") == run_command("actions small.map")
+    for name in ["small", "zero"] {
+      expect run_command("simulate {name}.map --frames 4 -o {name}.bin") == CommandResult {}
+    }
+
+    expect scenarios.read_file_bytes("zero.bin") == scenarios.read_file_bytes("small.bin")
+
+    result = run_command("split zero.map zero.bin -o out")  // The first sway is 0.
+    expect complaint(result) == CommandResult {} and counts(result) == [4, 0, 0, 0, 9, 1]
+  })
+}
+
+test "a live run lists an invalid count without waiting for the gauge to recover" with scenarios {
+  with_tool(() => {
+    write_dead_map()
+    live = scenarios.start_command("split dead.map -o out")
+    live.type_bytes(stream([0, 1]))
+    expect live.wait_for_exit(1s) is none
+    expect files_in("out")[0].ends_with("\nsway,0.150000000,0.150000000,1,invalid_count\n")
+    live.close_input()
+    expect live.wait_for_exit(10s) == 0
+  })
+}

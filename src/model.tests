@@ -14,6 +14,9 @@ const frame_count = 60
 const map_count = 3
 const sensor_count = 4  // Those with odd numbers have 32 bits.
 
+// Invalid counts are made of these words, which are common enough for readings to match them.
+const marker_words: List<u16> = [0x8000, 0x0001]
+
 // `first` and `last` are ticks. A reading is cut off if the map changes before its last word.
 data Sent { sensor: u16, first: Int, last: Int, bits: u32, is_cut_off: Bool }
 
@@ -40,9 +43,13 @@ fn place_text(place: Place) -> Text {
   word_text(place.first) + if place.first == place.last { "" } else { "+{word_text(place.last)}" }
 }
 
-fn map_text(layouts: [Layout]) -> Text {
+fn map_text(layouts: [Layout], invalid: [u32?]) -> Text {
   var text = "rate 1\nslots {slots}\n"
-  for sensor in 0..sensor_count { text += "sensor s{sensor} u{16 + 16 * (sensor % 2)}\n" }
+  for sensor in 0..sensor_count {
+    setting = if invalid[sensor] is some(bits) { " invalid {bits}" } else { "" }
+    text += "sensor s{sensor} u{16 + 16 * (sensor % 2)}{setting}\n"
+  }
+
   for id, layout in layouts {
     text += "map {id} turns {layout.turns}\n"
     for sensor, places in layout.places.group_by(place => place.sensor) {
@@ -51,6 +58,19 @@ fn map_text(layouts: [Layout]) -> Text {
   }
 
   text
+}
+
+fn random_marker(edit rng: Rng) -> u16 { marker_words[rng.below(marker_words.size)] }
+
+fn random_word(edit rng: Rng) -> u16 {
+  if rng.chance(0.3) { random_marker(edit rng) } else { u16.wrap(rng.next()) }
+}
+
+fn random_invalid(sensor: Int, edit rng: Rng) -> u32? {
+  if rng.chance(0.5) { return none }
+
+  high: u32 = if sensor % 2 == 0 { 0 } else { random_marker(edit rng) }
+  high * 65_536 + random_marker(edit rng)
 }
 
 // Returns frames of noise, and the map that each one uses.
@@ -69,7 +89,7 @@ fn random_frames(start: Int, count: Int, edit rng: Rng) -> (List<Frame>, List<u8
     frames.push(Frame {
       counter,
       announcement,
-      words: List.filled_by(slots, _ => u16.wrap(rng.next())),
+      words: List.filled_by(slots, _ => random_word(edit rng)),
     })
   }
 
@@ -98,13 +118,15 @@ fn readings_in(frames: [Frame], maps: [u8], layouts: [Layout]) -> List<Sent> {
   sent
 }
 
-// What a tower sent: its frames, and the map that each one used.
-data Tower { layouts: List<Layout>, frames: List<Frame>, maps: List<u8> }
+// What a tower sent: its frames, and the map that each one used. `invalid` has the bits of each
+// sensor's invalid count.
+data Tower { layouts: List<Layout>, frames: List<Frame>, maps: List<u8>, invalid: List<u32?> }
 
 fn random_tower(edit rng: Rng, count: Int = frame_count) -> Tower {
   layouts = List.filled_by(map_count, _ => random_layout(edit rng))
   (frames, maps) = random_frames(rng.below(1 << 40), count, edit rng)
-  Tower { layouts, frames, maps }
+  invalid = List.filled_by(sensor_count, sensor => random_invalid(sensor, edit rng))
+  Tower { layouts, frames, maps, invalid }
 }
 
 data Outcome { reasons: List<Reason>, was_misled: Bool, has_gone_back: Bool }
@@ -120,7 +142,7 @@ fn check_recording(seed: Int) -> Outcome {
 fn check(tower: Tower, stream: [u8], heard: [Heard], defined: Int, chunk_size: Int) -> Outcome {
   (parts, restarts) = link.parts_of(heard)
   layouts = tower.layouts[..defined]
-  var splitter = Splitter.new(slot_map.compile(map_text(layouts)))
+  var splitter = Splitter.new(slot_map.compile(map_text(layouts, tower.invalid)))
   var outputs: List<Output> = [Output {}]
   for chunk in stream.chunks(chunk_size) { splitter.push(chunk, edit outputs) }
   splitter.finish(edit outputs)
@@ -132,7 +154,7 @@ fn check(tower: Tower, stream: [u8], heard: [Heard], defined: Int, chunk_size: I
     counters = used.map(one => Int(one.heard.frame.counter))
     totals.confirmed += used.size
     if counters.last() is some(last) { totals.missing += last + 1 - counters[0] - used.size }
-    expect_same(output, receiver.receive(used, layouts, sensor_count))
+    expect_same(output, receiver.receive(used, layouts, tower.invalid))
 
     believed =
       used.filter(one => one.heard.has_wrong_counter).map(one => Int(one.heard.frame.counter))
@@ -180,6 +202,7 @@ fn is_received(one: Sent, used: [Int], tower: Tower, defined: Int) -> Bool {
   began = one.first / slots
   tower.maps[began - tower.frames[0].counter] < defined
     and not one.is_cut_off
+    and tower.invalid[one.sensor] != one.bits
     and used.has(began)
     and used.has(one.last / slots)
 }
@@ -206,7 +229,7 @@ fn expect_samples_as_sent(
 }
 
 fn expect_gaps_as_sent(output: Output, used: [Int], tower: Tower, defined: Int) {
-  Tower { layouts, frames, maps } = tower
+  Tower { layouts, frames, maps, .. } = tower
   sent = readings_in(frames, maps, layouts)
   for one in sent {
     covering =
@@ -296,7 +319,9 @@ test "a recording that opens on a lone low half, just before a change" {
   })
 
   (stream, heard) = link.deliver(frames[2..])
-  _ = check(Tower { layouts: [layout, layout], frames, maps: [0, 1, 1, 0] }, stream, heard, 2, 100)
+  invalid: List<u32?> = List.filled_by(sensor_count, _ => none)
+  tower = Tower { layouts: [layout, layout], frames, maps: [0, 1, 1, 0], invalid }
+  _ = check(tower, stream, heard, 2, 100)
 }
 
 // Returns a slot map, a damaged stream that may start again, and the rows that `stats` should give.
@@ -313,8 +338,9 @@ pub fn random_statistics(seed: Int, rate: Int, seconds: Int) -> (Text, List<u8>,
   layouts = tower.layouts[..map_count - rng.below(2)]
   var rows = ""
   for i, used in link.parts_of(heard).0 {
-    rows += plain_stats.rows_of(i + 1, receiver.receive(used, layouts, sensor_count), rate, seconds)
+    plain = receiver.receive(used, layouts, tower.invalid)
+    rows += plain_stats.rows_of(i + 1, plain, rate, seconds)
   }
 
-  (plain_stats.calibrated(map_text(layouts), rate), stream, rows)
+  (plain_stats.calibrated(map_text(layouts, tower.invalid), rate, tower.invalid), stream, rows)
 }

@@ -15,10 +15,14 @@ const gauges: List<Gauge> = [
   Gauge { line: "i32 offset 0.3 scale -2", wrap: 1 << 31, scale: -20, offset: 3, decimals: 1 },
 ]
 
-// Gives the model test's slot map this rate, and the sensors above.
-pub fn calibrated(map_text: Str, rate: Int) -> Text {
+// Gives the model test's slot map this rate, and the sensors above with these invalid bits.
+pub fn calibrated(map_text: Str, rate: Int, invalid: [u32?]) -> Text {
   var text = "rate {rate}\n"
-  for id, gauge in gauges { text += "sensor s{id} {gauge.line}\n" }
+  for id, gauge in gauges {
+    setting = if invalid[id] is some(bits) { " invalid {gauge.count_of(bits)}" } else { "" }
+    text += "sensor s{id} {gauge.line}{setting}\n"
+  }
+
   for line in map_text.lines() {
     if not line.starts_with("rate") and not line.starts_with("sensor") { text += "{line}\n" }
   }
@@ -58,9 +62,11 @@ fn limits_of(plain: Output, length: Int) -> List<(Int, Int)> {
   limits
 }
 
-fn Gauge.value_of(self, bits: Int) -> Int {
-  (if bits >= @wrap { bits - 2 * @wrap } else { bits }) * @scale + @offset
+fn Gauge.count_of(self, bits: Int) -> Int {
+  if bits >= @wrap { bits - 2 * @wrap } else { bits }
 }
+
+fn Gauge.value_of(self, bits: Int) -> Int { @count_of(bits) * @scale + @offset }
 
 fn time_text(tick: Int, rate: Int) -> Text {
   with_point("{i128(tick) * 1_000_000_000 / (rate * slots)}", 9)

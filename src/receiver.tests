@@ -59,7 +59,8 @@ fn periods_of(used: [Used], map_count: Int) -> Map<Int, Period> {
 
 // Returns the samples, a span for each frame, a gap for each reading that's missing, and each
 // sensor's gap for each stretch whose map is unknown. They're all in the order in which they begin.
-pub fn receive(used: [Used], layouts: [Layout], sensor_count: Int) -> Output {
+// `invalid` has an item for each sensor, with the bits of its invalid count.
+pub fn receive(used: [Used], layouts: [Layout], invalid: [u32?]) -> Output {
   opening = used.first() else return Output {}
   periods = periods_of(used, layouts.size)
   start = opening.heard.frame.counter
@@ -73,12 +74,12 @@ pub fn receive(used: [Used], layouts: [Layout], sensor_count: Int) -> Output {
     if period.map is some(map) {
       for tick in counter * slots..(counter + 1) * slots {
         place = layouts[map].place_at(tick) else continue
-        add_reading(place, tick, periods, edit output)
+        add_reading(place, tick, periods, invalid[place.sensor], edit output)
       }
     } else if not is_unknown(counter - 1, periods) {
       var end = counter
       while is_unknown(end, periods) { end += 1 }
-      for sensor in 0..sensor_count {
+      for sensor in 0..invalid.size {
         output.gaps.push(Gap {
           sensor: u16(sensor),
           first: counter * slots,
@@ -108,7 +109,13 @@ fn has_one_map(first: Int, last: Int, periods: Map<Int, Period>) -> Bool {
   true
 }
 
-fn add_reading(place: Place, tick: Int, periods: Map<Int, Period>, edit output: Output) {
+fn add_reading(
+  place: Place,
+  tick: Int,
+  periods: Map<Int, Period>,
+  invalid: u32?,
+  edit output: Output,
+) {
   sensor = place.sensor
   last = tick + place.last - place.first
   if not has_one_map(tick, last, periods) {
@@ -119,7 +126,12 @@ fn add_reading(place: Place, tick: Int, periods: Map<Int, Period>, edit output: 
   match (periods[tick / slots].content, periods[last / slots].content) {
     (:words(highs), :words(lows)) => {
       high = if last == tick { 0 } else { u32(highs[tick % slots]) }
-      output.samples.push(Sample { sensor, tick, bits: high * 65_536 + lows[last % slots] })
+      bits = high * 65_536 + lows[last % slots]
+      if invalid == bits {
+        output.gaps.push(gap_at(sensor, tick, :invalid_count))
+      } else {
+        output.samples.push(Sample { sensor, tick, bits })
+      }
     }
     (:missing(_), :missing(reason)) => output.gaps.push(gap_at(sensor, tick, reason))
     else => output.gaps.push(gap_at(sensor, tick, :missing_half))

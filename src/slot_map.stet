@@ -51,6 +51,10 @@ pub data Sensor {
   invalid: Int? = none,  // The raw count that it sends when it has failed.
 }
 
+pub fn Sensor.is_invalid(self, bits: u32) -> Bool {
+  @invalid is some(count) and count == count_of(bits, @encoding)
+}
+
 // A SensorId is an index into `sensors`.
 pub data SlotMap { timing: Timing, sensors: List<Sensor>, tables: Map<MapId, Table> }
   where every _, table in tables { table.actions.size % timing.slots == 0 }

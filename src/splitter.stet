@@ -145,7 +145,13 @@ fn Splitter.split(edit self, confirmed: Confirmed, edit output: Output) {
     proof row_is_that_of_turn(counter, table.actions.size, @slot_map.timing.slots)
     prove heard
       == channels.words_from(table, counter * @slot_map.timing.slots, confirmed.frame.words)
-    @channels.split(table, @start_of(counter), confirmed.frame.words, edit output)
+    @channels.split(
+      @slot_map.sensors,
+      table,
+      @start_of(counter),
+      confirmed.frame.words,
+      edit output,
+    )
     prove channels.are_halves_from(@channels.halves, [], earlier + heard)
     prove every sample in output.samples[(old output.samples).size..] {
       channels.is_made_of(sample, [], earlier + heard)
