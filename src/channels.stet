@@ -3,7 +3,7 @@
 import ./actions { Action, Reading, SensorId, Table }
 import ./clock { Tick }
 import ./frame { MapId }
-import ./slot_map { Sensor }
+import ./slot_map { Sensor, exact_count }
 
 // A reading's time is that of its first word.
 pub data Sample { sensor: SensorId, tick: Tick, bits: u32 }
@@ -73,19 +73,35 @@ pub fn Channels.split(
   // A half that waits is one that was waiting, or else is one of these words.
   claim are_halves_from(@halves, old @halves, heard)
 
-  // Each new sample ends in one of these words, and each whole word gives one.
+  // Each new sample ends in one of these words, and none has its sensor's invalid count.
   claim earlier.is_prefix_of(output.samples)
   claim every sample in output.samples[earlier.size..] { is_made_of(sample, old @halves, heard) }
-  claim every one in heard { is_given_if_whole(one, output.samples[earlier.size..]) }
+  claim every sample in output.samples[earlier.size..] {
+    not is_invalid_count(sample.sensor, sample.bits, sensors)
+  }
+
+  // Each whole word gives a sample, or a gap if it's an invalid count.
+  claim every one in heard {
+    is_settled_if_whole(one, sensors, output.samples[earlier.size..], output.gaps)
+  }
 
   // Each low half ends a sample, or else its reading is a gap.
-  claim every one in heard { is_settled_if_low(one, old @map_start, output) }
+  claim every one in heard { is_settled_if_low(one, sensors, old @map_start, output) }
+
+  // No measurement is thrown away as invalid.
+  claim every gap in output.gaps[(old output.gaps).size..] {
+    if gap.reason == :invalid_count { is_invalid_reading(gap, sensors, old @halves, heard) }
+  }
 
   row = table.actions[start % table.actions.size..][..words.size]
   for slot, word in words {
     invariant are_halves_from(@halves, old @halves, heard)
     invariant every sample in output.samples[earlier.size..] {
       is_made_of(sample, old @halves, heard)
+    }
+
+    invariant every gap in output.gaps[(old output.gaps).size..] {
+      if gap.reason == :invalid_count { is_invalid_reading(gap, sensors, old @halves, heard) }
     }
 
     prove heard[slot] == Word { tick: start + slot, action: row[slot], bits: word }
@@ -101,10 +117,9 @@ fn Channels.apply(
   word: u16,
   edit output: Output,
 ) {
-  // A whole word is one sample, at its own tick.
+  // A whole word is one reading, at its own tick.
   claim if action is :whole(sensor) {
-    output.samples == old output.samples + [Sample { sensor, tick, bits: word }]
-      and output.gaps == old output.gaps
+    output.has_gained(old output, Sample { sensor, tick, bits: word }, sensors)
   }
 
   // A skipped word gives nothing, and nor does a high half by itself.
@@ -115,7 +130,7 @@ fn Channels.apply(
   claim if action is :low(sensor, distance) {
     if (old @halves)[sensor] is some(high) and high.tick + distance == tick {
       joined = Sample { sensor, tick: high.tick, bits: u32(high.word) * 65_536 + word }
-      output.samples == old output.samples + [joined] and output.gaps == old output.gaps
+      output.has_gained(old output, joined, sensors)
     } else if tick - distance >= @map_start {
       output.samples == old output.samples
         and output.gaps == old output.gaps + [missing_half(sensor, tick - distance)]
@@ -147,6 +162,22 @@ fn Channels.apply(
       }
     }
   }
+}
+
+// A reading is one gap if it has its sensor's invalid count, and otherwise one sample, unchanged.
+spec fn Output.has_gained(self, before: Output, reading: Sample, sensors: [Sensor]) -> Bool {
+  Sample { sensor, tick, bits } = reading
+  if is_invalid_count(sensor, bits, sensors) {
+    gap = Gap { sensor, first: tick, last: tick, count: 1, reason: :invalid_count }
+    @samples == before.samples and @gaps == before.gaps + [gap]
+  } else {
+    @samples == before.samples + [reading] and @gaps == before.gaps
+  }
+}
+
+pub spec fn is_invalid_count(id: SensorId, bits: Int, sensors: [Sensor]) -> Bool {
+  sensor = sensors.get(id) else return false
+  sensor.invalid is some(count) and count == exact_count(bits, sensor.encoding)
 }
 
 // Lists the readings that would have ended in the ticks `from..to`, whose frames can't be used. It
@@ -348,19 +379,47 @@ pub spec fn is_made_of(sample: Sample, waiting: [Half?], heard: [Word]) -> Bool 
   }
 }
 
-pub spec fn is_given_if_whole(word: Word, samples: [Sample]) -> Bool {
+// Whether the words at a gap's time really make its sensor's invalid count.
+spec fn is_invalid_reading(gap: Gap, sensors: [Sensor], waiting: [Half?], heard: [Word]) -> Bool {
+  any reading: Sample {
+    reading.sensor == gap.sensor
+      and reading.tick == gap.first
+      and is_made_of(reading, waiting, heard)
+      and is_invalid_count(reading.sensor, reading.bits, sensors)
+  }
+}
+
+pub spec fn is_settled_if_whole(
+  word: Word,
+  sensors: [Sensor],
+  samples: [Sample],
+  gaps: [Gap],
+) -> Bool {
   :whole(sensor) = word.action else return true
+  if is_invalid_count(sensor, word.bits, sensors) {
+    return has_gap(gaps, sensor, word.tick, :invalid_count)
+  }
+
   any sample in samples {
     sample.sensor == sensor and sample.tick == word.tick and sample.bits == word.bits
   }
 }
 
-pub spec fn is_settled_if_low(word: Word, map_start: Int, output: Output) -> Bool {
+pub spec fn is_settled_if_low(
+  word: Word,
+  sensors: [Sensor],
+  map_start: Int,
+  output: Output,
+) -> Bool {
   :low(sensor, distance) = word.action else return true
   began = word.tick - distance
+  can_be_invalid = sensors.get(sensor)?.invalid is not none
   began < map_start
     or output.samples.any(sample => sample.sensor == sensor and sample.tick == began)
-    or output.gaps.any(
-      gap => gap.sensor == sensor and gap.first == began and gap.reason == :missing_half
-    )
+    or has_gap(output.gaps, sensor, began, :missing_half)
+    or (can_be_invalid and has_gap(output.gaps, sensor, began, :invalid_count))
+}
+
+spec fn has_gap(gaps: [Gap], sensor: SensorId, tick: Int, reason: Reason) -> Bool {
+  gaps.any(gap => gap.sensor == sensor and gap.first == tick and gap.reason == reason)
 }

@@ -57,7 +57,7 @@ pub fn Splitter.push(edit self, bytes: [u8], edit outputs: List<Output>) {
   require outputs.size == @part + 1
 
   // Every new sample has the time and the sensor that a confirmed counter and a slot give it, and
-  // is in the output of the one part that its words came from.
+  // is in the output of the one part that its words came from. None is an invalid count.
   claim @has_added_to_own_parts(old outputs, outputs)
   claim identical(@slot_map, old @slot_map)
 
@@ -112,14 +112,15 @@ fn Splitter.split(edit self, confirmed: Confirmed, edit output: Output) {
   claim @history == old @history + [confirmed] and identical(@slot_map, old @slot_map)
   claim @has_added_sound_samples(@part, old output.samples, output.samples)
 
-  // No whole word of a confirmed frame is left out.
+  // No whole word of a confirmed frame is lost: it's a sample, or a gap if it's an invalid count.
   claim every word in words_of(confirmed.frame, @slot_map) {
-    channels.is_given_if_whole(word, output.samples[(old output.samples).size..])
+    added = output.samples[(old output.samples).size..]
+    channels.is_settled_if_whole(word, @slot_map.sensors, added, output.gaps)
   }
 
   // Nor is a low half: it ends a sample, or else its reading is a gap.
   claim every word in words_of(confirmed.frame, @slot_map) {
-    channels.is_settled_if_low(word, @channels.map_start, output)
+    channels.is_settled_if_low(word, @slot_map.sensors, @channels.map_start, output)
   }
 
   counter = confirmed.frame.counter
@@ -296,9 +297,10 @@ spec fn words_under(part: Int, map: MapId, history: [Confirmed], slot_map: SlotM
   })
 }
 
-// A sample is sound if it's made of words from this part's confirmed frames, all of one map.
+// A sample is sound if it's made of words from this part's confirmed frames, all of one map, and
+// isn't its sensor's invalid count.
 spec fn Splitter.is_sound(self, part: Int, sample: Sample) -> Bool {
-  any map: MapId {
+  not channels.is_invalid_count(sample.sensor, sample.bits, @slot_map.sensors) and any map: MapId {
     channels.is_made_of(sample, [], words_under(part, map, @history, @slot_map))
   }
 }
