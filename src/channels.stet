@@ -58,8 +58,8 @@ pub fn Channels.begin(edit self, start: Tick) { (@start, @map_start) = (start, s
 // the recording began is a gap.
 pub fn Channels.backdate(edit self, map_start: Tick) { @map_start = map_start }
 
-// Hands out the words of the frame that begins at `start`.
-pub fn Channels.split(
+// Hands out the words of the frame that begins at `start`. It's inline for speed.
+pub inline fn Channels.split(
   edit self,
   sensors: [Sensor],
   table: Table,
