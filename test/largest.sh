@@ -38,6 +38,16 @@ grep -qx 's65535,0.000639998,0.000639998,1,lost_frames' cut/gaps.csv
   "$PROGRAM" stats largest.map --period 86400 > cut.csv
 [ "$(grep -c '^1,0.000000000,0.001536000,s[0-9]*,,5,1,0,' cut.csv)" -eq 65536 ]
 
+# Every gauge is dead. A map with no readings sends only zeros.
+sed 's/ i32$/ i32 invalid 0/' largest.map > dead.map
+printf 'rate 500000\nslots 1024\nmap 255\n' > zeros.map
+"$PROGRAM" simulate zeros.map --frames 256 --out zeros.bin
+"$PROGRAM" split dead.map zeros.bin --out dead > summary
+grep -qx 'samples: *0' summary
+[ "$(grep -c ',1,invalid_count$' dead/gaps.csv)" -eq 131072 ]
+"$PROGRAM" stats dead.map zeros.bin > dead.csv
+[ "$(grep -c ',s[0-9]*,,0,2,0,,,,,,$' dead.csv)" -eq 65536 ]
+
 # The most parts, each with more series than are kept open. A part's files are closed when it ends.
 awk 'BEGIN {
   print "rate 1\nslots 201"
