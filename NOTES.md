@@ -6,6 +6,7 @@
   summary's `gaps`, and in the `missing` of `stats`.
 - Should a run of such readings share a row of gaps.csv? I gave each its own, since a row that waited for
   the gauge to recover would be missing from a live run's files, and lost if the run were killed.
+  The cost is that a dead gauge adds about 55 bytes to gaps.csv for each of its readings.
 
 ## Rules that must always hold
 These take a confirmed counter to be right. A second fault can get a wrong one confirmed, and the

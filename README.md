@@ -33,6 +33,7 @@ million samples, takes about 2.5 seconds and under 10 MB of memory.
 | `uncertain_counter` | In this stretch, at least one frame came whose counter wasn't confirmed. |
 | `missing_half` | An outage, a change of map or an end of the recording cut the reading in two. |
 | `unknown_map` | The map isn't defined, an announcement was never heard, or those on either side of an outage disagree. Every sensor gets a row for the whole stretch, with no count. |
+| `invalid_count` | The reading arrived whole, with its sensor's `invalid` count. Each such reading has its own row. |
 
 If the counter goes back, a new *part* begins, with the first of two frames that agree on that. The
 stream can't tell a restart from a replay, so 0, 1, 2, 3, 2, 3, 4, 5 gives frames 0 to 3 in part 1,
@@ -98,13 +99,17 @@ stream or the period, and is about 60 MB for 65,536 sensors.
       heat 5@0           # slot 5, when counter % turns is 0
       strain 5@1+5@2     # split across two frames
 
-A sensor's line may end with `scale S`, `offset O` and `unit U`, in any order, each at most once. Its
-value is then exactly count × S + O, with as many decimals as the longer fraction of S and O as written.
-Only `stats` and `split --units` use them.
+A sensor's line may end with `scale S`, `offset O`, `unit U` and `invalid N`, in any order, each at most
+once. Its value is then exactly count × S + O, with as many decimals as the longer fraction of S and O as
+written. Only `stats` and `split --units` use the first three.
 
 - S and O are an optional minus, 1 to 9 digits, and optionally a point and 1 to 9 more. They're 1 and 0
   by default, and S can't be zero.
 - U is up to 16 bytes, with no comma, double quote or control character. It's empty by default.
+- N is the count that the gauge sends when it has failed, such as -32768. It's an optional minus and 1 to
+  10 digits, within the type's range, and there's no default. It's compared with the raw count, both halves
+  joined. A reading that has it is a gap and not a sample, so `stats` counts it as `missing`. It doesn't
+  damage its frame, or change the exit code.
 
 Each map's table takes up to 16 bytes for each slot of each turn, so 4 MB at the most.
 
@@ -150,9 +155,12 @@ These are proved for every input. Each item ends with where its proof stops.
 - **Times and sensors.** Every sample is one word of a confirmed frame, or two halves from confirmed
   frames of the same map. Its time and its sensor are those that the frame's own counter and the slot
   give, by the table of the map that the frame announces. So an unconfirmed frame gives nothing, and
-  a lost one shifts nothing. A frame that's split gives all of its 16-bit readings. That every
-  confirmed frame is split, that two halves which both arrive are always joined, and that a series'
-  times only rise are only tested.
+  a lost one shifts nothing. A frame that's split gives all of its 16-bit readings, as samples unless
+  they're invalid counts. That every confirmed frame is split, that two halves which both arrive are
+  always joined, and that a series' times only rise are only tested.
+- **Invalid counts.** No sample has its sensor's invalid count, under any map or in any part. A whole
+  word or a joined pair of halves is one `invalid_count` gap if it has that count, and otherwise one sample
+  with its own bits and time. Reading the setting, and passing it to the splitter, are only tested.
 - **Counters.** A frame is confirmed, held or discarded exactly as described above, and is never let
   through twice or out of order within a part. A doubt is passed to the next confirmed frame and to no
   other. If two frames are where their true counters put them, they agree only if both are right or
@@ -194,9 +202,9 @@ These are proved for every input. Each item ends with where its proof stops.
 
 Checked at run time: that each table is a whole number of frames, and other indexes and sums.
 
-The main test draws maps, changes, undefined maps, outages, repeated frames, lost, gained and flipped
-bits, and counters that are wrong by a little or a lot. It compares every sample, and every missing
-reading and its reason, with a plain receiver's. It also compares them with what was really sent. If a
+The main test draws maps, invalid counts, changes, undefined maps, outages, repeated frames, lost, gained
+and flipped bits, and counters that are wrong by a little or a lot. It compares every sample, and every
+missing reading and its reason, with a plain receiver's. It also compares them with what was really sent. If a
 wrong counter was believed, that second check covers just the samples outside the time that it names.
 It checks each part as a recording of its own, and also draws restarts and replays. Other tests draw
 transmitters that replace an announcement or are reset during an outage. And they stop `split` by a
