@@ -150,57 +150,63 @@ true times, but a new part begins, with exit code 1, if two frames then seem to 
 
 ## What's proved, and what's tested
 
-These are proved for every input. Each item ends with where its proof stops.
+The proofs hold for every input, but each covers one step of the work. These jobs around them are only
+tested:
 
+- Reading the arguments and the slot map's text. That includes each sensor's slots and settings, and
+  leaving out its scale and offset without `--units`.
+- Handing all that one step makes to the next, so that every intact frame has its counter checked, every
+  confirmed frame is split, and every sample and gap reaches the output.
+- Writing the files and each part's folder, the rows of gaps.csv and of `stats`, the messages and the
+  exit codes.
+
+Each item below says what's proved, and then what isn't.
+
+- **Frames.** Once a frame is found, it's accepted exactly when its checksum is right. Its fields are read
+  as laid out above, and that can't crash. While the search for frames waits for input, it holds no more
+  than one frame's bytes. Finding the frames, and the bits at which they begin, is only tested.
+- **Counters.** A frame is confirmed, held or discarded exactly as described above, and is never used
+  twice or out of order within a part. If two frames are where their true counters put them, they agree
+  only if both are right or both are wrong by the same amount. It isn't proved that a confirmed counter
+  is right, since it may not be.
 - **Times and sensors.** Every sample is one word of a confirmed frame, or two halves from confirmed
-  frames of the same map. Its time and its sensor are those that the frame's own counter and the slot
-  give, by the table of the map that the frame announces. So an unconfirmed frame gives nothing, and
-  a lost one shifts nothing. A frame that's split gives all of its 16-bit readings, as samples unless
-  they're invalid counts. That every confirmed frame is split, that two halves which both arrive are
-  always joined, and that a series' times only rise are only tested.
-- **Invalid counts.** No sample has its sensor's invalid count, under any map or in any part. A whole
-  word or a joined pair of halves is one `invalid_count` gap if it has that count, and otherwise one sample
-  with its own bits and time. Reading the setting, and passing it to the splitter, are only tested.
-- **Counters.** A frame is confirmed, held or discarded exactly as described above, and is never let
-  through twice or out of order within a part. A doubt is passed to the next confirmed frame and to no
-  other. If two frames are where their true counters put them, they agree only if both are right or
-  both are wrong by the same amount. It isn't proved that a confirmed counter is right, since it may
-  not be. That one tracker is given every intact frame of the stream is only tested.
+  frames of the same map. Its time and its sensor come only from its slot, and from its own frame's
+  counter and map. So an unconfirmed frame gives nothing, and a lost one shifts nothing. Each 16-bit
+  reading of a frame that's split becomes a sample, unless it's an invalid count. That a series' times only
+  rise is only tested.
+- **Halves.** A low half is joined only to the high half of the same reading. Without that half the
+  reading is a gap, unless it would have begun before its map took effect. A high half that's thrown away
+  in an outage is a gap too, if the outage's map is known. Once a change of map is seen, no earlier half
+  is joined. These are only tested: that two halves which both arrive are always joined, working out when
+  a map took effect, and listing a high half that's cut off by a change, an unknown map or the end of a part.
+- **Invalid counts.** No sample has its sensor's invalid count, under any map or in any part. A 16-bit
+  reading, or a joined pair of halves, is an `invalid_count` gap if it has that count. Otherwise it's a
+  sample, with its own count and time.
+- **Outages.** A `lost_frames` or `uncertain_counter` gap has the exact times and count of a run of its
+  sensor's readings that would have ended in the outage. That every missing reading is listed, and just
+  once, is only tested. So is working out an outage's limits, maps and reason, and listing `unknown_map`.
 - **Parts.** A new part begins exactly when two frames confirm each other and neither is later than
   the last confirmed one, and it has them both. Only a 101st is refused. Every sample is made from
-  the frames of one part, and is in that part's output. That no map or gap carries over, and writing
-  each part to its own folder, are only tested.
-- **Unconfirmed stretches.** Once a frame is confirmed, the stretch before each part, and the one after
-  the last, is picked for a report exactly when it has 100 frames' bits or more. Where the recording
-  ends, the message and the exit code are only tested.
-- **Halves.** A low half is joined only to its own sensor's high half, from the slot that the table
-  names. Without that it's a gap, unless that slot was before its map took effect. A high half that's
-  dropped for an outage is a gap. No word touches another sensor's half, and no half waits on once the
-  splitter changes map. Working out when a map took effect, and listing a half that's cut off by a
-  change or by the end of the recording, are only tested.
-- **Outages.** Any other gap that's listed for an outage under a known map has the exact times and
-  count of a run of its sensor's readings that end in it. Choosing the outage's limits, maps and reason
-  is only tested, and so is the rule that each missing reading is listed exactly once.
-- **Tables.** A table's actions match its lists of readings, no word has two sensors, and no reading
-  lies between the halves of another from its sensor. However long a line is, it gives the table at
-  most two readings for each word of the cycle. Reading the slot map's text is only tested.
-- **Frames.** A frame's bytes are accepted exactly when their checksum is right, its fields are read
-  as laid out above, and that can't crash. While the search for frames waits for input, it holds no
-  more than one frame's bytes. Finding the frames, and the bits at which they begin, is only tested.
-- **Rows.** Each sample becomes one row of its own sensor's series, with exactly its count × scale +
-  offset, and its exact time rounded down to a nanosecond. Reading the scale and the offset, leaving
-  them out without `--units`, passing the samples and the gaps on to that step, the rows of gaps.csv
-  and writing the files are only tested.
-- **Periods.** Each sample and each missing reading that's given to a part's periods is counted exactly
-  once, for its own sensor. Counting a missing one changes no mean, deviation or peak. The periods that
-  are held never overlap, and once the complete ones are taken, at most 256 are left, none of which
-  ended 256 frames ago. Their limits, that each reading lands in the right period and part, the count
-  of unknown frames and printing the rows are only tested.
-- **Figures.** A mean is the exact mean of the values that were counted, rounded once with halves away
-  from zero. The peaks are the first of the least and of the greatest of them, whatever the scale's
-  sign. The deviation is only tested, and so is that the right values are counted, in time order.
+  the frames of one part, and belongs to that part. That no map or gap carries over is only tested.
+- **Unconfirmed stretches.** If any frame is confirmed, the stretch before each part, and the one after
+  the last, is picked for a report exactly when it has 100 frames' bits or more. Working out where the
+  recording ends is only tested.
+- **Maps.** No word belongs to two sensors, and no reading lies between the halves of another from its
+  sensor. Samples and gaps go by the same list of each sensor's slots.
+- **Series.** Each sample becomes one row of its own sensor's series, with exactly its count × scale +
+  offset, and its exact time rounded down to a nanosecond.
+- **Periods.** Each sample, and each reading that a gap counts, is counted exactly once in the periods of
+  `stats`, for its own sensor. Counting a missing one changes no mean, deviation or peak. A part's periods
+  never overlap. Once the complete ones are out, at most 256 are held, and each of those ended under 256
+  frames ago. Their `start`, `end` and `unknown_frames`, and that each reading lands in the right period and
+  part, are only tested.
+- **Figures.** `mean` is the exact mean of the values that were counted, rounded once with halves away
+  from zero. `min` and `max` are the first of the least and of the greatest of them, whatever the scale's
+  sign. `std` is only tested, and so is that the right values are counted, in time order.
 
-Checked at run time: that each table is a whole number of frames, and other indexes and sums.
+It isn't proved that the program never crashes. Some things are checked as it runs, and it stops if one is
+wrong: that each map's table is a whole number of frames, that `stats` gets a part's frames in order, and
+other indexes and sums.
 
 The main test draws maps, invalid counts, changes, undefined maps, outages, repeated frames, lost, gained
 and flipped bits, and counters that are wrong by a little or a lot. It compares every sample, and every
