@@ -1,5 +1,83 @@
 # Reviews
 
+## 2027-01-07, at 1596ef9
+
+I looked where the review below didn't, and found one bug. It needs the output folder to be moved during
+a live run. The code hasn't changed since that review, so its bug is still open too.
+
+### Bug: a live `split` whose folder is moved writes over the next run's rows
+
+Someone moves a live run's folder aside, and starts a new run under the old name before stopping the first.
+
+    awk 'BEGIN {
+      print "rate 1\nslots 201"
+      for (s = 0; s < 201; s++) print "sensor s" s " u16"
+      print "map 1"
+      for (s = 0; s < 201; s++) print "s" s, s
+    }' > tmp/201.map
+    tmp/main simulate tmp/201.map --frames 5 --out tmp/live.bin
+    tmp/main simulate tmp/201.map --frames 105 | tail -c 2130 > tmp/other.bin
+    { head -c 1278 tmp/live.bin; sleep 4; tail -c 852 tmp/live.bin; } |
+      tmp/main split tmp/201.map --out tmp/rec &
+    sleep 2
+    mv tmp/rec tmp/old
+    tmp/main split tmp/201.map tmp/other.bin --out tmp/rec
+    wait
+
+The first run should keep to its own files, or stop with exit code 3. NOTES.md says that a `split` that
+exits with 0 has all of its output on the disk, and that every row is a value that its sensor sent then.
+Both runs exited with 0, and reported 1,005 samples and no gaps. But `tmp/old/series/s200.csv` lacks its
+last two rows, and they've destroyed three of the second run's, in `tmp/rec/series/s200.csv`:
+
+    time,value
+    100.995024875,36497
+    101.995024875,47136
+    102.995024875,3.995024875,49756
+    4.995024875,43133
+    875,30364
+
+`s199.csv` is whole, so this takes over 200 sensors. It also takes a pause: if the 201st sensor has a row
+to write between the move and the new run's start, the first run stops with exit code 3.
+
+Smaller maps are hit if the counter then goes back. With two sensors, the first run put its `part2/` in the
+second run's folder. When the second reached its own part 2, it stopped with exit code 3, since
+`part2/gaps.csv` "already exists".
+
+### For the owner to decide
+
+I saw each of these. They're numbered after the seven below.
+
+8. **A series that's changed during a live run loses rows, and the run exits with 0.** After `sed -i` or
+   `rm` on one of the first 200 series, its later rows go nowhere, though the summary counts them. If a
+   series is emptied, as log rotation does, its next row comes after as many zero bytes as it had held.
+   Should `split` notice, or README.md say to leave the folder alone until the run ends?
+9. **A restart can be missed if damage hides it until the counter has caught up.** Send frames 0, 1, 2, and
+   restart with 0, two damaged frames, and 3, 4, 5. The second 0 counts as a repeat, so it's all one part,
+   with no gap and exit code 0. With `a 0@0+0@1`, a high half from before the restart is joined to a low
+   half from after it. That follows the rule for parts, and needs damage as long as the first run.
+10. **A live run that's recording nothing doesn't say so until it ends,** as NOTES.md allows. After 5,000
+    frames with the wrong number of slots, or with an undefined map, standard error was empty and gaps.csv
+    had no rows. If the run is then killed, nothing says why the series are empty.
+11. **A signal can print a stack trace.** Send SIGTERM to `stats` while its reader stalls for over 5
+    seconds. It waits for the reader and completes its rows, but standard error gets "A task was canceled or
+    timed out over 5 s ago", with advice for a programmer and ten lines of the stack.
+
+Also, README.md gives 4 MB at the most for a map's table. With 256 such maps, `simulate` took 1 GB, but
+`split` took 2 GB and `stats` 3 GB.
+
+### What I tried
+
+- 4,000 random streams with announcements that are late or contradict each other, counters that jump
+  either way or wrap at 2^48, and halves up to 255 frames apart. The summary's counts and the number of
+  parts matched a separate model. Times rose, no reading was both a sample and a gap, and `stats` agreed
+  with `split`. Feeding some of them in pieces of 1 to 70 bytes changed nothing.
+- `actions` against the places in those 4,000 slot maps, and 16,000 garbled copies of them. None panicked.
+- `simulate` with chances of 1, odd numbers, and changes at frame 0, at the last counter and in a row.
+- Standard input that starts partway through a file, pipes that don't block, all three standard streams
+  closed, stopping and resuming, and limits on a file's size and on open files.
+- Speed on 50 MB of sync patterns or idle fill, and on a day with most frames damaged: under 2 seconds
+  each. With 65,536 sensors and 30% of the frames lost, `stats` took 8 seconds.
+
 ## 2027-01-07, at 262e508
 
 I found one bug, a slowdown, and no wrong sample, gap or figure.
