@@ -1,6 +1,9 @@
 // These tests run the real main on a simulated machine.
+import io
 import unix
-import server/scenarios { CommandResult, main_host, power_loss, read_file, run_command, write_file }
+import server/scenarios {
+  CommandResult, HostProcess, main_host, power_loss, read_file, run_command, write_file,
+}
 import ./bit_writer { BitWriter }
 import ./frame { Announcement, Frame }
 import ./model
@@ -830,5 +833,61 @@ test "a live run lists an invalid count without waiting for the gauge to recover
     expect files_in("out")[0].ends_with("\nsway,0.150000000,0.150000000,1,invalid_count\n")
     live.close_input()
     expect live.wait_for_exit(10s) == 0
+  })
+}
+
+// Each sensor has one slot of wide.map. Only the first 200 series are kept open.
+fn write_wide_map(sensors: Size) {
+  declared = List.filled_by(sensors, id => "sensor s{id} u16\n").join("")
+  placed = List.filled_by(sensors, id => "s{id} {id}\n").join("")
+  write_file("wide.map", "rate 1\nslots {sensors}\n{declared}map 1\n{placed}")
+}
+
+fn wide_stream(sensors: Size, counters: [Int]) -> List<u8> {
+  announcement = Announcement { serial: 0, at: 0, from: 1, to: 1 }
+  counters.flat_map(counter => {
+    Frame { counter, announcement, words: List.filled(sensors, u16(counter)) }.encode()
+  })
+}
+
+// Everything below a folder, by name, with each file's text.
+fn tree_of(folder: Path) -> List<(Text, Text)> {
+  main_host().run_function(() => io.walk(folder, _ => true).map(entry => {
+    (copy entry.name, read_file("{folder.text()}/{entry.name}") else "")
+  }))
+}
+
+fn move(from: Path, to: Path) { main_host().run_function(() => io.rename(from, to)) }
+
+// Starts a live run on wide.map, and lets it write the rows of these bytes.
+fn start_wide(bytes: [u8]) -> HostProcess {
+  live = scenarios.start_command("split wide.map -o out")
+  live.type_bytes(bytes)
+  expect live.wait_for_exit(1s) is none
+  live
+}
+
+fn end_with(live: HostProcess, bytes: [u8]) -> CommandResult {
+  live.type_bytes(bytes)
+  live.close_input()
+  exit_code = live.wait_for_exit(10s) else panic("the end of its stream ends the run")
+  CommandResult { exit_code, stdout: live.stdout(), stderr: live.stderr() }
+}
+
+test "a live run whose folder is moved carries on there, and leaves the next run alone"
+    with scenarios {
+  (sensors, rest) = each((201, [3, 4]), (2, [0, 1]))
+  with_tool(() => {
+    write_wide_map(sensors)
+    whole = run_command("split wide.map -o whole", wide_stream(sensors, [0, 1, 2] + rest))
+
+    live = start_wide(wide_stream(sensors, [0, 1, 2]))
+    move("out", "old")
+    expect run_command("split wide.map -o out", wide_stream(sensors, [100, 101])).exit_code == 0
+    second = tree_of("out")
+
+    result = end_with(live, wide_stream(sensors, rest))
+    expect tree_of("out") == second and tree_of("old") == tree_of("whole")
+    expect result.exit_code == whole.exit_code and result.stdout == whole.stdout
   })
 }
