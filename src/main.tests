@@ -1,5 +1,6 @@
 // These tests run the real main on a simulated machine.
 import io
+import sim
 import unix
 import server/scenarios {
   CommandResult, HostProcess, main_host, power_loss, read_file, run_command, write_file,
@@ -889,5 +890,63 @@ test "a live run whose folder is moved carries on there, and leaves the next run
     result = end_with(live, wide_stream(sensors, rest))
     expect tree_of("out") == second and tree_of("old") == tree_of("whole")
     expect result.exit_code == whole.exit_code and result.stdout == whole.stdout
+  })
+}
+
+test "whenever its folder is moved, a run touches nothing under the old name" with scenarios {
+  last_operation = 100
+  operation = each(1..=last_operation)
+  with_tool(() => {
+    whole = split_stream(stream([0, 1, 2, 0, 1, 5, 6]), "whole")
+    expect run_command("split small.map -o next", stream([8, 9])).exit_code == 0
+    next = tree_of("next")
+    main_host().run_function(() => io.make_folders("out"))
+
+    (result, moved) = sim.pause_at_file_operation(
+      operation,
+      1m,
+      () => run_command("split small.map in -o out"),
+      _ => {
+        move("out", "old") catch e { panic("{e}") }
+        move("next", "out") catch e { panic("{e}") }
+      },
+    )
+
+    if operation == last_operation { expect moved is none }  // So no operation was left out.
+    if moved is none { return }
+
+    expect tree_of("out") == next
+    if tree_of("old").is_empty() {
+      expect result.exit_code is 2 | 3  // It hadn't begun, and found the next run's files.
+    } else {
+      expect tree_of("old") == tree_of("whole") and result.stdout == whole.stdout
+      expect result.exit_code == whole.exit_code
+    }
+  })
+}
+
+test "a live run adds nothing to the folder of another that has taken one of its names"
+    with scenarios {
+  sensors = each(2, 201)
+  rest = each([3, 4], [0, 1])
+  other = each("out", "out/part2", "out/part2/series")
+  with_tool(() => {
+    write_wide_map(sensors)
+    live = start_wide(wide_stream(sensors, [0, 1, 2]))
+    if other == "out" { main_host().run_function(() => io.remove_tree("out")) }
+
+    // Its files have the same names and lengths as the first run's.
+    second = scenarios.start_command("split wide.map -o {other}")
+    second.type_bytes(wide_stream(sensors, [5, 6, 7]))
+    expect second.wait_for_exit(1s) is none
+    folder = Path.inside(".", other) else panic("it's a relative path")
+    before = tree_of(folder)
+
+    result = end_with(live, wide_stream(sensors, rest))
+    expect tree_of(folder) == before
+    expect end_with(second, []).exit_code == 0
+    if other != "out" {
+      expect result.exit_code == if rest[0] == 0 { 3 } else { 0 }
+    }
   })
 }
