@@ -1,12 +1,7 @@
 # Notes
 
 ## Open questions
-- A reading with its sensor's invalid count is left out of its series, but is it listed anywhere? Rule 5
-  says that it has to be, so I made it a gap with the reason `invalid_count`. It therefore counts in the
-  summary's `gaps`, and in the `missing` of `stats`.
-- Should a run of such readings share a row of gaps.csv? I gave each its own, since a row that waited for
-  the gauge to recover would be missing from a live run's files, and lost if the run were killed.
-  The cost is that a dead gauge adds about 55 bytes to gaps.csv for each of its readings.
+None.
 
 ## Rules that must always hold
 These take a confirmed counter to be right. A second fault can get a wrong one confirmed, and the
@@ -35,6 +30,7 @@ hold within it.
 13. No series, mean, deviation or peak ever includes a sensor's invalid count, and every other sample
     keeps its value and its time.
 14. A slot map without `invalid` has no invalid count, so no reading is left out for its value.
+15. A run changes only files that it made, and creates nothing in another run's folder.
 
 ## Other rules
 - A frame with a wrong checksum or an unconfirmed counter gives no samples, even from fixed slots.
@@ -66,6 +62,8 @@ hold within it.
 - A frame that loses its last bits is used if the bits that follow complete it, and so is the next.
 - A `split` that exits with 0 has all of its output on the disk. One that can't write takes back the
   write that failed, so every file ends with a whole row, unless the disk refuses that too.
+- A run whose folder is moved within its disk carries on there. Its messages keep the old name.
+- If a part's folder is already there when the part begins, even an empty one, that's a failed write.
 - A second Ctrl-C ends a run at once, as SIGKILL does. It leaves the rows that it had written.
 - A unit is one word, and `#` begins a comment there too. `unit` with no word after it is a bad slot map.
   The control characters are Unicode's, so U+0080 to U+009F are refused too.

@@ -894,7 +894,7 @@ test "a live run whose folder is moved carries on there, and leaves the next run
 }
 
 test "whenever its folder is moved, a run touches nothing under the old name" with scenarios {
-  last_operation = 100
+  last_operation = 200
   operation = each(1..=last_operation)
   with_tool(() => {
     whole = split_stream(stream([0, 1, 2, 0, 1, 5, 6]), "whole")

@@ -1,5 +1,8 @@
 // Writes the output folder: series/NAME.csv for each sensor, and gaps.csv. Each part after the
 // first has the same files in a folder of its own.
+//
+// The folder is opened once, and everything else is reached from it. Its path may come to name
+// another run's folder.
 import io
 import ./channels { Output, Sample }
 import ./clock { Timing }
@@ -13,7 +16,8 @@ const max_open_series = 200
 const max_unwritten_gap_bytes = 1 << 16
 
 pub type Recorder {
-  pub readonly folder: Path,
+  path: Path,  // Only for messages.
+  folder: io.Folder,
   timing: Timing,
   sensors: List<Sensor>,
   part: Size = 0,         // The part that's being written, from 0.
@@ -24,21 +28,32 @@ pub type Recorder {
 }
 
 // It never replaces a file.
-pub fn Recorder.create(folder: Path, slot_map: SlotMap) -> Recorder {
-  (gaps, series) = create_files(folder, slot_map.sensors)
-  Recorder { folder, timing: slot_map.timing, sensors: slot_map.sensors, series, gaps }
+pub fn Recorder.create(path: Path, slot_map: SlotMap) -> Recorder {
+  folder = io.Folder.open_or_create(path)
+  (gaps, series) = create_files(folder, "", slot_map.sensors)
+  Recorder { path, folder, timing: slot_map.timing, sensors: slot_map.sensors, series, gaps }
 }
 
-// Returns one part's gaps and series.
-fn create_files(folder: Path, sensors: [Sensor]) -> (CsvFile, List<CsvFile>) {
-  io.make_folders("{folder}/series")
-  gaps = CsvFile.create("{folder}/gaps.csv", rows.gaps_header, true)
+// Returns one part's gaps and series. `prefix` leads to `folder` from the top of the output.
+fn create_files(folder: io.Folder, prefix: Str, sensors: [Sensor]) -> (CsvFile, List<CsvFile>) {
+  // Of two runs that find the same folder empty, only one gets past this.
+  gaps = CsvFile.create(folder, prefix, "gaps.csv", rows.gaps_header, true)
+
+  series_folder = make_new_folder(folder, "series")
   series = List.filled_by(sensors.size, id => {
-    name = sensors[id].name
-    CsvFile.create("{folder}/series/{name}.csv", rows.series_header, id < max_open_series)
+    (name, stays_open) = ("{sensors[id].name}.csv", id < max_open_series)
+    CsvFile.create(series_folder, "{prefix}series/", name, rows.series_header, stays_open)
   })
 
   (gaps, series)
+}
+
+// A folder that's already there could be another run's.
+fn make_new_folder(parent: io.Folder, name: Str) -> io.Folder {
+  if parent.exists(name) { fail parent.error(name, :exists) }
+
+  parent.make_folders(name, durable: false)  // It's synced with the files, when the run ends.
+  parent.subfolder(name)
 }
 
 // Turns each part's output into rows, and empties it.
@@ -67,11 +82,14 @@ fn Recorder.begin_part(edit self) {
   @series.clear()  // This closes the files, so that two parts' series are never open at once.
 
   @part += 1
-  (@gaps, @series) = create_files(part_folder(@folder, @part), @sensors)
+  name = part_name(@part)
+  (@gaps, @series) = create_files(make_new_folder(@folder, name), "{name}/", @sensors)
 }
 
-// Where a part after the first is written.
-pub fn part_folder(folder: Path, part: Size) -> Path { "{folder}/part{part + 1}" }
+fn part_name(part: Size) -> Text { "part{part + 1}" }
+
+// Where a part after the first is written, by the name that the folder had when the run began.
+pub fn Recorder.part_folder(self, part: Size) -> Path { "{@path}/{part_name(part)}" }
 
 fn Recorder.drain_part(edit self, edit output: Output) {
   // Each series gets the rows of its own sensor's samples, in order, and no others.
@@ -89,7 +107,7 @@ fn Recorder.drain_part(edit self, edit output: Output) {
     rows.put_gap(edit @gaps.unwritten, gap, @sensors[gap.sensor].name, @timing)
   }
 
-  if @gaps.unwritten.size > max_unwritten_gap_bytes { @gaps.flush() }
+  if @gaps.unwritten.size > max_unwritten_gap_bytes { @gaps.flush(@folder) }
 
   @sample_count += output.samples.size
   @gap_count += output.gaps.size
@@ -108,30 +126,41 @@ spec fn Recorder.has_added_rows(self, before: Recorder, samples: [Sample]) -> Bo
 
 pub fn Recorder.flush(edit self) {
   // The gaps go first, so that a run that's killed never leaves a series with an unlisted hole.
-  @gaps.flush()
-  for edit file in @series { file.flush() }
+  @gaps.flush(@folder)
+  for edit file in @series { file.flush(@folder) }
 }
 
 pub fn Recorder.finish(edit self) {
   @flush()
-  io.sync_tree(@folder)
+  @folder.sync_tree()
 }
 
-type CsvFile { path: Path, handle: io.File?, size: Size, unwritten: List<u8> = [] }
+type CsvFile {
+  path: Text,  // From the top of the output.
+  handle: io.File?,
+  size: Size,
+  unwritten: List<u8> = [],
+}
 
-fn CsvFile.create(path: Path, header: Str, stays_open: Bool) -> CsvFile {
-  file = io.create_new(path, replacing: none)
+fn CsvFile.create(
+  folder: io.Folder,
+  prefix: Str,
+  name: Str,
+  header: Str,
+  stays_open: Bool,
+) -> CsvFile {
+  file = folder.create_new(name, replacing: none)
   write_rows(file, 0, header)
-  CsvFile { path, handle: if stays_open { file } else { none }, size: header.size }
+  CsvFile { path: prefix + name, handle: if stays_open { file } else { none }, size: header.size }
 }
 
-fn CsvFile.flush(edit self) {
+fn CsvFile.flush(edit self, top: io.Folder) {
   if @unwritten.is_empty() { return }
 
   if @handle is some(file) {
     write_rows(file, @size, @unwritten)
   } else {
-    write_rows(io.open_to_write(@path, create: false), @size, @unwritten)
+    write_rows(top.open_to_write(@path, create: false), @size, @unwritten)
   }
 
   @size += @unwritten.size

@@ -1,6 +1,6 @@
 // Where a recording's samples and gaps go: the files of `split`, or the rows of `stats`.
 import ./channels { Output }
-import ./recorder { Recorder, part_folder }
+import ./recorder { Recorder }
 import ./reporter { Reporter }
 
 pub type Sink = files(Recorder) | statistics(Reporter)
@@ -32,7 +32,7 @@ pub fn Sink.finish(edit self) {
 // What a message calls a part after the first.
 pub fn Sink.part_name(self, part: Size) -> Text {
   match self {
-    :files(recorder) => part_folder(recorder.folder, part).text()
+    :files(recorder) => recorder.part_folder(part).text()
     :statistics(_) => "part{part + 1}"
   }
 }
