@@ -950,3 +950,27 @@ test "a live run adds nothing to the folder of another that has taken one of its
     }
   })
 }
+
+type Tampering = deleted | copied | emptied
+
+fn tamper(path: Path, how: Tampering) {
+  main_host().run_function(() => match how {
+    :deleted => io.remove(path)
+    :copied => io.save(path, io.read(path))
+    :emptied => io.open_to_write(path).resize(0)
+  })
+}
+
+test "a series that's deleted, replaced or emptied during a run is a failed write" with scenarios {
+  how = each(Tampering.all)
+  with_tool(() => {
+    write_wide_map(2)
+    live = start_wide(wide_stream(2, [0, 1, 2]))
+    tamper("out/series/s0.csv", how)
+    left = read_file("out/series/s0.csv")
+
+    result = end_with(live, wide_stream(2, [3, 4]))
+    expect result.exit_code == 3 and result.stderr.contains("out/series/s0.csv")
+    expect read_file("out/series/s0.csv") == left
+  })
+}
