@@ -1,4 +1,5 @@
 // These tests run the real main on a simulated machine.
+import file_details
 import io
 import sim
 import unix
@@ -951,13 +952,24 @@ test "a live run adds nothing to the folder of another that has taken one of its
   })
 }
 
-type Tampering = deleted | copied | emptied
+type Tampering = deleted | copied | emptied | shortened | lengthened | renamed | linked | swapped
 
 fn tamper(path: Path, how: Tampering) {
   main_host().run_function(() => match how {
     :deleted => io.remove(path)
     :copied => io.save(path, io.read(path))
     :emptied => io.open_to_write(path).resize(0)
+    :shortened => io.open_to_write(path).resize(io.read(path).size - 1)
+    :lengthened => io.open_to_write(path).add("\n")
+    :renamed => io.rename(path, "aside")
+    :linked => {
+      io.rename(path, "aside")
+      file_details.make_symlink("/here/aside", path)
+    }
+    :swapped => {
+      io.rename(path, "aside")
+      io.copy_file("aside", path)
+    }
   })
 }
 
@@ -972,5 +984,92 @@ test "a series that's deleted, replaced or emptied during a run is a failed writ
     result = end_with(live, wide_stream(2, [3, 4]))
     expect result.exit_code == 3 and result.stderr.contains("out/series/s0.csv")
     expect read_file("out/series/s0.csv") == left
+  })
+}
+
+// What a live run meets after the frames 0, 1 and 2. An outage gives rows to every file.
+type Sequel = outage | restart | end_of_stream | signal
+
+test "any change to a file's name or length is noticed by its next rows, or its part's end"
+    with scenarios {
+  name = each("gaps.csv", "series/s0.csv", "series/s200.csv")
+  (how, sequel) = (each(Tampering.all), each(Sequel.all))
+  (earlier, folder) = each((wide_stream(201, []), "out"), (wide_stream(201, [5, 6]), "out/part2"))
+  with_tool(() => {
+    write_wide_map(201)
+    live = start_wide(earlier + wide_stream(201, [0, 1, 2]))
+    path = "{folder}/{name}"
+    tamper(Path.inside(".", path) else panic("it's a relative path"), how)
+    left = [read_file(path), read_file("aside")]
+
+    match sequel {
+      :outage => live.type_bytes(wide_stream(201, [7, 8]))
+      :restart => live.type_bytes(wide_stream(201, [0, 1]))
+      :end_of_stream => live.close_input()
+      :signal => live.signal(:term)
+    }
+
+    expect live.wait_for_exit(10s) == if sequel is :signal { 143 } else { 3 }
+    expect live.stdout() == "" and live.stderr().contains("incomplete: \"{path}\"")
+    expect [read_file(path), read_file("aside")] == left
+  })
+}
+
+test "whenever a file is taken away, a run that exits with 0 had completed it" with scenarios {
+  last_operation = 150
+  operation = each(1..=last_operation)
+  with_tool(() => {
+    expect split_stream(stream([0, 1, 2, 7, 8]), "whole").exit_code == 0
+    (result, taken) = sim.pause_at_file_operation(
+      operation,
+      1m,
+      () => run_command("split small.map in -o out"),
+      _ => {
+        files = files_in("out")
+        scenarios.remove_file("out/series/strain.csv")
+        files[2]
+      },
+    )
+
+    if operation == last_operation { expect taken is none }  // So no operation was left out.
+    if result.exit_code == 0 {
+      expect (read_file("out/series/strain.csv") else taken) == files_in("whole")[2]
+    } else {
+      expect result.exit_code == 3 and result.stderr.contains("out/series/strain.csv")
+    }
+  })
+}
+
+test "a run leaves alone the next one's files, in a folder that was cleared for it" with scenarios {
+  (earlier, contents) = each((0, ["gaps.csv", "series"]), (2, ["gaps.csv", "series", "part2"]))
+  rest = each([3, 4], [0, 1])
+  with_tool(() => {
+    write_wide_map(201)
+    live = start_wide(wide_stream(201, [5, 6][..earlier] + [0, 1, 2]))
+    for name in contents { move("out/{name}", "./{name}") }
+
+    // Its files have the same names and lengths as the first run's.
+    bytes = wide_stream(201, [5, 6][..earlier] + [0, 1, 2])
+    _ = run_command("split wide.map -o out", bytes)
+    second = tree_of("out")
+    expect end_with(live, wide_stream(201, rest)).exit_code == 3
+    expect tree_of("out") == second
+  })
+}
+
+test "reading, copying or linking a live run's files disturbs nothing" with scenarios {
+  with_tool(() => {
+    write_wide_map(201)
+    whole = run_command("split wide.map -o whole", wide_stream(201, [0, 1, 2, 7, 8]))
+    live = start_wide(wide_stream(201, [0, 1, 2]))
+    main_host().run_function(
+      () => for name in ["s0", "s200"] {
+        io.copy_file("out/series/{name}.csv", "./{name}.copy")
+        file_details.make_hard_link("out/series/{name}.csv", "./{name}.link")
+      }
+    )
+
+    expect end_with(live, wide_stream(201, [7, 8])) == whole
+    expect tree_of("out") == tree_of("whole")
   })
 }
