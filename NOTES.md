@@ -31,6 +31,8 @@ hold within it.
     keeps its value and its time.
 14. A slot map without `invalid` has no invalid count, so no reading is left out for its value.
 15. A run changes only files that it made, and creates nothing in another run's folder.
+16. A `split` that exits with 0 has every row that its summary counts on the disk. README.md says which
+    edits to its files may go unnoticed.
 
 ## Other rules
 - A frame with a wrong checksum or an unconfirmed counter gives no samples, even from fixed slots.
@@ -60,9 +62,11 @@ hold within it.
   The serial wraps, so an outage that hides exactly 65,536 announcements can seem to hide none.
 - An undefined map gives exit code 1 only if a confirmed frame uses it.
 - A frame that loses its last bits is used if the bits that follow complete it, and so is the next.
-- A `split` that exits with 0 has all of its output on the disk. One that can't write takes back the
-  write that failed, so every file ends with a whole row, unless the disk refuses that too.
-- A run whose folder is moved within its disk carries on there. Its messages keep the old name.
+- A `split` that can't write takes back the write that failed, so every file ends with a whole row, unless
+  the disk refuses that too.
+- A file that's renamed, or whose `series/` or part's folder is, counts as deleted. A symbolic link in its
+  place counts as a replacement, even one that leads to it. The run stops at the first such file.
+- A run whose folder is moved keeps the old name in its messages.
 - If a part's folder is already there when the part begins, even an empty one, that's a failed write.
 - A second Ctrl-C ends a run at once, as SIGKILL does. It leaves the rows that it had written.
 - A unit is one word, and `#` begins a comment there too. `unit` with no word after it is a bad slot map.

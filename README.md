@@ -59,6 +59,14 @@ Ctrl-C, SIGTERM and SIGHUP end the recording at the last byte that was read. `sp
 files and prints the summary, and then ends by that signal. SIGKILL or a power cut may leave a file's
 last row cut short, so ignore a last line that has no newline.
 
+**Leave the folder alone until the run ends.** Reading or copying its files is safe, and if the whole folder
+is moved within its disk, the run carries on there. But if a series or gaps.csv of the part that's being
+recorded is deleted, replaced or changed in length, that's a failed write. The run notices by the time that
+it next has rows to write there, or the part ends. It names the file, and writes nothing more to it.
+
+An edit that keeps the length, or a change in the instant of a write, may go unnoticed. So may a series past
+the 200th that's deleted and made again at the same length, on a disk that doesn't keep times of creation.
+
 ## Statistics
 
 `stats MAP [STREAM] [--period SECONDS]` prints CSV, and makes no files or summary. A period is 1 to
@@ -214,5 +222,6 @@ missing reading and its reason, with a plain receiver's. It also compares them w
 wrong counter was believed, that second check covers just the samples outside the time that it names.
 It checks each part as a recording of its own, and also draws restarts and replays. Other tests draw
 transmitters that replace an announcement or are reset during an outage. And they stop `split` by a
-signal, kill it, cut the power, and fail or fill the disk as it writes. The whole output of
+signal, kill it, cut the power, and fail or fill the disk as it writes. They move its folder, start another
+run in its place, and delete, replace and resize its files. The whole output of
 `stats` is compared with a plain version's, on such maps and damage. Its memory was measured by hand.

@@ -287,7 +287,14 @@ fn run(command: Command) -> List<Failure> {
   []
 }
 
-fn write_failed(error: io.Error) -> Failure { :write_failed("the output is incomplete: {error}") }
+fn write_failed(error: io.Error) -> Failure {
+  cause = match error.reason {
+    :changed => "\"{error.path}\": it was replaced, or its length was changed"
+    else => "{error}"
+  }
+
+  :write_failed("the output is incomplete: {cause}")
+}
 
 fn report(exit_code: u8, message: Str) -> u8 {
   io.report(exit_code, "towersplit: {system.unquoted_line(message)}")

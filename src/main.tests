@@ -982,7 +982,12 @@ test "a series that's deleted, replaced or emptied during a run is a failed writ
     left = read_file("out/series/s0.csv")
 
     result = end_with(live, wide_stream(2, [3, 4]))
-    expect result.exit_code == 3 and result.stderr.contains("out/series/s0.csv")
+    cause = match how {
+      :deleted | :renamed => "no such file or folder"
+      else => "it was replaced, or its length was changed"
+    }
+
+    expect result == failure(3, "the output is incomplete: \"out/series/s0.csv\": {cause}")
     expect read_file("out/series/s0.csv") == left
   })
 }

@@ -6,6 +6,7 @@
 import io
 import ./channels { Output, Sample }
 import ./clock { Timing }
+import ./csv_file { CsvFile }
 import ./rows
 import ./slot_map { Sensor, SlotMap }
 
@@ -79,6 +80,7 @@ pub fn Recorder.drain(edit self, edit outputs: [Output]) {
 
 fn Recorder.begin_part(edit self) {
   @flush()
+  @check_files()
   @series.clear()  // This closes the files, so that two parts' series are never open at once.
 
   @part += 1
@@ -133,44 +135,11 @@ pub fn Recorder.flush(edit self) {
 pub fn Recorder.finish(edit self) {
   @flush()
   @folder.sync_tree()
+  @check_files()
 }
 
-type CsvFile {
-  path: Text,  // From the top of the output.
-  handle: io.File?,
-  size: Size,
-  unwritten: List<u8> = [],
-}
-
-fn CsvFile.create(
-  folder: io.Folder,
-  prefix: Str,
-  name: Str,
-  header: Str,
-  stays_open: Bool,
-) -> CsvFile {
-  file = folder.create_new(name, replacing: none)
-  write_rows(file, 0, header)
-  CsvFile { path: prefix + name, handle: if stays_open { file } else { none }, size: header.size }
-}
-
-fn CsvFile.flush(edit self, top: io.Folder) {
-  if @unwritten.is_empty() { return }
-
-  if @handle is some(file) {
-    write_rows(file, @size, @unwritten)
-  } else {
-    write_rows(top.open_to_write(@path, create: false), @size, @unwritten)
-  }
-
-  @size += @unwritten.size
-  @unwritten.clear()
-}
-
-// A write that fails is taken back, since part of a row could pass for a row with a smaller value.
-fn write_rows(file: io.File, end: Size, text: [u8]) {
-  file.write_at(end, text) catch e {
-    file.resize(end) catch _ {}  // The write's failure is the one to report.
-    fail e
-  }
+// A write checks its own file, so this is for those that were changed after their last rows.
+fn Recorder.check_files(self) {
+  @gaps.check(@folder)
+  for file in @series { file.check(@folder) }
 }

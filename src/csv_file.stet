@@ -1,0 +1,82 @@
+// A file that a run adds rows to. It's only written while its name still leads to the file that the
+// run made, at the length that the run left it.
+import io
+import unix { FileInfo }
+
+pub type CsvFile {
+  path: Text,  // From the top of the output.
+  handle: io.File?,
+  first_stat: io.Stat,
+  created: Int?,
+  size: Size,
+  pub unwritten: List<u8> = [],
+}
+
+// `prefix` leads to `folder` from the top of the output.
+pub fn CsvFile.create(
+  folder: io.Folder,
+  prefix: Str,
+  name: Str,
+  header: Str,
+  stays_open: Bool,
+) -> CsvFile {
+  file = folder.create_new(name, replacing: none)
+  write_rows(file, 0, header)
+  CsvFile {
+    path: prefix + name,
+    first_stat: file.stat(),
+    created: creation_time(file),
+    handle: if stays_open { file } else { none },
+    size: header.size,
+  }
+}
+
+pub fn CsvFile.flush(edit self, top: io.Folder) {
+  if @unwritten.is_empty() { return }
+
+  if @handle is some(file) {
+    @check(top)
+    write_rows(file, @size, @unwritten)
+  } else {
+    file = top.open_to_write(@path, create: false)
+    @check_reopened(file)
+    write_rows(file, @size, @unwritten)
+  }
+
+  @size += @unwritten.size
+  @unwritten.clear()
+}
+
+// Fails if it has been deleted, replaced or changed in length.
+pub fn CsvFile.check(self, top: io.Folder) {
+  if @handle is none { return @check_reopened(top.open(@path)) }
+
+  stat = top.stat(@path) else fail top.error(@path, :missing)
+  if not @matches(stat) { fail top.error(@path, :changed) }
+}
+
+// Once a file is closed and deleted, the next new one may get its inode.
+fn CsvFile.check_reopened(self, file: io.File) {
+  if not @matches(file.stat()) or creation_time(file) != @created { fail file.error(:changed) }
+}
+
+fn CsvFile.matches(self, stat: io.Stat) -> Bool {
+  stat.is_same_file(@first_stat) and stat.size == @size
+}
+
+// In nanoseconds, or none if the system doesn't keep it.
+fn creation_time(file: io.File) -> Int? {
+  match FileInfo.id_of(file.handle) {
+    :ok(identity) => identity.created
+    :unsupported => none
+    :failed(reason) => fail file.error(reason)
+  }
+}
+
+// A write that fails is taken back, since part of a row could pass for a row with a smaller value.
+fn write_rows(file: io.File, end: Size, text: [u8]) {
+  file.write_at(end, text) catch e {
+    file.resize(end) catch _ {}  // The write's failure is the one to report.
+    fail e
+  }
+}
