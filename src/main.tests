@@ -845,10 +845,10 @@ fn write_wide_map(sensors: Size) {
   write_file("wide.map", "rate 1\nslots {sensors}\n{declared}map 1\n{placed}")
 }
 
-fn wide_stream(sensors: Size, counters: [Int]) -> List<u8> {
+fn wide_stream(slots: Size, counters: [Int]) -> List<u8> {
   announcement = Announcement { serial: 0, at: 0, from: 1, to: 1 }
   counters.flat_map(counter => {
-    Frame { counter, announcement, words: List.filled(sensors, u16(counter)) }.encode()
+    Frame { counter, announcement, words: List.filled(slots, u16.wrap(counter)) }.encode()
   })
 }
 
@@ -1076,5 +1076,44 @@ test "reading, copying or linking a live run's files disturbs nothing" with scen
 
     expect end_with(live, wide_stream(201, [7, 8])) == whole
     expect tree_of("out") == tree_of("whole")
+  })
+}
+
+// The sensors of shared.map take turns in its slots.
+fn write_shared_map(slots: Size, turns: Size) {
+  sensors = slots * turns
+  declared = List.filled_by(sensors, id => "sensor s{id} u16\n").join("")
+  placed = List.filled_by(sensors, id => "s{id} {id % slots}@{id / slots}\n").join("")
+  write_file("shared.map", "rate 1\nslots {slots}\n{declared}map 1 turns {turns}\n{placed}")
+}
+
+// How many writes and other changes the work makes to the disk.
+fn changes_by(work: fn()) -> Int {
+  before = main_host().edit_disk(disk => disk.changes_tried)
+  work()
+  main_host().edit_disk(disk => disk.changes_tried) - before
+}
+
+test "input that's ready is written many rows at a time, whatever the map's shape" with scenarios {
+  (slots, turns) = each((1024, 1), (32, 32), (4, 256))
+  is_piped = each(false, true)
+  with_tool(() => {
+    write_shared_map(slots, turns)
+    changes = [2, 302].map(cycles => {
+      bytes = wide_stream(slots, List.filled_by(cycles * turns, n => n))
+      write_file("in", bytes)
+      changes_by(() => {
+        result = if is_piped {
+          run_command("split shared.map -o out{cycles}", bytes)
+        } else {
+          run_command("split shared.map in -o out{cycles}")
+        }
+
+        expect result.exit_code == 0 and counts(result)[4] == cycles * turns * slots
+      })
+    })
+
+    // Each series has 300 more rows. They aren't all kept until the end, either.
+    expect 1 <= (changes[1] - changes[0]) / (slots * turns) <= 5
   })
 }
