@@ -20,7 +20,7 @@ hold within it.
    gaps, and never in both.
 6. A change of map takes effect at the announced frame, even if that frame is lost.
 7. No more than one whole frame is held back, however long or damaged the stream is. Input is still
-   read in blocks.
+   read in blocks, and rows are written in batches.
 8. No reading is made from frames of two parts, and no half, map or gap carries over.
 9. A stream whose counter never goes back is one part, written at the top of the output folder.
 10. `stats` counts every reading that `split` would write or count as missing in exactly one row, of its
@@ -33,6 +33,9 @@ hold within it.
 15. A run changes only files that it made, and creates nothing in another run's folder.
 16. A `split` that exits with 0 has every row that its summary counts on the disk. README.md says which
     edits to its files may go unnoticed.
+17. A live run writes all of its rows before it waits for input, and one that's killed leaves no unlisted
+    hole in a series.
+18. The memory that `split` takes may grow with the number of sensors, but not with the stream's length.
 
 ## Other rules
 - A frame with a wrong checksum or an unconfirmed counter gives no samples, even from fixed slots.
@@ -68,6 +71,7 @@ hold within it.
   place counts as a replacement, even one that leads to it. The run stops at the first such file.
 - A run whose folder is moved keeps the old name in its messages.
 - If a part's folder is already there when the part begins, even an empty one, that's a failed write.
+- While there's input to hand, `split` saves up rows for about a second at the most before it writes them.
 - A second Ctrl-C ends a run at once, as SIGKILL does. It leaves the rows that it had written.
 - A unit is one word, and `#` begins a comment there too. `unit` with no word after it is a bad slot map.
   The control characters are Unicode's, so U+0080 to U+009F are refused too.

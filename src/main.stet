@@ -164,15 +164,26 @@ fn pump(
   edit sink: Sink,
 ) {
   while read_block(edit input) is some(block) {
-    tasks.uncanceled(forever, () => {
-      for piece in block.chunks(frame_size) {
+    tasks.uncanceled(
+      forever,
+      () => for piece in block.chunks(frame_size) {
         splitter.push(piece, edit outputs)
         sink.drain(edit outputs)
-      }
+      },
+    )
 
-      sink.flush()
-    })
+    if sink.is_flush_due() or would_wait(edit input) {
+      tasks.uncanceled(forever, () => sink.flush())
+    }
   }
+}
+
+// A file never keeps a run waiting. Anything else is read for as long as it takes to yield once.
+fn would_wait(edit input: io.Reader) -> Bool {
+  if input.size() is not none { return false }
+
+  // If the read really failed, the next one fails in the same way.
+  (tasks.cancel_when(() => input.fill(1), () => { _ = tasks.sleep(0s) }) catch _ { 0 }) == 0
 }
 
 // Returns none at the end of the stream, or after a signal once all that was read is used.

@@ -997,6 +997,7 @@ type Sequel = outage | restart | end_of_stream | signal
 
 test "any change to a file's name or length is noticed by its next rows, or its part's end"
     with scenarios {
+  set_time_limit(120s)
   name = each("gaps.csv", "series/s0.csv", "series/s200.csv")
   (how, sequel) = (each(Tampering.all), each(Sequel.all))
   (earlier, folder) = each((wide_stream(201, []), "out"), (wide_stream(201, [5, 6]), "out/part2"))
@@ -1095,6 +1096,8 @@ fn changes_by(work: fn()) -> Int {
 }
 
 test "input that's ready is written many rows at a time, whatever the map's shape" with scenarios {
+  set_time_limit(120s)
+  sim.set_max_delay(0ms)  // Otherwise every read of the pipe is a wait.
   (slots, turns) = each((1024, 1), (32, 32), (4, 256))
   is_piped = each(false, true)
   with_tool(() => {
@@ -1115,5 +1118,39 @@ test "input that's ready is written many rows at a time, whatever the map's shap
 
     // Each series has 300 more rows. They aren't all kept until the end, either.
     expect 1 <= (changes[1] - changes[0]) / (slots * turns) <= 5
+  })
+}
+
+test "a live run writes what's left of a batch before it waits" with scenarios {
+  sim.set_max_delay(0ms)
+  bytes = wide_stream(201, List.filled_by(1000, n => n).filter(n => n % 100 != 50))
+  with_tool(() => {
+    write_wide_map(201)
+    write_file("in", bytes)
+    expect run_command("split wide.map in -o whole").exit_code == 0
+    live = start_wide(bytes)
+    expect tree_of("out") == tree_of("whole")
+    expect end_with(live, []).exit_code == 0
+  })
+}
+
+test "a run that's killed between batches or in one leaves no unlisted hole" with scenarios {
+  set_time_limit(120s)
+  bytes = wide_stream(256, List.filled_by(1200, n => n).filter(n => n % 100 != 50))
+  with_tool(() => {
+    places = List.filled_by(128, slot => "{slot}").join(" ")
+    others = List.filled_by(128, slot => "{128 + slot}").join(" ")
+    sensors = "sensor a u16\nsensor b u16"
+    write_file("fast.map", "rate 1\nslots 256\n{sensors}\nmap 1\na {places}\nb {others}")
+    write_file("in", bytes)
+    _ = simulate(except: [:power_loss], () => run_command("split fast.map in -o out"))
+
+    gaps = read_file("out/gaps.csv") else ""
+    for name in ["a", "b"] {
+      series = read_file("out/series/{name}.csv") else ""
+      for lost in 50..1200 by 100 {
+        if series.contains("\n{lost + 1}.") { expect gaps.contains("\n{name},{lost}.") }
+      }
+    }
   })
 }

@@ -16,6 +16,14 @@ const max_open_series = 200
 // One lost frame can add a gap for every sensor, so gaps don't always wait for a flush.
 const max_unwritten_gap_bytes = 1 << 16
 
+// A write costs as much as making a hundred rows, so rows are saved up while there's input to hand.
+const batch_rows_per_sensor = 64
+const min_batch_rows = 1 << 17
+const usual_row_bytes = 32
+
+// A long stretch of noise doesn't keep back the rows from before it.
+const max_batch_time = 1s
+
 pub type Recorder {
   path: Path,  // Only for messages.
   folder: io.Folder,
@@ -26,13 +34,23 @@ pub type Recorder {
   gaps: CsvFile,
   pub readonly sample_count: Size = 0,
   pub readonly gap_count: Size = 0,
+  flushed_count: Size = 0,  // The `sample_count` at the last flush.
+  flushed_at: MonotonicTime,
 }
 
 // It never replaces a file.
 pub fn Recorder.create(path: Path, slot_map: SlotMap) -> Recorder {
   folder = io.Folder.open_or_create(path)
   (gaps, series) = create_files(folder, "", slot_map.sensors)
-  Recorder { path, folder, timing: slot_map.timing, sensors: slot_map.sensors, series, gaps }
+  Recorder {
+    path,
+    folder,
+    timing: slot_map.timing,
+    sensors: slot_map.sensors,
+    series,
+    gaps,
+    flushed_at: Clock.monotonic(),
+  }
 }
 
 // Returns one part's gaps and series. `prefix` leads to `folder` from the top of the output.
@@ -126,10 +144,27 @@ spec fn Recorder.has_added_rows(self, before: Recorder, samples: [Sample]) -> Bo
   }
 }
 
+fn Recorder.batch_rows(self) -> Int { max(batch_rows_per_sensor * @sensors.size, min_batch_rows) }
+
+pub fn Recorder.is_flush_due(self) -> Bool {
+  @sample_count - @flushed_count >= @batch_rows()
+    or Clock.monotonic() - @flushed_at >= max_batch_time
+}
+
 pub fn Recorder.flush(edit self) {
   // The gaps go first, so that a run that's killed never leaves a series with an unlisted hole.
   @gaps.flush(@folder)
-  for edit file in @series { file.flush(@folder) }
+
+  // A series keeps its buffer unless it had over its share of the batch. Otherwise, as the maps
+  // changed, each could end up with room for all of one.
+  batch_bytes = @batch_rows() * usual_row_bytes
+  for edit file in @series {
+    is_oversized = file.unwritten.size * @sensors.size > batch_bytes
+    file.flush(@folder)
+    if is_oversized { file.unwritten.shrink_to_fit() }
+  }
+
+  (@flushed_count, @flushed_at) = (@sample_count, Clock.monotonic())
 }
 
 pub fn Recorder.finish(edit self) {

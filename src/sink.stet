@@ -13,6 +13,14 @@ pub fn Sink.drain(edit self, edit outputs: [Output]) {
   }
 }
 
+// Whether to flush even though there's more input to hand.
+pub fn Sink.is_flush_due(self) -> Bool {
+  match self {
+    :files(recorder) => recorder.is_flush_due()
+    :statistics(_) => true
+  }
+}
+
 // Writes all the rows that are ready.
 pub fn Sink.flush(edit self) {
   match edit self {

@@ -92,6 +92,16 @@ for file in stopped/series/*.csv; do
   head -n "$(wc -l < "$file")" "bad/${file#stopped/}" | cmp -s - "$file" || fail "$file is wrong"
 done
 
+# Noise that never keeps a run waiting doesn't hold back the rows from before it.
+"$PROGRAM" simulate "$map" --frames 3 --out fades.bin
+dd of=fades.bin bs=1048576 seek=65536 count=0 2> /dev/null
+"$PROGRAM" split "$map" fades.bin --out faded > faded.txt 2> faded.log &
+until grep -qs '^0.050000000,' faded/series/sway_x.csv; do kill -0 $!; sleep 0.1; done
+kill $!
+wait $! || true
+stray=$(awk '/^stray/ { print $3 }' faded.txt)
+[ "$stray" -lt $((60 << 30)) ] || fail "rows waited for the end of the noise"
+
 # A read that fails later, here because the file shrinks, keeps the output and the other problems.
 "$PROGRAM" simulate "$map" --frames 3 --runs 2 --out shrinks.bin
 dd of=shrinks.bin bs=1048576 seek=65536 count=0 2> /dev/null
