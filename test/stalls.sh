@@ -1,18 +1,57 @@
 #!/bin/sh
-# Signals a run while nobody is reading its output, for longer than the runtime gives a canceled task.
+# Signals runs while nobody is reading their output, for longer than the runtime gives a canceled
+# task. Each has to print just what it would have printed anyway, and end by the signal.
 set -eu
 map="$(dirname "$0")/../examples/tower.map"
 
-"$PROGRAM" simulate "$map" --frames 50000 --out long.bin
+# One read takes all of it. It has two parts, so there's a message too.
+"$PROGRAM" simulate "$map" --frames 51 --runs 2 --out short.bin
+[ "$(wc -c < short.bin)" -le 4096 ]
 
-mkfifo output
-"$PROGRAM" stats "$map" long.bin --period 1 > output 2> log &
-exec 3< output
-sleep 1
-kill $!
-sleep 7
-cat <&3 > rows.csv
-code=0
-wait $! || code=$?
-[ "$code" -eq 143 ]
-[ ! -s log ] || { cat log; exit 1; }
+# Takes the command, the kind of input, the descriptor that stalls, the signal and its exit code.
+try() {
+  mkdir "$1-$2-$3-$4"
+  cd "$1-$2-$3-$4"
+  if [ "$1" = split ]; then options="--out out"; else options="--period 1"; fi
+  "$PROGRAM" "$1" "$map" ../short.bin $options > expected.1 2> expected.2 || [ $? -eq 1 ]
+  rm -rf out
+
+  # The zeros fill the pipe before the run begins.
+  mkfifo "pipe.$3" link
+  head -c 1000000 /dev/zero > "pipe.$3" &
+  exec 4< "pipe.$3"
+  sleep 1
+
+  if [ "$2" = file ]; then input=../short.bin; else input=link; fi
+  "$PROGRAM" "$1" "$map" $options < $input > pipe.1 2> pipe.2 &
+  run=$!
+  if [ "$2" != file ]; then exec 3> link; cat ../short.bin >&3; fi
+  if [ "$2" = ended ]; then exec 3>&-; fi
+
+  sleep 3
+  kill -s "$4" $run
+  sleep 7
+  tr -d '\000' <&4 > drained
+  code=0
+  wait $run || code=$?
+  mv drained "pipe.$3"
+  [ "$code" -eq "$5" ] && cmp -s expected.1 pipe.1 && cmp -s expected.2 pipe.2 ||
+    { echo "$*: ended with $code and $(wc -l < pipe.1) lines, after: $(head -n 1 pipe.2)"; exit 1; }
+}
+
+cases=
+for command in stats split; do
+  for input in file live ended; do
+    for stalled in 1 2; do
+      try $command $input $stalled TERM 143 &
+      cases="$cases $!"
+    done
+  done
+
+  try $command live 1 HUP 129 &
+  cases="$cases $!"
+done
+
+failed=0
+for one in $cases; do wait "$one" || failed=1; done
+exit $failed
