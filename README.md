@@ -56,8 +56,8 @@ map or input file, and 3 is a failed write. A run with several problems reports 
 standard error.
 
 Ctrl-C, SIGTERM and SIGHUP end the recording at the last byte that was read. `split` completes the
-files and prints the summary, and then ends by that signal. SIGKILL or a power cut may leave a file's
-last row cut short, so ignore a last line that has no newline.
+files and prints the summary, and then ends by that signal, however long its output stalls. SIGKILL or a
+power cut may leave a file's last row cut short, so ignore a last line that has no newline.
 
 **Leave the folder alone until the run ends.** Reading or copying its files is safe, and if the whole folder
 is moved within its disk, the run carries on there. But if a series or gaps.csv of the part that's being

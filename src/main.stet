@@ -63,10 +63,10 @@ fn load_slot_map(file: cli.File) -> SlotMap {
   }
 }
 
-fn split(compiled: SlotMap, stream: Path?, folder: Path) -> List<Failure> {
+fn split(compiled: SlotMap, stream: Path?, folder: Path) -> u8 {
   var input = io.reader_or_stdin(stream) catch e { fail Failure.bad_input("{e}") }
   require_empty(folder) catch e { fail Failure.bad_input("{e}") }
-  recording = until_signal(() => {
+  until_signal(() => {
     // A live stream that's still quiet isn't waited for, so that a problem with the output is found
     // before it begins.
     require_readable(edit input, 50ms)
@@ -76,44 +76,37 @@ fn split(compiled: SlotMap, stream: Path?, folder: Path) -> List<Failure> {
 
     record(compiled, edit input, :files(recorder))
   })
-
-  if recording.summary is some(text) {
-    io.write_stdout("{text}\n") catch e { return [write_failed(e)] + recording.problems }
-  }
-
-  recording.problems
 }
 
-fn stats(compiled: SlotMap, stream: Path?, period: Seconds) -> List<Failure> {
+fn stats(compiled: SlotMap, stream: Path?, period: Seconds) -> u8 {
   var input = io.reader_or_stdin(stream) catch e { fail Failure.bad_input("{e}") }
-  recording = until_signal(() => {
+  until_signal(() => {
     // Not even the header is printed if the first read fails, however long that takes.
     require_readable(edit input, forever)
     record(compiled, edit input, :statistics(Reporter.new(compiled, period)))
   })
-
-  recording.problems
 }
 
-// A live stream may never end, so a signal ends the recording just as the stream's end would.
-fn until_signal(work: fn() -> Recording fails Failure) -> Recording {
-  (recording, received) = sockets.until_signal([:int, :term, :hup], forever, work)
+// A live stream may never end, so a signal ends the recording just as the stream's end would. It
+// doesn't end the program until the problems are reported, however long that takes.
+fn until_signal(work: fn() -> List<Failure> fails Failure) -> u8 {
+  (exit_code, received) = sockets.until_signal([:int, :term, :hup], forever, () => {
+    report(work() catch failure { [failure] })
+  })
+
   if received is some(signal) { Signals.exit_with_signal(signal) }
-  recording
+  exit_code
 }
 
-// Only files have a summary, and only if they could be written.
-type Recording { summary: Text?, problems: List<Failure> }
-
-// Whatever stops the stream, the output is completed up to that point. So a signal cancels the
-// reading, and never a write.
-fn record(compiled: SlotMap, edit input: io.Reader, take sink: Sink) -> Recording {
+// Returns the problems that it met. Whatever stops the stream, the output is completed up to that
+// point. So a signal cancels the reading, and never a write.
+fn record(compiled: SlotMap, edit input: io.Reader, take sink: Sink) -> List<Failure> {
   var splitter = Splitter.new(compiled), outputs: List<Output> = [Output {}]
   var stop: WentBack? = none, failed_read: Failure? = none
   frame_size = frame.size_in_bytes(compiled.timing.slots)
   pump(edit input, frame_size, edit splitter, edit outputs, edit sink) catch e {
     match e {
-      io.Error(error) => return unwritten(stream_problems(splitter, none, sink), error)
+      io.Error(error) => return stream_problems(splitter, none, sink) + [write_failed(error)]
       WentBack(restart) => stop = restart
       Failure(failure) => failed_read = failure
     }
@@ -131,15 +124,16 @@ fn record(compiled: SlotMap, edit input: io.Reader, take sink: Sink) -> Recordin
     sink.drain(edit outputs)
     sink.finish()
   }) catch e {
-    return unwritten(problems, e)
+    return problems + [write_failed(e)]
   }
 
-  :files(recorder) = sink else return Recording { summary: none, problems }
-  Recording { summary: summary(splitter, recorder), problems }
-}
+  if sink is :files(recorder) {
+    tasks.uncanceled(forever, () => io.write_stdout("{summary(splitter, recorder)}\n")) catch e {
+      return [write_failed(e)] + problems
+    }
+  }
 
-fn unwritten(problems: [Failure], error: io.Error) -> Recording {
-  Recording { summary: none, problems: problems + [write_failed(error)] }
+  problems
 }
 
 // A folder or a closed standard input can be opened, and fails as soon as it's read.
@@ -178,9 +172,9 @@ fn pump(
   }
 }
 
-// A file never keeps a run waiting. Anything else is read for as long as it takes to yield once.
+// A run never waits for a file, or after a signal. Otherwise it tries a read while it yields once.
 fn would_wait(edit input: io.Reader) -> Bool {
-  if input.size() is not none { return false }
+  if input.size() is not none or tasks.is_canceled() { return false }
 
   // If the read really failed, the next one fails in the same way.
   (tasks.cancel_when(() => input.fill(1), () => { _ = tasks.sleep(0s) }) catch _ { 0 }) == 0
@@ -188,7 +182,8 @@ fn would_wait(edit input: io.Reader) -> Bool {
 
 // Returns none at the end of the stream, or after a signal once all that was read is used.
 fn read_block(edit input: io.Reader) -> List<u8>? {
-  if input.buffered().is_empty() and not tasks.yield_now() { return none }
+  // Yielding lets a signal in. To yield long after one has come would print a warning.
+  if input.buffered().is_empty() and (tasks.is_canceled() or not tasks.yield_now()) { return none }
 
   input.next() catch e {
     if e.reason is :canceled { return none }
@@ -279,8 +274,8 @@ fn make_stream(map: cli.File, options: Simulate) {
   }
 }
 
-// Returns the problems that it met. The last is the gravest, and decides the exit code.
-fn run(command: Command) -> List<Failure> {
+// Returns the exit code.
+fn run(command: Command) -> u8 {
   match command {
     :simulate(map, options) => make_stream(map, options)
     :split(map, stream, options) => {
@@ -295,7 +290,7 @@ fn run(command: Command) -> List<Failure> {
     }
   }
 
-  []
+  0
 }
 
 fn write_failed(error: io.Error) -> Failure {
@@ -307,21 +302,27 @@ fn write_failed(error: io.Error) -> Failure {
   :write_failed("the output is incomplete: {cause}")
 }
 
-fn report(exit_code: u8, message: Str) -> u8 {
-  io.report(exit_code, "towersplit: {system.unquoted_line(message)}")
-}
-
-fn main() -> u8 {
-  command = cli.read<Command>("towersplit") catch e { return cli.report(e) }
-  problems: List<Failure> = run(command) catch failure { [failure] }
+// Prints the problems, and returns the exit code. The last is the gravest, and decides that.
+fn report(problems: [Failure]) -> u8 {
   var exit_code: u8 = 0
   for problem in problems {
     exit_code = match problem {
-      :bad_stream(message) => report(1, message)
-      :bad_input(message) => report(2, message)
-      :write_failed(message) => report(3, message)
+      :bad_stream(message) => complain(1, message)
+      :bad_input(message) => complain(2, message)
+      :write_failed(message) => complain(3, message)
     }
   }
 
   exit_code
+}
+
+// After a signal, `io.report` would drop a line that had waited five seconds for its reader.
+fn complain(exit_code: u8, message: Str) -> u8 {
+  io.print_error("towersplit: {system.unquoted_line(message)}")
+  exit_code
+}
+
+fn main() -> u8 {
+  command = cli.read<Command>("towersplit") catch e { return cli.report(e) }
+  run(command) catch failure { report([failure]) }
 }

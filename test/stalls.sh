@@ -39,7 +39,24 @@ try() {
     { echo "$*: ended with $code and $(wc -l < pipe.1) lines, after: $(head -n 1 pipe.2)"; exit 1; }
 }
 
-cases=
+# Here it's the run's own rows that fill the pipe, with most of the stream still unread.
+try_long() {
+  "$PROGRAM" simulate "$map" --frames 50000 --out long.bin
+  mkfifo output
+  "$PROGRAM" stats "$map" long.bin --period 1 > output 2> log &
+  exec 3< output
+  sleep 3
+  kill $!
+  sleep 7
+  cat <&3 > rows.csv
+  code=0
+  wait $! || code=$?
+  [ "$code" -eq 143 ] && [ ! -s log ] && [ -z "$(tail -c 1 rows.csv)" ] ||
+    { echo "a long stream ended with $code, after: $(head -n 1 log)"; exit 1; }
+}
+
+try_long &
+cases=$!
 for command in stats split; do
   for input in file live ended; do
     for stalled in 1 2; do
