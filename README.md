@@ -15,7 +15,13 @@ It can also reduce the stream to each sensor's ten-minute statistics, in real un
 `actions` prints the compiled action tables, and `simulate` makes a stream. With `--runs K`, it sends
 its frames and changes K times over, each time from frame 0. `split` reads a file, or standard input
 if none is named, and writes rows as the frames arrive. A day of the example tower, which is 32
-million samples, takes about 2.5 seconds and under 10 MB of memory.
+million samples, takes about 2 seconds and 10 MB of memory.
+
+A file is read only as far as its length when the run began, even after `<`. Frames that are added to it
+later are left out, with no warning. To follow a file that's still growing, use a pipe, and end the run with
+Ctrl-C. That works for `stats` too.
+
+    tail -c +1 -f tmp/growing.bin | tmp/towersplit split examples/tower.map --out tmp/live
 
 ## The output
 
@@ -88,8 +94,7 @@ includes its start and not its end. A missing one from before the part's first f
 
 Damage, parts and signals give the same messages and exit codes as in `split`, except that a part is
 just called `part2`. On a live stream, a row is out once a frame 256 past its `end` is confirmed, or
-the next part begins. A day of the example tower takes about a second. Memory doesn't grow with the
-stream or the period, and is about 60 MB for 65,536 sensors.
+the next part begins. A day of the example tower takes about a second.
 
 ## The slot map
 
@@ -119,7 +124,29 @@ written. Only `stats` and `split --units` use the first three.
   joined. A reading that has it is a gap and not a sample, so `stats` counts it as `missing`. It doesn't
   damage its frame, or change the exit code.
 
-Each map's table takes up to 16 bytes for each slot of each turn, so 4 MB at the most.
+## Time and memory
+
+These were measured by hand. Memory doesn't grow with the stream's length, or with the period of `stats`.
+
+| Sensors | `split`, on 26 million samples | Its memory |
+|-|-|-|
+| 200 | 1.3 seconds | 11 MB |
+| 8,192 | 4 seconds | 30 MB |
+| 65,536 | 6 seconds | 220 MB, or 420 MB with very long values from `--units` |
+
+`split` saves up rows while there's input to hand, and writes them all before it waits for more. So with
+thousands of sensors, a stream that keeps it waiting takes much more work for each sample than a file does.
+
+With 65,536 sensors in one map, `stats` takes 50 to 85 MB, depending on the map and the period.
+
+Each map's table takes about 16 bytes for each slot of each turn, and 50 for each of its sensors. The largest
+take 4 MB with 1,024 sensors, and 7 MB with 65,536. `split` holds two copies of every table, and `stats`
+three. The slot map's text is also in memory while it's compiled. So 256 of the largest maps take:
+
+| Sensors in each | `simulate` | `split` | `stats` |
+|-|-|-|-|
+| 1,024 | 1.1 GB | 2.2 GB | 3.3 GB |
+| 65,536 | 2.8 GB | 3.8 GB | 5.7 GB |
 
 ## The stream
 
@@ -224,4 +251,4 @@ It checks each part as a recording of its own, and also draws restarts and repla
 transmitters that replace an announcement or are reset during an outage. And they stop `split` by a
 signal, kill it, cut the power, and fail or fill the disk as it writes. They move its folder, start another
 run in its place, and delete, replace and resize its files. The whole output of
-`stats` is compared with a plain version's, on such maps and damage. Its memory was measured by hand.
+`stats` is compared with a plain version's, on such maps and damage.

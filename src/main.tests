@@ -1154,3 +1154,39 @@ test "a run that's killed between batches or in one leaves no unlisted hole" wit
     }
   })
 }
+
+test "frames that are added to a file during a run are left out" with scenarios {
+  with_tool(() => {
+    write_file("in", stream([0, 1, 2]))
+    (result, _) = sim.pause_at_file_operation(
+      20,  // It has opened the stream, and is making the output.
+      1m,
+      () => run_command("split small.map in -o out"),
+      _ => main_host().run_function(() => {
+        io.open_to_write("in").add(stream([3, 4])) catch e { panic("{e}") }
+      }),
+    )
+
+    expect scenarios.read_file_bytes("in") == stream([0, 1, 2, 3, 4])
+    expect complaint(result) == CommandResult {} and counts(result)[0] == 3
+  })
+}
+
+test "a simulated stream of 201 sensors is split into any new folder" with scenarios {
+  with_tool(() => {
+    write_wide_map(201)
+    expect run_command("simulate wide.map --frames 5 --runs 2 --out s.bin") == CommandResult {}
+    result = run_command("split wide.map s.bin --out rec")
+    expect result.exit_code == 1 and result.stderr.contains("rec/part2")
+    expect counts(result) == [10, 0, 0, 0, 2010, 0]
+    expect run_command("split wide.map s.bin --out rec/part2")
+      == failure(2, "\"rec/part2\": the folder isn't empty")
+
+    plan = "--frames 2000 --drop 0.01 --seed 7"
+    expect run_command("simulate wide.map {plan} --out long.bin") == CommandResult {}
+    for options in ["--out storms/first/", "--units --out storms/second"] {
+      long = run_command("split wide.map long.bin {options}")
+      expect complaint(long) == CommandResult {} and counts(long) == [1985, 13, 1, 0, 398_985, 2613]
+    }
+  })
+}

@@ -78,6 +78,19 @@ done
 exec 3>&-
 wait $!
 
+# A pipe from tail follows a file as it grows.
+"$PROGRAM" simulate "$map" --frames 5 --out five.bin
+head -c 120 five.bin > growing.bin
+tail -c +1 -f growing.bin > link &
+follower=$!
+"$PROGRAM" split "$map" --out followed < link > followed.txt &
+until grep -qs '^0.050000000,' followed/series/sway_x.csv; do kill -0 $!; sleep 0.1; done
+tail -c 80 five.bin >> growing.bin
+until grep -qs '^0.090000000,' followed/series/sway_x.csv; do kill -0 $!; sleep 0.1; done
+kill $follower
+wait $!
+grep -qx 'frames used: *5' followed.txt || fail "a growing file wasn't followed"
+
 # A signal stops a run that's busy with a file, and leaves whole rows. The hour is followed by a
 # hole of 64 GB, which takes no space.
 dd of=bad.bin bs=1048576 seek=65536 count=0 2> /dev/null
