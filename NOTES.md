@@ -31,8 +31,8 @@ hold within it.
     keeps its value and its time.
 14. A slot map without `invalid` has no invalid count, so no reading is left out for its value.
 15. A run changes only files that it made, and creates nothing in another run's folder.
-16. A `split` that exits with 0 has every row that its summary counts on the disk. README.md says which
-    edits to its files may go unnoticed.
+16. A `split` that exits with 0 has all of its output on the disk, with every row that its summary counts.
+    README.md says which edits to its files may go unnoticed.
 17. A live run writes all of its rows before it waits for input, and one that's killed leaves no unlisted
     hole in a series.
 18. The memory that `split` takes may grow with the number of sensors, but not with the stream's length.
