@@ -7,46 +7,34 @@ None.
 These take a confirmed counter to be right. A second fault can get a wrong one confirmed, and the
 stream can't show that. README.md says when it happens, and what it spoils.
 
-Where the counter goes back, a new part begins. Each part is a recording of its own, and rules 1 to 7
-hold within it.
-
 1. A shared slot is never assigned to a sensor while the frame counter is uncertain.
 2. A reading with a missing half becomes a gap. Halves of different readings are never joined.
-3. Lost frames never shift the timestamps of later samples once the counter is confirmed.
-4. Every row of a series is made of words from confirmed frames, with the time and the sensor that
-   their counters and slots give. If those counters are right, it's a value that this sensor sent at
-   that time. The times only rise, whatever the counters say.
-5. Between the first and last confirmed frames, every reading is in its series or in the list of
+3. Every row of a series is made of words from confirmed frames, with the time and the sensor that
+   their counters and slots give, so lost frames never shift later samples. If those counters are right,
+   it's a value that this sensor sent at that time. The times only rise, whatever the counters say.
+4. Between the first and last confirmed frames, every reading is in its series or in the list of
    gaps, and never in both.
-6. A change of map takes effect at the announced frame, even if that frame is lost.
-7. No more than one whole frame is held back, however long or damaged the stream is. Input is still
-   read in blocks, and rows are written in batches.
-8. No reading is made from frames of two parts, and no half, map or gap carries over.
-9. A stream whose counter never goes back is one part, written at the top of the output folder.
-10. `stats` counts every reading that `split` would write or count as missing in exactly one row, of its
-    own part and sensor.
-11. A missing reading never moves a mean, deviation or peak.
-12. The memory that `stats` takes grows with neither the stream's length nor the period's.
-13. No series, mean, deviation or peak ever includes a sensor's invalid count, and every other sample
-    keeps its value and its time.
-14. A slot map without `invalid` has no invalid count, so no reading is left out for its value.
-15. A run changes only files that it made, and creates nothing in another run's folder.
-16. A `split` that exits with 0 has all of its output on the disk, with every row that its summary counts.
+5. A change of map takes effect at the announced frame, even if that frame is lost.
+6. Each part is a recording of its own, and rules 1 to 5 hold within it. No reading is made from frames
+   of two parts, and no half, map or gap carries over.
+7. `stats` counts every reading that `split` would write or count as missing in exactly one row, of its
+   own part and sensor.
+8. No series, mean, deviation or peak ever includes a missing reading or a sensor's invalid count, and
+   every other sample keeps its value and its time.
+9. No more than one whole frame is held back, however long or damaged the stream is, though input is
+   read in blocks and rows are written in batches. Memory may grow with the number of sensors, but not
+   with the stream's length or with the period of `stats`.
+10. A run changes only files that it made, and creates nothing in another run's folder.
+11. A `split` that exits with 0 has all of its output on the disk, with every row that its summary counts.
     README.md says which edits to its files may go unnoticed.
-17. A live run writes all of its rows before it waits for input, and one that's killed leaves no unlisted
+12. A live run writes all of its rows before it waits for input, and one that's killed leaves no unlisted
     hole in a series.
-18. The memory that `split` takes may grow with the number of sensors, but not with the stream's length.
 
 ## Other rules
-- A frame with a wrong checksum or an unconfirmed counter gives no samples, even from fixed slots.
-- The counter goes back where two frames agree with each other, and neither is later than the last
-  confirmed one. The new part begins with the first of them. One repeated frame is just discarded.
-- There are at most 100 parts. Where a 101st would begin, the run stops, and the two frames that
-  would have begun it count as discarded.
-- Damage before the first confirmed frame, after the last or between two parts has no known time. It's
-  counted in the summary, and isn't in the list of gaps.
-- Such a stretch gives exit code 1 if it has the bits of 100 frames or more. Its first byte and its
-  length are both rounded down. The last one ends where the run does, even at a signal or a 101st part.
+- The two frames that would have begun a 101st part count as discarded.
+- Damage in an unconfirmed stretch is counted in the summary, however short the stretch is.
+- In the message for a long unconfirmed stretch, its first byte and its length are both rounded down. The
+  last one ends where the run does, even at a signal or a 101st part.
 - A stream that can't be read at all, such as a folder, is refused with no summary and no output
   folder. If a later read fails, the output is completed up to there. Both give exit code 2.
 - A run reports each of its problems when it ends. A failed write of the files or the statistics decides
@@ -56,13 +44,12 @@ hold within it.
   own, and begins at the bit where the last one ended.
 - Both halves of a reading are in one cycle, the high half first, with no other reading of that
   sensor between them. They're never joined across a change of map, even if both maps have them.
-- A frame's turn is its counter modulo the map's turns, whenever the map began.
+- A change of map doesn't start the turns again.
 - The rate and the number of slots are the same for every map of a stream.
 - The list of gaps is in time order for each sensor, but not across sensors.
 - A reading whose halves are lost in two outages takes the reason of the later one.
 - An announcement of the map that's already in use changes nothing, and cuts no reading.
-- If the announcements on either side of an outage disagree about the map between them, it's unknown.
-  The serial wraps, so an outage that hides exactly 65,536 announcements can seem to hide none.
+- An announcement's serial wraps, so an outage that hides exactly 65,536 of them can seem to hide none.
 - An undefined map gives exit code 1 only if a confirmed frame uses it.
 - A frame that loses its last bits is used if the bits that follow complete it, and so is the next.
 - A `split` that can't write takes back the write that failed, so every file ends with a whole row, unless
