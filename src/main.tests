@@ -7,21 +7,11 @@ import server/scenarios {
   CommandResult, HostProcess, main_host, power_loss, read_file, run_command, write_file,
 }
 import ./bit_writer { BitWriter }
-import ./frame { Announcement, Frame }
+import ./end_to_end/inputs { frame_bits, noise, small_map, stream, two_slot_map, wide_map }
 import ./model
 
-const small_map = """
-  rate 10
-  slots 4
-  sensor sway i16
-  sensor strain u32
-  map 1 turns 2
-    sway 0 2
-    strain 1@0+1@1
-  """
-
 fn with_tool(scene: fn()) {
-  files = [("small.map", small_map), ("bad.map", "rate 10\nslots 0\n")]
+  files = [("small.map", small_map()), ("bad.map", "rate 10\nslots 0\n")]
   scenarios.run(main, autostart: false, files: files.map(x => (x.0, x.1.bytes)), scene)
 }
 
@@ -50,15 +40,6 @@ test "a slot map that's missing or wrong is refused" with scenarios {
     expect run_command("actions x") == failure(2, "\"x\": no such file or folder")
     expect run_command("actions bad.map")
       == failure(2, "bad.map:2: the number of slots has to be a whole number from 1 to 1024")
-  })
-}
-
-// Frame n holds the sways n and -n, and the half n.
-fn stream(counters: [Int], map: u8 = 1) -> List<u8> {
-  announcement = Announcement { serial: 0, at: 0, from: map, to: map }
-  counters.flat_map(counter => {
-    words: List<u16> = [u16(counter), u16(counter), u16.wrap(-counter), 0]
-    Frame { counter, announcement, words }.encode()
   })
 }
 
@@ -190,10 +171,6 @@ test "two good frames and 999 unconfirmed ones aren't a success" with scenarios 
       == failure(1, "an unconfirmed stretch begins at byte 64, and is 31968 bytes long")
   })
 }
-
-const frame_bits = 256
-
-fn noise(frames: Int) -> List<u8> { List.filled(frames * frame_bits / 8, u8(0x55)) }
 
 test "a stretch outside every part is reported just if it has 100 frames' bits" with scenarios {
   filler = each(stream(List.filled(101, 9999)), noise(101))
@@ -430,18 +407,8 @@ test "a simulated stream can be split" with scenarios {
   })
 }
 
-const two_slot_map = """
-  rate 10
-  slots 2
-  sensor sway i16
-  sensor strain u32
-  map 1 turns 2
-    sway 0
-    strain 1@0+1@1
-  """
-
 fn split_simulated(options: Str) -> CommandResult {
-  write_file("two.map", two_slot_map)
+  write_file("two.map", two_slot_map(["sway i16", "strain u32"], has_map_2: false, rate: 10))
   expect run_command("simulate two.map {options} --out in") == CommandResult {}
   run_command("split two.map in --out out")
 }
@@ -485,14 +452,11 @@ test "simulate refuses a plan that makes no sense" with scenarios {
   })
 }
 
-fn write_scaled_map() {
-  text = small_map.replace("i16", "i16 scale 0.5 offset -0.50 unit mm")
-  write_file("scaled.map", text.replace("u32", "u32 scale -0.001"))
-}
+fn scaled_map() -> Text { small_map("scale 0.5 offset -0.50 unit mm", "scale -0.001") }
 
 test "split --units writes values in place of counts, and changes nothing else" with scenarios {
   with_tool(() => {
-    write_scaled_map()
+    write_file("scaled.map", scaled_map())
     in_counts = split_stream(stream([0, 1, 0, 1, 2]), "counts")
     expect run_command("split scaled.map in --units -o out").stdout == in_counts.stdout
     expect read_file("out/series/sway.csv")
@@ -504,7 +468,7 @@ test "split --units writes values in place of counts, and changes nothing else" 
 
 test "without --units, a sensor's settings change no output" with scenarios {
   with_tool(() => {
-    write_scaled_map()
+    write_file("scaled.map", scaled_map())
     expect run_command("actions scaled.map") == run_command("actions small.map")
     for name in ["small", "scaled"] {
       expect run_command("simulate {name}.map --frames 5 -o {name}.bin") == CommandResult {}
@@ -516,26 +480,19 @@ test "without --units, a sensor's settings change no output" with scenarios {
   })
 }
 
-const first_map_only = """
-  rate 3
-  slots 2
-  sensor sway i16 scale 0.05 offset -1.5 unit mm
-  sensor strain u32 unit kN scale -0.001
-  sensor heat i16
-  map 1 turns 2
-    sway 0
-    strain 1@0+1@1
-
-  """
-
 const stats_header =
   "part,start,end,sensor,unit,samples,missing,unknown_frames,mean,std,min,min_time,max,max_time\n"
 
 // t.map has both maps, and one.map only the first. `plan` makes s.bin.
 fn with_stream(plan: Str, scene: fn()) {
+  sensors = [
+    "sway i16 scale 0.05 offset -1.5 unit mm",
+    "strain u32 unit kN scale -0.001",
+    "heat i16",
+  ]
   with_tool(() => {
-    write_file("one.map", first_map_only)
-    write_file("t.map", first_map_only + "map 2\n  sway 0\n  heat 1\n")
+    write_file("one.map", two_slot_map(sensors, has_map_2: false))
+    write_file("t.map", two_slot_map(sensors))
     expect run_command("simulate t.map {plan} --out s.bin") == CommandResult {}
     scene()
   })
@@ -713,12 +670,6 @@ test "every command refuses a bad invalid count by name" with scenarios {
   })
 }
 
-fn write_two_maps(name: Str, sensors: [Str]) {
-  lines = sensors.map(sensor => "sensor {sensor}\n").join("")
-  maps = "map 1 turns 2\n  sway 0\n  strain 1@0+1@1\nmap 2\n  sway 0\n  heat 1\n"
-  write_file(name, "rate 3\nslots 2\n{lines}{maps}")
-}
-
 test "a scaled value, a half or another sensor's count isn't taken for an invalid count"
     with scenarios {
   rows = """
@@ -735,11 +686,12 @@ test "a scaled value, a half or another sensor's count isn't taken for an invali
     """
   with_tool(() => {
     // One sway has the count 8,135, and one strain has the low half 43,534.
-    write_two_maps("t.map", [
+    sensors = [
       "sway i16 scale 2 invalid 16270 unit mm",
       "strain u32 invalid 43534",
       "heat i16 invalid 8135",
-    ])
+    ]
+    write_file("t.map", two_slot_map(sensors))
     expect run_command("simulate t.map --frames 7 --change 5:2 --out s.bin") == CommandResult {}
     expect run_command("stats t.map s.bin --period 1")
       == CommandResult { stdout: stats_header + rows }
@@ -757,27 +709,28 @@ test "an invalid count may be at the edge of its type's range" with scenarios {
     1,0.000000000,2.333333333,spare,,0,0,0,,,,,,
 
     """
-  with_stream("--frames 7 --change 5:2", () => {
-    write_two_maps("edge.map", [
+  with_tool(() => {
+    sensors = [
       "sway i16 invalid -32768",
       "strain u32 invalid 4294967295",
       "heat i16 unit invalid invalid 32767",
       "spare i32 invalid -2147483648",
-    ])
+    ]
+    write_file("edge.map", two_slot_map(sensors))
+    expect run_command("simulate edge.map --frames 7 --change 5:2 --out s.bin") == CommandResult {}
     expect run_command("stats edge.map s.bin") == CommandResult { stdout: stats_header + rows }
   })
 }
 
 // In a `stream`, these are frame 1's second sway, and the strain of frames 2 and 3.
-fn write_dead_map() {
-  text = small_map.replace("i16", "i16 scale 2 invalid -1 offset 1")
-  write_file("dead.map", text.replace("u32", "u32 invalid {2 * 65_536 + 3}"))
+fn dead_map() -> Text {
+  small_map("scale 2 invalid -1 offset 1", "invalid {2 * 65_536 + 3}")
 }
 
 test "split lists an invalid count as a gap, in every part, with or without units" with scenarios {
   units = each("", "--units")
   with_tool(() => {
-    write_dead_map()
+    write_file("dead.map", dead_map())
     write_file("in", stream([0, 1, 2, 3, 0, 1, 2, 3]))
     expect counts(run_command("split dead.map in -o out {units}")) == [8, 0, 0, 0, 16, 4]
     expect read_file("out/gaps.csv") == """
@@ -805,7 +758,7 @@ test "stats counts an invalid count as missing, and it moves no figure" with sce
 
     """
   with_tool(() => {
-    write_dead_map()
+    write_file("dead.map", dead_map())
     write_file("in", stream([1, 2, 3]))
     expect run_command("stats dead.map in") == CommandResult { stdout: stats_header + rows }
   })
@@ -813,7 +766,7 @@ test "stats counts an invalid count as missing, and it moves no figure" with sce
 
 test "an invalid count changes neither actions, simulate nor an exit code" with scenarios {
   with_tool(() => {
-    write_file("zero.map", small_map.replace("i16", "i16 invalid 0"))
+    write_file("zero.map", small_map(sway: "invalid 0"))
     expect run_command("actions zero.map") == run_command("actions small.map")
     for name in ["small", "zero"] {
       expect run_command("simulate {name}.map --frames 4 -o {name}.bin") == CommandResult {}
@@ -828,27 +781,13 @@ test "an invalid count changes neither actions, simulate nor an exit code" with 
 
 test "a live run lists an invalid count without waiting for the gauge to recover" with scenarios {
   with_tool(() => {
-    write_dead_map()
+    write_file("dead.map", dead_map())
     live = scenarios.start_command("split dead.map -o out")
     live.type_bytes(stream([0, 1]))
     expect live.wait_for_exit(1s) is none
     expect files_in("out")[0].ends_with("\nsway,0.150000000,0.150000000,1,invalid_count\n")
     live.close_input()
     expect live.wait_for_exit(10s) == 0
-  })
-}
-
-// Each sensor has one slot of wide.map. Only the first 200 series are kept open.
-fn write_wide_map(sensors: Size) {
-  declared = List.filled_by(sensors, id => "sensor s{id} u16\n").join("")
-  placed = List.filled_by(sensors, id => "s{id} {id}\n").join("")
-  write_file("wide.map", "rate 1\nslots {sensors}\n{declared}map 1\n{placed}")
-}
-
-fn wide_stream(slots: Size, counters: [Int]) -> List<u8> {
-  announcement = Announcement { serial: 0, at: 0, from: 1, to: 1 }
-  counters.flat_map(counter => {
-    Frame { counter, announcement, words: List.filled(slots, u16.wrap(counter)) }.encode()
   })
 }
 
@@ -880,15 +819,15 @@ test "a live run whose folder is moved carries on there, and leaves the next run
     with scenarios {
   (sensors, rest) = each((201, [3, 4]), (2, [0, 1]))
   with_tool(() => {
-    write_wide_map(sensors)
-    whole = run_command("split wide.map -o whole", wide_stream(sensors, [0, 1, 2] + rest))
+    write_file("wide.map", wide_map(sensors))
+    whole = run_command("split wide.map -o whole", stream([0, 1, 2] + rest, slots: sensors))
 
-    live = start_wide(wide_stream(sensors, [0, 1, 2]))
+    live = start_wide(stream([0, 1, 2], slots: sensors))
     move("out", "old")
-    expect run_command("split wide.map -o out", wide_stream(sensors, [100, 101])).exit_code == 0
+    expect run_command("split wide.map -o out", stream([100, 101], slots: sensors)).exit_code == 0
     second = tree_of("out")
 
-    result = end_with(live, wide_stream(sensors, rest))
+    result = end_with(live, stream(rest, slots: sensors))
     expect tree_of("out") == second and tree_of("old") == tree_of("whole")
     expect result.exit_code == whole.exit_code and result.stdout == whole.stdout
   })
@@ -929,21 +868,21 @@ test "whenever its folder is moved, a run touches nothing under the old name" wi
 test "a live run adds nothing to the folder of another that has taken one of its names"
     with scenarios {
   sensors = each(2, 201)
-  rest = each([3, 4], [0, 1])
+  rest = each([4, 5], [0, 1])
   other = each("out", "out/part2", "out/part2/series")
   with_tool(() => {
-    write_wide_map(sensors)
-    live = start_wide(wide_stream(sensors, [0, 1, 2]))
+    write_file("wide.map", wide_map(sensors))
+    live = start_wide(stream([1, 2, 3], slots: sensors))
     if other == "out" { main_host().run_function(() => io.remove_tree("out")) }
 
     // Its files have the same names and lengths as the first run's.
     second = scenarios.start_command("split wide.map -o {other}")
-    second.type_bytes(wide_stream(sensors, [5, 6, 7]))
+    second.type_bytes(stream([5, 6, 7], slots: sensors))
     expect second.wait_for_exit(1s) is none
     folder = Path.inside(".", other) else panic("it's a relative path")
     before = tree_of(folder)
 
-    result = end_with(live, wide_stream(sensors, rest))
+    result = end_with(live, stream(rest, slots: sensors))
     expect tree_of(folder) == before
     expect end_with(second, []).exit_code == 0
     if other != "out" {
@@ -976,12 +915,12 @@ fn tamper(path: Path, how: Tampering) {
 test "a series that's deleted, replaced or emptied during a run is a failed write" with scenarios {
   how = each(Tampering.all)
   with_tool(() => {
-    write_wide_map(2)
-    live = start_wide(wide_stream(2, [0, 1, 2]))
+    write_file("wide.map", wide_map(2))
+    live = start_wide(stream([0, 1, 2], slots: 2))
     tamper("out/series/s0.csv", how)
     left = read_file("out/series/s0.csv")
 
-    result = end_with(live, wide_stream(2, [3, 4]))
+    result = end_with(live, stream([3, 4], slots: 2))
     cause = match how {
       :deleted | :renamed => "no such file or folder"
       else => "it was replaced, or its length was changed"
@@ -1000,17 +939,18 @@ test "any change to a file's name or length is noticed by its next rows, or its 
   set_time_limit(120s)
   name = each("gaps.csv", "series/s0.csv", "series/s200.csv")
   (how, sequel) = (each(Tampering.all), each(Sequel.all))
-  (earlier, folder) = each((wide_stream(201, []), "out"), (wide_stream(201, [5, 6]), "out/part2"))
+  (earlier, folder) =
+    each((stream([], slots: 201), "out"), (stream([5, 6], slots: 201), "out/part2"))
   with_tool(() => {
-    write_wide_map(201)
-    live = start_wide(earlier + wide_stream(201, [0, 1, 2]))
+    write_file("wide.map", wide_map(201))
+    live = start_wide(earlier + stream([0, 1, 2], slots: 201))
     path = "{folder}/{name}"
     tamper(Path.inside(".", path) else panic("it's a relative path"), how)
     left = [read_file(path), read_file("aside")]
 
     match sequel {
-      :outage => live.type_bytes(wide_stream(201, [7, 8]))
-      :restart => live.type_bytes(wide_stream(201, [0, 1]))
+      :outage => live.type_bytes(stream([7, 8], slots: 201))
+      :restart => live.type_bytes(stream([0, 1], slots: 201))
       :end_of_stream => live.close_input()
       :signal => live.signal(:term)
     }
@@ -1050,24 +990,24 @@ test "a run leaves alone the next one's files, in a folder that was cleared for 
   (earlier, contents) = each((0, ["gaps.csv", "series"]), (2, ["gaps.csv", "series", "part2"]))
   rest = each([3, 4], [0, 1])
   with_tool(() => {
-    write_wide_map(201)
-    live = start_wide(wide_stream(201, [5, 6][..earlier] + [0, 1, 2]))
+    write_file("wide.map", wide_map(201))
+    live = start_wide(stream([5, 6][..earlier] + [0, 1, 2], slots: 201))
     for name in contents { move("out/{name}", "./{name}") }
 
     // Its files have the same names and lengths as the first run's.
-    bytes = wide_stream(201, [5, 6][..earlier] + [0, 1, 2])
+    bytes = stream([5, 6][..earlier] + [0, 1, 2], slots: 201)
     _ = run_command("split wide.map -o out", bytes)
     second = tree_of("out")
-    expect end_with(live, wide_stream(201, rest)).exit_code == 3
+    expect end_with(live, stream(rest, slots: 201)).exit_code == 3
     expect tree_of("out") == second
   })
 }
 
 test "reading, copying or linking a live run's files disturbs nothing" with scenarios {
   with_tool(() => {
-    write_wide_map(201)
-    whole = run_command("split wide.map -o whole", wide_stream(201, [0, 1, 2, 7, 8]))
-    live = start_wide(wide_stream(201, [0, 1, 2]))
+    write_file("wide.map", wide_map(201))
+    whole = run_command("split wide.map -o whole", stream([0, 1, 2, 7, 8], slots: 201))
+    live = start_wide(stream([0, 1, 2], slots: 201))
     main_host().run_function(
       () => for name in ["s0", "s200"] {
         io.copy_file("out/series/{name}.csv", "./{name}.copy")
@@ -1075,17 +1015,9 @@ test "reading, copying or linking a live run's files disturbs nothing" with scen
       }
     )
 
-    expect end_with(live, wide_stream(201, [7, 8])) == whole
+    expect end_with(live, stream([7, 8], slots: 201)) == whole
     expect tree_of("out") == tree_of("whole")
   })
-}
-
-// The sensors of shared.map take turns in its slots.
-fn write_shared_map(slots: Size, turns: Size) {
-  sensors = slots * turns
-  declared = List.filled_by(sensors, id => "sensor s{id} u16\n").join("")
-  placed = List.filled_by(sensors, id => "s{id} {id % slots}@{id / slots}\n").join("")
-  write_file("shared.map", "rate 1\nslots {slots}\n{declared}map 1 turns {turns}\n{placed}")
 }
 
 // How many writes and other changes the work makes to the disk.
@@ -1101,15 +1033,15 @@ test "input that's ready is written many rows at a time, whatever the map's shap
   (slots, turns) = each((1024, 1), (32, 32), (4, 256))
   is_piped = each(false, true)
   with_tool(() => {
-    write_shared_map(slots, turns)
+    write_file("wide.map", wide_map(slots, turns))
     changes = [2, 302].map(cycles => {
-      bytes = wide_stream(slots, List.filled_by(cycles * turns, n => n))
+      bytes = stream(List.filled_by(cycles * turns, n => n), slots: slots)
       write_file("in", bytes)
       changes_by(() => {
         result = if is_piped {
-          run_command("split shared.map -o out{cycles}", bytes)
+          run_command("split wide.map -o out{cycles}", bytes)
         } else {
-          run_command("split shared.map in -o out{cycles}")
+          run_command("split wide.map in -o out{cycles}")
         }
 
         expect result.exit_code == 0 and counts(result)[4] == cycles * turns * slots
@@ -1123,9 +1055,9 @@ test "input that's ready is written many rows at a time, whatever the map's shap
 
 test "a live run writes what's left of a batch before it waits" with scenarios {
   sim.set_max_delay(0ms)
-  bytes = wide_stream(201, List.filled_by(1000, n => n).filter(n => n % 100 != 50))
+  bytes = stream(List.filled_by(1000, n => n).filter(n => n % 100 != 50), slots: 201)
   with_tool(() => {
-    write_wide_map(201)
+    write_file("wide.map", wide_map(201))
     write_file("in", bytes)
     expect run_command("split wide.map in -o whole").exit_code == 0
     live = start_wide(bytes)
@@ -1136,7 +1068,7 @@ test "a live run writes what's left of a batch before it waits" with scenarios {
 
 test "a run that's killed between batches or in one leaves no unlisted hole" with scenarios {
   set_time_limit(120s)
-  bytes = wide_stream(256, List.filled_by(1200, n => n).filter(n => n % 100 != 50))
+  bytes = stream(List.filled_by(1200, n => n).filter(n => n % 100 != 50), slots: 256)
   with_tool(() => {
     places = List.filled_by(128, slot => "{slot}").join(" ")
     others = List.filled_by(128, slot => "{128 + slot}").join(" ")
@@ -1174,7 +1106,7 @@ test "frames that are added to a file during a run are left out" with scenarios 
 
 test "a simulated stream of 201 sensors is split into any new folder" with scenarios {
   with_tool(() => {
-    write_wide_map(201)
+    write_file("wide.map", wide_map(201))
     expect run_command("simulate wide.map --frames 5 --runs 2 --out s.bin") == CommandResult {}
     result = run_command("split wide.map s.bin --out rec")
     expect result.exit_code == 1 and result.stderr.contains("rec/part2")
