@@ -3,20 +3,18 @@ import file_details
 import io
 import sim
 import unix
-import server/scenarios {
-  CommandResult, HostProcess, main_host, power_loss, read_file, run_command, write_file,
-}
+import server/scenarios { CommandResult, main_host, power_loss, read_file, run_command, write_file }
 import ./bit_writer { BitWriter }
 import ./end_to_end/inputs { frame_bits, noise, small_map, stream, two_slot_map, wide_map }
+import ./end_to_end/runs {
+  Ending, Summary, end_live, failure, feed, files_in, path_of, split_stream, start_live,
+  stats_header, summary_of, without_stdout,
+}
 import ./model
 
 fn with_tool(scene: fn()) {
   files = [("small.map", small_map()), ("bad.map", "rate 10\nslots 0\n")]
   scenarios.run(main, autostart: false, files: files.map(x => (x.0, x.1.bytes)), scene)
-}
-
-fn failure(exit_code: u8, message: Str) -> CommandResult {
-  CommandResult { exit_code, stderr: "towersplit: {message}\n" }
 }
 
 test "actions prints the compiled table" with scenarios {
@@ -41,11 +39,6 @@ test "a slot map that's missing or wrong is refused" with scenarios {
     expect run_command("actions bad.map")
       == failure(2, "bad.map:2: the number of slots has to be a whole number from 1 to 1024")
   })
-}
-
-fn split_stream(bytes: [u8], out: Str = "out") -> CommandResult {
-  write_file("in", bytes)
-  run_command("split small.map in --out {out}")
 }
 
 test "split writes each series and the gaps" with scenarios {
@@ -87,21 +80,14 @@ test "split writes each series and the gaps" with scenarios {
   })
 }
 
-fn complaint(result: CommandResult) -> CommandResult { CommandResult { ..result, stdout: "" } }
-
 test "a counter that starts again begins a part, and what came before is kept" with scenarios {
   with_tool(() => {
-    expect complaint(split_stream(stream([4, 5, 6, 0, 1, 2, 3, 4, 5, 6, 7, 8])))
+    expect without_stdout(split_stream(stream([4, 5, 6, 0, 1, 2, 3, 4, 5, 6, 7, 8])))
       == failure(1, "out/part2 begins at byte 96, where the frame counter goes back from 6 to 0")
     expect read_file("out/series/strain.csv") == "time,value\n0.425000000,262149\n"
     expect read_file("out/gaps.csv")
       == "sensor,first,last,readings,reason\nstrain,0.625000000,0.625000000,1,missing_half\n"
   })
-}
-
-// The summary's six numbers.
-fn counts(result: CommandResult) -> List<Int> {
-  result.stdout.words().filter_map(word => word.to_int())
 }
 
 test "each part has the files that it would have alone, and the summary adds them up"
@@ -113,11 +99,21 @@ test "each part has the files that it would have alone, and the summary adds the
   }
 
   with_tool(() => {
-    (a, b) = (counts(split_stream(first, "a")), counts(split_stream(second, "b")))
+    (a, b) = (summary_of(split_stream(first, "a")), summary_of(split_stream(second, "b")))
     result = split_stream(first + second)
-    expect result.exit_code == 1 and counts(result) == List.filled_by(6, i => a[i] + b[i])
+    expect result.exit_code == 1
+    expect summary_of(result) == Summary {
+      used: a.used + b.used,
+      missing: a.missing + b.missing,
+      discarded: a.discarded + b.discarded,
+      stray_bytes: a.stray_bytes + b.stray_bytes,
+      samples: a.samples + b.samples,
+      gaps: a.gaps + b.gaps,
+    }
+
     power_loss()
-    expect files_in("out") == files_in("a") and files_in("out/part2") == files_in("b")
+    expect files_in("out", with_later_parts: false) == files_in("a")
+    expect files_in("out/part2") == files_in("b")
   })
 }
 
@@ -132,20 +128,21 @@ test "the run stops where a 101st part would begin" with scenarios {
       stderr += "where the frame counter goes back from 2 to 0\n"
     }
 
-    expect complaint(result) == CommandResult { exit_code: 1, stderr }
-    expect counts(result) == [300, 0, if runs > 100 { 2 } else { 0 }, 0, 700, 100]
-    expect files_in("out/part100") == files_in("out")
+    expect without_stdout(result) == CommandResult { exit_code: 1, stderr }
+    expect summary_of(result)
+      == Summary { used: 300, discarded: if runs > 100 { 2 } else { 0 }, samples: 700, gaps: 100 }
+    expect files_in("out/part100") == files_in("out", with_later_parts: false)
     expect read_file("out/part101/gaps.csv") is none
   })
 }
 
 test "a stream that doesn't fit the slot map isn't a success" with scenarios {
   with_tool(() => {
-    expect complaint(split_stream([], "a"))
+    expect without_stdout(split_stream([], "a"))
       == failure(1, "found no frame with the slot map's number of slots")
-    expect complaint(split_stream(stream([1, 5]), "b"))
+    expect without_stdout(split_stream(stream([1, 5]), "b"))
       == failure(1, "the frame counter was never confirmed")
-    expect complaint(split_stream(stream([0, 1], 9), "c"))
+    expect without_stdout(split_stream(stream([0, 1], 9), "c"))
       == failure(1, "the stream uses map 9, which the slot map doesn't define")
     expect read_file("c/gaps.csv") == """
       sensor,first,last,readings,reason
@@ -167,7 +164,7 @@ test "a counter that goes back doesn't hide an undefined map" with scenarios {
 test "two good frames and 999 unconfirmed ones aren't a success" with scenarios {
   tail = each(stream(List.filled(999, 0)), List.filled(999 * 32, u8(0x55)))
   with_tool(() => {
-    expect complaint(split_stream(stream([0, 1]) + tail))
+    expect without_stdout(split_stream(stream([0, 1]) + tail))
       == failure(1, "an unconfirmed stretch begins at byte 64, and is 31968 bytes long")
   })
 }
@@ -195,17 +192,17 @@ test "a stretch outside every part is reported just if it has 100 frames' bits" 
       == expected.join("\n")
 
     _ = split_stream(stream([4, 5, 0, 1]), "clean")
-    for part in ["", "/part2"] { expect files_in("out{part}") == files_in("clean{part}") }
+    expect files_in("out") == files_in("clean")
   })
 }
 
 test "a long stretch isn't reported inside a part, or if nothing is confirmed" with scenarios {
   with_tool(() => {
-    expect complaint(split_stream(stream([0, 1]) + noise(200) + stream([7, 8]), "a"))
+    expect without_stdout(split_stream(stream([0, 1]) + noise(200) + stream([7, 8]), "a"))
       == CommandResult {}
-    expect complaint(split_stream(noise(200), "b"))
+    expect without_stdout(split_stream(noise(200), "b"))
       == failure(1, "found no frame with the slot map's number of slots")
-    expect complaint(split_stream(stream(List.filled(200, 0)), "c"))
+    expect without_stdout(split_stream(stream(List.filled(200, 0)), "c"))
       == failure(1, "the frame counter was never confirmed")
   })
 }
@@ -229,22 +226,18 @@ test "each of a run's problems is reported once, whatever others it has" with sc
   mishap = each(Mishap.all)
   map: u8 = if is_undefined { 9 } else { 1 }
   with_tool(() => {
-    live = scenarios.start_command("split small.map -o out")
-    if is_noisy { live.type_bytes(noise(100)) }
-    if goes_back { live.type_bytes(stream([4, 5])) }
-    live.type_bytes(stream([0, 1], map))
-    expect live.wait_for_exit(1s) is none
+    var bytes = List<u8>()
+    if is_noisy { bytes += noise(100) }
+    if goes_back { bytes += stream([4, 5]) }
+    live = start_live("split small.map -o out", bytes + stream([0, 1], map))
     match mishap {
       :no_mishap => {}
       :closed_output => live.close_output()
       :full_disk => main_host().edit_disk(disk => { disk.free_bytes = 0 })
     }
 
-    live.type_bytes(stream([2], map))
-    live.close_input()
-    exit_code = live.wait_for_exit(10s)
-
-    lines = live.stderr().lines().map(line => "{line}")
+    result = end_live(live, :closed_after(stream([2], map)))
+    lines = result.stderr.lines()
     problems = [
       ("map 9", is_undefined),
       ("part2", goes_back),
@@ -257,7 +250,7 @@ test "each of a run's problems is reported once, whatever others it has" with sc
     }
 
     is_bad = is_undefined or goes_back or is_noisy
-    expect exit_code == match mishap {
+    expect result.exit_code == match mishap {
       :no_mishap => if is_bad { 1 } else { 0 }
       :closed_output => if is_bad { 1 } else { 3 }
       :full_disk => 3
@@ -265,19 +258,10 @@ test "each of a run's problems is reported once, whatever others it has" with sc
   })
 }
 
-// Splits a stream that stays open, and then sends a signal.
-fn split_until_signal(bytes: [u8], signal: unix.SignalKind) -> CommandResult {
-  live = scenarios.start_command("split small.map -o out")
-  live.type_bytes(bytes)
-  expect live.wait_for_exit(1s) is none
-  live.signal(signal)
-  exit_code = live.wait_for_exit(10s) else panic("a signal ends the run")
-  CommandResult { exit_code, stdout: live.stdout(), stderr: live.stderr() }
-}
-
 test "Ctrl-C doesn't lose the gap of a half that's waiting" with scenarios {
   with_tool(() => {
-    expect split_until_signal(stream([0, 1, 2]), :int).exit_code == 130
+    live = start_live("split small.map -o out", stream([0, 1, 2]))
+    expect end_live(live, :signal(:int)).exit_code == 130
     expect read_file("out/gaps.csv")
       == "sensor,first,last,readings,reason\nstrain,0.225000000,0.225000000,1,missing_half\n"
   })
@@ -292,7 +276,7 @@ test "a signal ends a recording just as the end of its stream would" (
   with_tool(() => {
     ended = split_stream(bytes, "whole")
     whole = files_in("whole")
-    expect split_until_signal(bytes, signal)
+    expect end_live(start_live("split small.map -o out", bytes), :signal(signal))
       == CommandResult { ..ended, exit_code: signal.exit_code() }
     power_loss()
     expect files_in("out") == whole
@@ -343,20 +327,15 @@ test "a full disk doesn't cut a value short" with scenarios {
   })
 }
 
-// The gaps, and then the two series. A file that was never made counts as empty.
-fn files_in(folder: Str) -> List<Text> {
-  ["gaps", "series/sway", "series/strain"].map(name => read_file("{folder}/{name}.csv") else "")
-}
-
 test "wherever the disk fills, every file is left with whole rows" with scenarios {
   with_tool(() => {
     expect split_stream(stream([0, 1, 2, 7, 8, 9]), "whole").exit_code == 0
     whole = files_in("whole")
-    for room in 0..whole.sum(text => text.size) {
+    for room in 0..whole.values().sum(text => text.size) {
       main_host().edit_disk(disk => { disk.free_bytes = room })
       expect run_command("split small.map in -o out{room}").exit_code == 3
-      for i, text in files_in("out{room}") {
-        expect whole[i].starts_with(text) and (text.is_empty() or text.ends_with("\n"))
+      for name, text in files_in("out{room}") {
+        expect whole[name].starts_with(text) and (text.is_empty() or text.ends_with("\n"))
       }
     }
   })
@@ -365,12 +344,12 @@ test "wherever the disk fills, every file is left with whole rows" with scenario
 test "a disk that fills in any part is reported, and leaves whole rows" with scenarios {
   with_tool(() => {
     expect split_stream(stream([1, 2, 1, 2]), "whole").exit_code == 1
-    whole = files_in("whole") + files_in("whole/part2")
-    for room in 0..whole.sum(text => text.size) by 7 {
+    whole = files_in("whole")
+    for room in 0..whole.values().sum(text => text.size) by 7 {
       main_host().edit_disk(disk => { disk.free_bytes = room })
       expect run_command("split small.map in -o out{room}").exit_code == 3
-      for i, text in files_in("out{room}") + files_in("out{room}/part2") {
-        expect whole[i].starts_with(text) and (text.is_empty() or text.ends_with("\n"))
+      for name, text in files_in("out{room}") {
+        expect whole[name].starts_with(text) and (text.is_empty() or text.ends_with("\n"))
       }
     }
   })
@@ -394,8 +373,12 @@ test "a run that's killed or can't write leaves no wrong row and no unlisted hol
     // The files are only synced at the end, so an earlier power cut may keep any part of them.
     _ = simulate(except: [:power_loss], () => run_command("split small.map in -o out"))
     (whole, left) = (files_in("whole"), files_in("out"))
-    for i, text in left { expect whole[i].starts_with(text) }
-    if left[1].contains("\n0.7") or left[2].contains("\n0.8") { expect left[0] == whole[0] }
+    for name, text in left { expect whole[name].starts_with(text) }
+
+    (sway, strain) = (left.get("series/sway.csv") else "", left.get("series/strain.csv") else "")
+    if sway.contains("\n0.7") or strain.contains("\n0.8") {
+      expect left.get("gaps.csv") == whole["gaps.csv"]
+    }
   })
 }
 
@@ -416,8 +399,8 @@ fn split_simulated(options: Str) -> CommandResult {
 test "each simulated run is a part" with scenarios {
   with_tool(() => {
     result = split_simulated("--frames 3 --runs 2")
-    expect counts(result) == [6, 0, 0, 0, 8, 2]
-    expect complaint(result)
+    expect summary_of(result) == Summary { used: 6, samples: 8, gaps: 2 }
+    expect without_stdout(result)
       == failure(1, "out/part2 begins at byte 84, where the frame counter goes back from 2 to 0")
   })
 }
@@ -426,8 +409,9 @@ test "a simulated stream that ends in 100 glitches fails, and one with 99 doesn'
   glitches = each(99, 100)
   with_tool(() => {
     result = split_simulated("--frames {65 + glitches} --glitch 0.97 --seed 16")
-    expect counts(result) == [4, 48, 61 + glitches, 0, 4, 8]
-    expect complaint(result)
+    expect summary_of(result)
+      == Summary { used: 4, missing: 48, discarded: 61 + glitches, samples: 4, gaps: 8 }
+    expect without_stdout(result)
       == if glitches == 99 {
         CommandResult {}
       } else {
@@ -479,9 +463,6 @@ test "without --units, a sensor's settings change no output" with scenarios {
     expect files_in("scaled") == files_in("small")
   })
 }
-
-const stats_header =
-  "part,start,end,sensor,unit,samples,missing,unknown_frames,mean,std,min,min_time,max,max_time\n"
 
 // t.map has both maps, and one.map only the first. `plan` makes s.bin.
 fn with_stream(plan: Str, scene: fn()) {
@@ -604,23 +585,19 @@ test "stats has the messages and the exit code that split has" with scenarios {
     expect printed.exit_code == written.exit_code
     expect printed.stderr == written.stderr.replace("out/part", "part")
     expect printed.stdout.lines().filter_map(row => row.split(',').list()[5].to_int()).sum()
-      == counts(written)[4]
+      == summary_of(written).samples
   })
 }
 
 test "a live period is printed within 256 frames, or when the next part begins" with scenarios {
   map: u8 = each(1, 9)
   with_tool(() => {
-    live = scenarios.start_command("stats small.map --period 1")
-    live.type_bytes(stream(List.filled_by(10 + 256, n => n), map))
-    expect live.wait_for_exit(1s) is none
+    live = start_live("stats small.map --period 1", stream(List.filled_by(10 + 256, n => n), map))
     expect live.stdout().count("\n1,0.000000000,1.000000000,") == 2
 
-    live.type_bytes(stream([0, 1]))
-    expect live.wait_for_exit(1s) is none
+    feed(live, stream([0, 1]))
     expect live.stdout().count("\n1,") == 2 * 27 and live.stdout().ends_with("\n")
-    live.close_input()
-    expect live.wait_for_exit(10s) == 1
+    expect end_live(live).exit_code == 1
   })
 }
 
@@ -630,24 +607,19 @@ test "a signal ends stats just as the end of its stream would" with scenarios {
   with_tool(() => {
     write_file("in", bytes)
     ended = run_command("stats small.map in --period 1")
-    live = scenarios.start_command("stats small.map - --period 1")
-    live.type_bytes(bytes)
-    expect live.wait_for_exit(1s) is none
-    live.signal(signal)
-    expect live.wait_for_exit(10s) == signal.exit_code()
-    expect live.stdout() == ended.stdout and live.stderr() == ended.stderr
+    live = start_live("stats small.map - --period 1", bytes)
+    expect end_live(live, :signal(signal))
+      == CommandResult { ..ended, exit_code: signal.exit_code() }
   })
 }
 
 test "a failed write ends stats with 3, and hides no other problem" with scenarios {
   with_tool(() => {
-    live = scenarios.start_command("stats small.map --period 1")
-    live.type_bytes(stream([0, 1], 9))
-    expect live.wait_for_exit(1s) is none
+    live = start_live("stats small.map --period 1", stream([0, 1], 9))
     live.close_output()
-    if each(false, true) { live.close_input() } else { live.type_bytes(stream([900, 901])) }
-    expect live.wait_for_exit(10s) == 3
-    expect live.stderr().contains("map 9") and live.stderr().contains("the output is incomplete")
+    result = end_live(live, each(:closed_after([]), :left_open_after(stream([900, 901]))))
+    expect result.exit_code == 3
+    expect result.stderr.contains("map 9") and result.stderr.contains("the output is incomplete")
   })
 }
 
@@ -697,7 +669,8 @@ test "a scaled value, a half or another sensor's count isn't taken for an invali
       == CommandResult { stdout: stats_header + rows }
 
     result = run_command("split t.map s.bin --units --out out")
-    expect complaint(result) == CommandResult {} and counts(result) == [7, 0, 0, 0, 11, 1]
+    expect without_stdout(result) == CommandResult {}
+    expect summary_of(result) == Summary { used: 7, samples: 11, gaps: 1 }
   })
 }
 
@@ -732,7 +705,8 @@ test "split lists an invalid count as a gap, in every part, with or without unit
   with_tool(() => {
     write_file("dead.map", dead_map())
     write_file("in", stream([0, 1, 2, 3, 0, 1, 2, 3]))
-    expect counts(run_command("split dead.map in -o out {units}")) == [8, 0, 0, 0, 16, 4]
+    expect summary_of(run_command("split dead.map in -o out {units}"))
+      == Summary { used: 8, samples: 16, gaps: 4 }
     expect read_file("out/gaps.csv") == """
       sensor,first,last,readings,reason
       sway,0.150000000,0.150000000,1,invalid_count
@@ -747,7 +721,7 @@ test "split lists an invalid count as a gap, in every part, with or without unit
 
     expect read_file("out/series/sway.csv") == sways
     expect read_file("out/series/strain.csv") == "time,value\n0.025000000,1\n"
-    expect files_in("out/part2") == files_in("out")
+    expect files_in("out/part2") == files_in("out", with_later_parts: false)
   })
 }
 
@@ -775,45 +749,21 @@ test "an invalid count changes neither actions, simulate nor an exit code" with 
     expect scenarios.read_file_bytes("zero.bin") == scenarios.read_file_bytes("small.bin")
 
     result = run_command("split zero.map zero.bin -o out")  // The first sway is 0.
-    expect complaint(result) == CommandResult {} and counts(result) == [4, 0, 0, 0, 9, 1]
+    expect without_stdout(result) == CommandResult {}
+    expect summary_of(result) == Summary { used: 4, samples: 9, gaps: 1 }
   })
 }
 
 test "a live run lists an invalid count without waiting for the gauge to recover" with scenarios {
   with_tool(() => {
     write_file("dead.map", dead_map())
-    live = scenarios.start_command("split dead.map -o out")
-    live.type_bytes(stream([0, 1]))
-    expect live.wait_for_exit(1s) is none
-    expect files_in("out")[0].ends_with("\nsway,0.150000000,0.150000000,1,invalid_count\n")
-    live.close_input()
-    expect live.wait_for_exit(10s) == 0
+    live = start_live("split dead.map -o out", stream([0, 1]))
+    expect files_in("out")["gaps.csv"].ends_with("\nsway,0.150000000,0.150000000,1,invalid_count\n")
+    expect end_live(live).exit_code == 0
   })
 }
 
-// Everything below a folder, by name, with each file's text.
-fn tree_of(folder: Path) -> List<(Text, Text)> {
-  main_host().run_function(() => io.walk(folder, _ => true).map(entry => {
-    (copy entry.name, read_file("{folder.text()}/{entry.name}") else "")
-  }))
-}
-
 fn move(from: Path, to: Path) { main_host().run_function(() => io.rename(from, to)) }
-
-// Starts a live run on wide.map, and lets it write the rows of these bytes.
-fn start_wide(bytes: [u8]) -> HostProcess {
-  live = scenarios.start_command("split wide.map -o out")
-  live.type_bytes(bytes)
-  expect live.wait_for_exit(1s) is none
-  live
-}
-
-fn end_with(live: HostProcess, bytes: [u8]) -> CommandResult {
-  live.type_bytes(bytes)
-  live.close_input()
-  exit_code = live.wait_for_exit(10s) else panic("the end of its stream ends the run")
-  CommandResult { exit_code, stdout: live.stdout(), stderr: live.stderr() }
-}
 
 test "a live run whose folder is moved carries on there, and leaves the next run alone"
     with scenarios {
@@ -822,13 +772,13 @@ test "a live run whose folder is moved carries on there, and leaves the next run
     write_file("wide.map", wide_map(sensors))
     whole = run_command("split wide.map -o whole", stream([0, 1, 2] + rest, slots: sensors))
 
-    live = start_wide(stream([0, 1, 2], slots: sensors))
+    live = start_live("split wide.map -o out", stream([0, 1, 2], slots: sensors))
     move("out", "old")
     expect run_command("split wide.map -o out", stream([100, 101], slots: sensors)).exit_code == 0
-    second = tree_of("out")
+    second = files_in("out")
 
-    result = end_with(live, stream(rest, slots: sensors))
-    expect tree_of("out") == second and tree_of("old") == tree_of("whole")
+    result = end_live(live, :closed_after(stream(rest, slots: sensors)))
+    expect files_in("out") == second and files_in("old") == files_in("whole")
     expect result.exit_code == whole.exit_code and result.stdout == whole.stdout
   })
 }
@@ -839,7 +789,7 @@ test "whenever its folder is moved, a run touches nothing under the old name" wi
   with_tool(() => {
     whole = split_stream(stream([0, 1, 2, 0, 1, 5, 6]), "whole")
     expect run_command("split small.map -o next", stream([8, 9])).exit_code == 0
-    next = tree_of("next")
+    next = files_in("next")
     main_host().run_function(() => io.make_folders("out"))
 
     (result, moved) = sim.pause_at_file_operation(
@@ -855,11 +805,11 @@ test "whenever its folder is moved, a run touches nothing under the old name" wi
     if operation == last_operation { expect moved is none }  // So no operation was left out.
     if moved is none { return }
 
-    expect tree_of("out") == next
-    if tree_of("old").is_empty() {
+    expect files_in("out") == next
+    if files_in("old").is_empty() {
       expect result.exit_code is 2 | 3  // It hadn't begun, and found the next run's files.
     } else {
-      expect tree_of("old") == tree_of("whole") and result.stdout == whole.stdout
+      expect files_in("old") == files_in("whole") and result.stdout == whole.stdout
       expect result.exit_code == whole.exit_code
     }
   })
@@ -872,19 +822,16 @@ test "a live run adds nothing to the folder of another that has taken one of its
   other = each("out", "out/part2", "out/part2/series")
   with_tool(() => {
     write_file("wide.map", wide_map(sensors))
-    live = start_wide(stream([1, 2, 3], slots: sensors))
+    live = start_live("split wide.map -o out", stream([1, 2, 3], slots: sensors))
     if other == "out" { main_host().run_function(() => io.remove_tree("out")) }
 
     // Its files have the same names and lengths as the first run's.
-    second = scenarios.start_command("split wide.map -o {other}")
-    second.type_bytes(stream([5, 6, 7], slots: sensors))
-    expect second.wait_for_exit(1s) is none
-    folder = Path.inside(".", other) else panic("it's a relative path")
-    before = tree_of(folder)
+    second = start_live("split wide.map -o {other}", stream([5, 6, 7], slots: sensors))
+    before = files_in(other)
 
-    result = end_with(live, stream(rest, slots: sensors))
-    expect tree_of(folder) == before
-    expect end_with(second, []).exit_code == 0
+    result = end_live(live, :closed_after(stream(rest, slots: sensors)))
+    expect files_in(other) == before
+    expect end_live(second).exit_code == 0
     if other != "out" {
       expect result.exit_code == if rest[0] == 0 { 3 } else { 0 }
     }
@@ -916,11 +863,11 @@ test "a series that's deleted, replaced or emptied during a run is a failed writ
   how = each(Tampering.all)
   with_tool(() => {
     write_file("wide.map", wide_map(2))
-    live = start_wide(stream([0, 1, 2], slots: 2))
+    live = start_live("split wide.map -o out", stream([0, 1, 2], slots: 2))
     tamper("out/series/s0.csv", how)
     left = read_file("out/series/s0.csv")
 
-    result = end_with(live, stream([3, 4], slots: 2))
+    result = end_live(live, :closed_after(stream([3, 4], slots: 2)))
     cause = match how {
       :deleted | :renamed => "no such file or folder"
       else => "it was replaced, or its length was changed"
@@ -931,32 +878,30 @@ test "a series that's deleted, replaced or emptied during a run is a failed writ
   })
 }
 
-// What a live run meets after the frames 0, 1 and 2. An outage gives rows to every file.
-type Sequel = outage | restart | end_of_stream | signal
-
 test "any change to a file's name or length is noticed by its next rows, or its part's end"
     with scenarios {
   set_time_limit(120s)
   name = each("gaps.csv", "series/s0.csv", "series/s200.csv")
-  (how, sequel) = (each(Tampering.all), each(Sequel.all))
+  how = each(Tampering.all)
+  ending: Ending = each(
+    :left_open_after(stream([7, 8], slots: 201)),  // An outage gives rows to every file.
+    :left_open_after(stream([0, 1], slots: 201)),  // A restart ends the part.
+    :closed_after([]),
+    :signal(:term),
+  )
+
   (earlier, folder) =
     each((stream([], slots: 201), "out"), (stream([5, 6], slots: 201), "out/part2"))
   with_tool(() => {
     write_file("wide.map", wide_map(201))
-    live = start_wide(earlier + stream([0, 1, 2], slots: 201))
+    live = start_live("split wide.map -o out", earlier + stream([0, 1, 2], slots: 201))
     path = "{folder}/{name}"
-    tamper(Path.inside(".", path) else panic("it's a relative path"), how)
+    tamper(path_of(path), how)
     left = [read_file(path), read_file("aside")]
 
-    match sequel {
-      :outage => live.type_bytes(stream([7, 8], slots: 201))
-      :restart => live.type_bytes(stream([0, 1], slots: 201))
-      :end_of_stream => live.close_input()
-      :signal => live.signal(:term)
-    }
-
-    expect live.wait_for_exit(10s) == if sequel is :signal { 143 } else { 3 }
-    expect live.stdout() == "" and live.stderr().contains("incomplete: \"{path}\"")
+    result = end_live(live, ending)
+    expect result.exit_code == if ending is :signal(_) { 143 } else { 3 }
+    expect result.stdout == "" and result.stderr.contains("incomplete: \"{path}\"")
     expect [read_file(path), read_file("aside")] == left
   })
 }
@@ -971,15 +916,16 @@ test "whenever a file is taken away, a run that exits with 0 had completed it" w
       1m,
       () => run_command("split small.map in -o out"),
       _ => {
-        files = files_in("out")
+        text = read_file("out/series/strain.csv") else ""
         scenarios.remove_file("out/series/strain.csv")
-        files[2]
+        text
       },
     )
 
     if operation == last_operation { expect taken is none }  // So no operation was left out.
     if result.exit_code == 0 {
-      expect (read_file("out/series/strain.csv") else taken) == files_in("whole")[2]
+      expect (read_file("out/series/strain.csv") else taken)
+        == files_in("whole")["series/strain.csv"]
     } else {
       expect result.exit_code == 3 and result.stderr.contains("out/series/strain.csv")
     }
@@ -991,15 +937,15 @@ test "a run leaves alone the next one's files, in a folder that was cleared for 
   rest = each([3, 4], [0, 1])
   with_tool(() => {
     write_file("wide.map", wide_map(201))
-    live = start_wide(stream([5, 6][..earlier] + [0, 1, 2], slots: 201))
+    live = start_live("split wide.map -o out", stream([5, 6][..earlier] + [0, 1, 2], slots: 201))
     for name in contents { move("out/{name}", "./{name}") }
 
     // Its files have the same names and lengths as the first run's.
     bytes = stream([5, 6][..earlier] + [0, 1, 2], slots: 201)
     _ = run_command("split wide.map -o out", bytes)
-    second = tree_of("out")
-    expect end_with(live, stream(rest, slots: 201)).exit_code == 3
-    expect tree_of("out") == second
+    second = files_in("out")
+    expect end_live(live, :closed_after(stream(rest, slots: 201))).exit_code == 3
+    expect files_in("out") == second
   })
 }
 
@@ -1007,7 +953,7 @@ test "reading, copying or linking a live run's files disturbs nothing" with scen
   with_tool(() => {
     write_file("wide.map", wide_map(201))
     whole = run_command("split wide.map -o whole", stream([0, 1, 2, 7, 8], slots: 201))
-    live = start_wide(stream([0, 1, 2], slots: 201))
+    live = start_live("split wide.map -o out", stream([0, 1, 2], slots: 201))
     main_host().run_function(
       () => for name in ["s0", "s200"] {
         io.copy_file("out/series/{name}.csv", "./{name}.copy")
@@ -1015,8 +961,8 @@ test "reading, copying or linking a live run's files disturbs nothing" with scen
       }
     )
 
-    expect end_with(live, stream([7, 8], slots: 201)) == whole
-    expect tree_of("out") == tree_of("whole")
+    expect end_live(live, :closed_after(stream([7, 8], slots: 201))) == whole
+    expect files_in("out") == files_in("whole")
   })
 }
 
@@ -1044,7 +990,7 @@ test "input that's ready is written many rows at a time, whatever the map's shap
           run_command("split wide.map in -o out{cycles}")
         }
 
-        expect result.exit_code == 0 and counts(result)[4] == cycles * turns * slots
+        expect result.exit_code == 0 and summary_of(result).samples == cycles * turns * slots
       })
     })
 
@@ -1060,9 +1006,9 @@ test "a live run writes what's left of a batch before it waits" with scenarios {
     write_file("wide.map", wide_map(201))
     write_file("in", bytes)
     expect run_command("split wide.map in -o whole").exit_code == 0
-    live = start_wide(bytes)
-    expect tree_of("out") == tree_of("whole")
-    expect end_with(live, []).exit_code == 0
+    live = start_live("split wide.map -o out", bytes)
+    expect files_in("out") == files_in("whole")
+    expect end_live(live).exit_code == 0
   })
 }
 
@@ -1100,7 +1046,7 @@ test "frames that are added to a file during a run are left out" with scenarios 
     )
 
     expect scenarios.read_file_bytes("in") == stream([0, 1, 2, 3, 4])
-    expect complaint(result) == CommandResult {} and counts(result)[0] == 3
+    expect without_stdout(result) == CommandResult {} and summary_of(result).used == 3
   })
 }
 
@@ -1110,7 +1056,7 @@ test "a simulated stream of 201 sensors is split into any new folder" with scena
     expect run_command("simulate wide.map --frames 5 --runs 2 --out s.bin") == CommandResult {}
     result = run_command("split wide.map s.bin --out rec")
     expect result.exit_code == 1 and result.stderr.contains("rec/part2")
-    expect counts(result) == [10, 0, 0, 0, 2010, 0]
+    expect summary_of(result) == Summary { used: 10, samples: 2010 }
     expect run_command("split wide.map s.bin --out rec/part2")
       == failure(2, "\"rec/part2\": the folder isn't empty")
 
@@ -1118,7 +1064,9 @@ test "a simulated stream of 201 sensors is split into any new folder" with scena
     expect run_command("simulate wide.map {plan} --out long.bin") == CommandResult {}
     for options in ["--out storms/first/", "--units --out storms/second"] {
       long = run_command("split wide.map long.bin {options}")
-      expect complaint(long) == CommandResult {} and counts(long) == [1985, 13, 1, 0, 398_985, 2613]
+      expect without_stdout(long) == CommandResult {}
+      expect summary_of(long)
+        == Summary { used: 1985, missing: 13, discarded: 1, samples: 398_985, gaps: 2613 }
     }
   })
 }
