@@ -2,17 +2,15 @@
 import file_details
 import io
 import sim
-import unix
 import server/scenarios { CommandResult, main_host, power_loss, read_file, run_command, write_file }
-import ./bit_writer { BitWriter }
-import ./end_to_end/inputs { frame_bits, noise, small_map, stream, two_slot_map, wide_map }
+import ./model
+import ./end_to_end/inputs { noise, small_map, stream, two_slot_map, wide_map }
 import ./end_to_end/runs {
   Ending, Summary, end_live, failure, feed, files_in, path_of, split_stream, start_live,
   stats_header, summary_of, without_stdout,
 }
-import ./model
 
-fn with_tool(scene: fn()) {
+pub fn with_tool(scene: fn()) {
   files = [("small.map", small_map()), ("bad.map", "rate 10\nslots 0\n")]
   scenarios.run(main, autostart: false, files: files.map(x => (x.0, x.1.bytes)), scene)
 }
@@ -38,263 +36,6 @@ test "a slot map that's missing or wrong is refused" with scenarios {
     expect run_command("actions x") == failure(2, "\"x\": no such file or folder")
     expect run_command("actions bad.map")
       == failure(2, "bad.map:2: the number of slots has to be a whole number from 1 to 1024")
-  })
-}
-
-test "split writes each series and the gaps" with scenarios {
-  with_tool(() => {
-    stdout = """
-      frames used:      5
-      frames missing:   4
-      frames discarded: 0
-      stray bytes:      3
-      samples:          11
-      gaps:             5
-
-      """
-    expect split_stream(stream([0, 1, 2, 7, 8]) + [1, 2, 3]) == CommandResult { stdout }
-    expect read_file("out/series/strain.csv") == "time,value\n0.025000000,1\n"
-    expect read_file("out/series/sway.csv") == """
-      time,value
-      0.000000000,0
-      0.050000000,0
-      0.100000000,1
-      0.150000000,-1
-      0.200000000,2
-      0.250000000,-2
-      0.700000000,7
-      0.750000000,-7
-      0.800000000,8
-      0.850000000,-8
-
-      """
-    expect read_file("out/gaps.csv") == """
-      sensor,first,last,readings,reason
-      sway,0.300000000,0.650000000,8,lost_frames
-      strain,0.225000000,0.225000000,1,missing_half
-      strain,0.425000000,0.425000000,1,lost_frames
-      strain,0.625000000,0.625000000,1,missing_half
-      strain,0.825000000,0.825000000,1,missing_half
-
-      """
-  })
-}
-
-test "a counter that starts again begins a part, and what came before is kept" with scenarios {
-  with_tool(() => {
-    expect without_stdout(split_stream(stream([4, 5, 6, 0, 1, 2, 3, 4, 5, 6, 7, 8])))
-      == failure(1, "out/part2 begins at byte 96, where the frame counter goes back from 6 to 0")
-    expect read_file("out/series/strain.csv") == "time,value\n0.425000000,262149\n"
-    expect read_file("out/gaps.csv")
-      == "sensor,first,last,readings,reason\nstrain,0.625000000,0.625000000,1,missing_half\n"
-  })
-}
-
-test "each part has the files that it would have alone, and the summary adds them up"
-    with scenarios {
-  (first, second) = match each(0..3) {
-    0 => (stream([10, 11, 12]), stream(List.filled_by(1000, n => n)))
-    1 => (stream([0, 1, 2, 3]), stream([2, 3, 4, 5]))
-    else => (stream([0, 1, 5, 6], 9), stream([1, 2, 7, 8]))
-  }
-
-  with_tool(() => {
-    (a, b) = (summary_of(split_stream(first, "a")), summary_of(split_stream(second, "b")))
-    result = split_stream(first + second)
-    expect result.exit_code == 1
-    expect summary_of(result) == Summary {
-      used: a.used + b.used,
-      missing: a.missing + b.missing,
-      discarded: a.discarded + b.discarded,
-      stray_bytes: a.stray_bytes + b.stray_bytes,
-      samples: a.samples + b.samples,
-      gaps: a.gaps + b.gaps,
-    }
-
-    power_loss()
-    expect files_in("out", with_later_parts: false) == files_in("a")
-    expect files_in("out/part2") == files_in("b")
-  })
-}
-
-test "the run stops where a 101st part would begin" with scenarios {
-  runs = each(100, 101, 102)
-  with_tool(() => {
-    result = split_stream(stream(List.filled_by(3 * runs, n => n % 3)))
-    var stderr = ""
-    for part in 2..=min(runs, 101) {
-      event = if part == 101 { "stopped" } else { "out/part{part} begins" }
-      stderr += "towersplit: {event} at byte {96 * (part - 1)}, "
-      stderr += "where the frame counter goes back from 2 to 0\n"
-    }
-
-    expect without_stdout(result) == CommandResult { exit_code: 1, stderr }
-    expect summary_of(result)
-      == Summary { used: 300, discarded: if runs > 100 { 2 } else { 0 }, samples: 700, gaps: 100 }
-    expect files_in("out/part100") == files_in("out", with_later_parts: false)
-    expect read_file("out/part101/gaps.csv") is none
-  })
-}
-
-test "a stream that doesn't fit the slot map isn't a success" with scenarios {
-  with_tool(() => {
-    expect without_stdout(split_stream([], "a"))
-      == failure(1, "found no frame with the slot map's number of slots")
-    expect without_stdout(split_stream(stream([1, 5]), "b"))
-      == failure(1, "the frame counter was never confirmed")
-    expect without_stdout(split_stream(stream([0, 1], 9), "c"))
-      == failure(1, "the stream uses map 9, which the slot map doesn't define")
-    expect read_file("c/gaps.csv") == """
-      sensor,first,last,readings,reason
-      sway,0.000000000,0.175000000,,unknown_map
-      strain,0.000000000,0.175000000,,unknown_map
-
-      """
-  })
-}
-
-test "a counter that goes back doesn't hide an undefined map" with scenarios {
-  with_tool(() => {
-    result = split_stream(stream([4, 5, 0, 1], 9))
-    expect result.exit_code == 1 and result.stderr.contains("goes back from 5 to 0")
-    expect result.stderr.contains("the stream uses map 9")
-  })
-}
-
-test "two good frames and 999 unconfirmed ones aren't a success" with scenarios {
-  tail = each(stream(List.filled(999, 0)), List.filled(999 * 32, u8(0x55)))
-  with_tool(() => {
-    expect without_stdout(split_stream(stream([0, 1]) + tail))
-      == failure(1, "an unconfirmed stretch begins at byte 64, and is 31968 bytes long")
-  })
-}
-
-test "a stretch outside every part is reported just if it has 100 frames' bits" with scenarios {
-  filler = each(stream(List.filled(101, 9999)), noise(101))
-  var link = BitWriter.new(), bit = 0, expected = List<Text>()
-  for next_part in [stream([4, 5]), stream([0, 1]), stream([])] {
-    var bits = each(0, 100 * frame_bits - 8, 100 * frame_bits - 1, 100 * frame_bits)
-    if next_part.is_empty() { bits = (bit + bits).round_up(8) - bit }  // A file ends with a byte.
-    if bits >= 100 * frame_bits {
-      place = "begins at byte {bit / 8}, and is {bits / 8} bytes long"
-      expected.push("towersplit: an unconfirmed stretch {place}")
-    }
-
-    link.put_bits(filler, bits)
-    link.put_bytes(next_part)
-    bit += bits + 8 * next_part.size
-  }
-
-  bytes = link.finish()
-  with_tool(() => {
-    result = split_stream(bytes)
-    expect result.stderr.lines().filter(line => line.contains("unconfirmed")).join("\n")
-      == expected.join("\n")
-
-    _ = split_stream(stream([4, 5, 0, 1]), "clean")
-    expect files_in("out") == files_in("clean")
-  })
-}
-
-test "a long stretch isn't reported inside a part, or if nothing is confirmed" with scenarios {
-  with_tool(() => {
-    expect without_stdout(split_stream(stream([0, 1]) + noise(200) + stream([7, 8]), "a"))
-      == CommandResult {}
-    expect without_stdout(split_stream(noise(200), "b"))
-      == failure(1, "found no frame with the slot map's number of slots")
-    expect without_stdout(split_stream(stream(List.filled(200, 0)), "c"))
-      == failure(1, "the frame counter was never confirmed")
-  })
-}
-
-test "the stretch after the 100th part ends where the run stops" with scenarios {
-  frames = each(99, 100)
-  with_tool(() => {
-    hundred = stream(List.filled_by(200, n => n % 2))
-    stderr = split_stream(hundred + noise(frames) + stream([0, 1]) + noise(200)).stderr
-    expect stderr.count("unconfirmed") == frames - 99 and stderr.contains("stopped at")
-    expect stderr.contains("at byte 6400, and is 3200 bytes long") == (frames == 100)
-  })
-}
-
-type Mishap = no_mishap | closed_output | full_disk
-
-test "each of a run's problems is reported once, whatever others it has" with scenarios {
-  is_undefined = each(false, true)
-  goes_back = each(false, true)
-  is_noisy = each(false, true)
-  mishap = each(Mishap.all)
-  map: u8 = if is_undefined { 9 } else { 1 }
-  with_tool(() => {
-    var bytes = List<u8>()
-    if is_noisy { bytes += noise(100) }
-    if goes_back { bytes += stream([4, 5]) }
-    live = start_live("split small.map -o out", bytes + stream([0, 1], map))
-    match mishap {
-      :no_mishap => {}
-      :closed_output => live.close_output()
-      :full_disk => main_host().edit_disk(disk => { disk.free_bytes = 0 })
-    }
-
-    result = end_live(live, :closed_after(stream([2], map)))
-    lines = result.stderr.lines()
-    problems = [
-      ("map 9", is_undefined),
-      ("part2", goes_back),
-      ("unconfirmed", is_noisy),
-      ("the output is incomplete", mishap != :no_mishap),
-    ]
-    expect lines.size == problems.count(problem => problem.1)
-    for (words, is_present) in problems {
-      expect lines.any(line => line.contains(words)) == is_present
-    }
-
-    is_bad = is_undefined or goes_back or is_noisy
-    expect result.exit_code == match mishap {
-      :no_mishap => if is_bad { 1 } else { 0 }
-      :closed_output => if is_bad { 1 } else { 3 }
-      :full_disk => 3
-    }
-  })
-}
-
-test "Ctrl-C doesn't lose the gap of a half that's waiting" with scenarios {
-  with_tool(() => {
-    live = start_live("split small.map -o out", stream([0, 1, 2]))
-    expect end_live(live, :signal(:int)).exit_code == 130
-    expect read_file("out/gaps.csv")
-      == "sensor,first,last,readings,reason\nstrain,0.225000000,0.225000000,1,missing_half\n"
-  })
-}
-
-test "a signal ends a recording just as the end of its stream would" (
-  arrivals: [Bool; 6],
-  is_defined: Bool,
-) with scenarios {
-  signal: unix.SignalKind = each(:int, :term, :hup)
-  bytes = stream([0, 1, 2, 3, 4, 5].filter(n => arrivals[n]), if is_defined { 1 } else { 9 })
-  with_tool(() => {
-    ended = split_stream(bytes, "whole")
-    whole = files_in("whole")
-    expect end_live(start_live("split small.map -o out", bytes), :signal(signal))
-      == CommandResult { ..ended, exit_code: signal.exit_code() }
-    power_loss()
-    expect files_in("out") == whole
-  })
-}
-
-test "an earlier run's output is left alone" with scenarios {
-  with_tool(() => {
-    write_file("out/gaps.csv", "precious")
-    expect split_stream(stream([0, 1])) == failure(2, "\"out\": the folder isn't empty")
-    expect read_file("out/gaps.csv") == "precious"
-  })
-}
-
-test "a folder given as the stream is refused, and the corrected command works" with scenarios {
-  with_tool(() => {
-    expect run_command("split small.map . --out out") == failure(2, "\".\": it's a folder")
-    expect split_stream(stream([0, 1])).exit_code == 0
   })
 }
 
@@ -598,18 +339,6 @@ test "a live period is printed within 256 frames, or when the next part begins" 
     feed(live, stream([0, 1]))
     expect live.stdout().count("\n1,") == 2 * 27 and live.stdout().ends_with("\n")
     expect end_live(live).exit_code == 1
-  })
-}
-
-test "a signal ends stats just as the end of its stream would" with scenarios {
-  signal: unix.SignalKind = each(:int, :term, :hup)
-  bytes = stream([0, 1, 2, 27, 28][..each(0, 3, 5)])
-  with_tool(() => {
-    write_file("in", bytes)
-    ended = run_command("stats small.map in --period 1")
-    live = start_live("stats small.map - --period 1", bytes)
-    expect end_live(live, :signal(signal))
-      == CommandResult { ..ended, exit_code: signal.exit_code() }
   })
 }
 
@@ -1030,23 +759,6 @@ test "a run that's killed between batches or in one leaves no unlisted hole" wit
         if series.contains("\n{lost + 1}.") { expect gaps.contains("\n{name},{lost}.") }
       }
     }
-  })
-}
-
-test "frames that are added to a file during a run are left out" with scenarios {
-  with_tool(() => {
-    write_file("in", stream([0, 1, 2]))
-    (result, _) = sim.pause_at_file_operation(
-      20,  // It has opened the stream, and is making the output.
-      1m,
-      () => run_command("split small.map in -o out"),
-      _ => main_host().run_function(() => {
-        io.open_to_write("in").add(stream([3, 4])) catch e { panic("{e}") }
-      }),
-    )
-
-    expect scenarios.read_file_bytes("in") == stream([0, 1, 2, 3, 4])
-    expect without_stdout(result) == CommandResult {} and summary_of(result).used == 3
   })
 }
 
