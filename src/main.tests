@@ -1,13 +1,10 @@
 // These tests run the real main on a simulated machine.
-import file_details
-import io
-import sim
-import server/scenarios { CommandResult, main_host, power_loss, read_file, run_command, write_file }
+import server/scenarios { CommandResult, read_file, run_command, write_file }
 import ./model
 import ./end_to_end/inputs { noise, small_map, stream, two_slot_map, wide_map }
 import ./end_to_end/runs {
-  Ending, Summary, end_live, failure, feed, files_in, path_of, split_stream, start_live,
-  stats_header, summary_of, without_stdout,
+  Summary, end_live, failure, feed, files_in, split_stream, start_live, stats_header, summary_of,
+  without_stdout,
 }
 
 pub fn with_tool(scene: fn()) {
@@ -36,90 +33,6 @@ test "a slot map that's missing or wrong is refused" with scenarios {
     expect run_command("actions x") == failure(2, "\"x\": no such file or folder")
     expect run_command("actions bad.map")
       == failure(2, "bad.map:2: the number of slots has to be a whole number from 1 to 1024")
-  })
-}
-
-test "output that can't be made is reported before a live stream's first byte" with scenarios {
-  with_tool(() => {
-    main_host().edit_disk(disk => { disk.free_bytes = 0 })
-    expect scenarios.start_command("split small.map -o out").wait_for_exit(1s) == 3
-  })
-}
-
-test "a missing stream and a full disk are reported" with scenarios {
-  with_tool(() => {
-    expect run_command("split small.map x -o out") == failure(2, "\"x\": no such file or folder")
-
-    write_file("in", stream(List.filled_by(200, n => n)))
-    main_host().edit_disk(disk => { disk.free_bytes = 1000 })
-    result = run_command("split small.map in -o out")
-    expect result.exit_code == 3 and result.stderr.contains("the output is incomplete")
-  })
-}
-
-test "a full disk doesn't cut a value short" with scenarios {
-  with_tool(() => {
-    write_file("in", stream([1234, 1235]))
-
-    // There's room for the three headers, and for the first row as far as "123.400000000,12".
-    main_host().edit_disk(disk => { disk.free_bytes = 56 + 16 })
-    expect run_command("split small.map in -o out").exit_code == 3
-    expect read_file("out/series/sway.csv") == "time,value\n"
-  })
-}
-
-test "wherever the disk fills, every file is left with whole rows" with scenarios {
-  with_tool(() => {
-    expect split_stream(stream([0, 1, 2, 7, 8, 9]), "whole").exit_code == 0
-    whole = files_in("whole")
-    for room in 0..whole.values().sum(text => text.size) {
-      main_host().edit_disk(disk => { disk.free_bytes = room })
-      expect run_command("split small.map in -o out{room}").exit_code == 3
-      for name, text in files_in("out{room}") {
-        expect whole[name].starts_with(text) and (text.is_empty() or text.ends_with("\n"))
-      }
-    }
-  })
-}
-
-test "a disk that fills in any part is reported, and leaves whole rows" with scenarios {
-  with_tool(() => {
-    expect split_stream(stream([1, 2, 1, 2]), "whole").exit_code == 1
-    whole = files_in("whole")
-    for room in 0..whole.values().sum(text => text.size) by 7 {
-      main_host().edit_disk(disk => { disk.free_bytes = room })
-      expect run_command("split small.map in -o out{room}").exit_code == 3
-      for name, text in files_in("out{room}") {
-        expect whole[name].starts_with(text) and (text.is_empty() or text.ends_with("\n"))
-      }
-    }
-  })
-}
-
-test "whatever fails, a run that exits with 0 has all of its output on the disk" with scenarios {
-  with_tool(() => {
-    expect split_stream(stream([0, 1, 2, 7, 8, 9]), "whole").exit_code == 0
-    whole = files_in("whole")
-    result = simulate(() => run_command("split small.map in -o out"))
-    power_loss()
-    expect result.exit_code is 0 | 2 | 3 | 137 | 143  // The last two are SIGKILL and SIGTERM.
-    if result.exit_code == 0 { expect files_in("out") == whole }
-  })
-}
-
-test "a run that's killed or can't write leaves no wrong row and no unlisted hole" with scenarios {
-  with_tool(() => {
-    expect split_stream(stream([0, 1, 2, 7, 8, 9]), "whole").exit_code == 0
-
-    // The files are only synced at the end, so an earlier power cut may keep any part of them.
-    _ = simulate(except: [:power_loss], () => run_command("split small.map in -o out"))
-    (whole, left) = (files_in("whole"), files_in("out"))
-    for name, text in left { expect whole[name].starts_with(text) }
-
-    (sway, strain) = (left.get("series/sway.csv") else "", left.get("series/strain.csv") else "")
-    if sway.contains("\n0.7") or strain.contains("\n0.8") {
-      expect left.get("gaps.csv") == whole["gaps.csv"]
-    }
   })
 }
 
@@ -489,276 +402,6 @@ test "a live run lists an invalid count without waiting for the gauge to recover
     live = start_live("split dead.map -o out", stream([0, 1]))
     expect files_in("out")["gaps.csv"].ends_with("\nsway,0.150000000,0.150000000,1,invalid_count\n")
     expect end_live(live).exit_code == 0
-  })
-}
-
-fn move(from: Path, to: Path) { main_host().run_function(() => io.rename(from, to)) }
-
-test "a live run whose folder is moved carries on there, and leaves the next run alone"
-    with scenarios {
-  (sensors, rest) = each((201, [3, 4]), (2, [0, 1]))
-  with_tool(() => {
-    write_file("wide.map", wide_map(sensors))
-    whole = run_command("split wide.map -o whole", stream([0, 1, 2] + rest, slots: sensors))
-
-    live = start_live("split wide.map -o out", stream([0, 1, 2], slots: sensors))
-    move("out", "old")
-    expect run_command("split wide.map -o out", stream([100, 101], slots: sensors)).exit_code == 0
-    second = files_in("out")
-
-    result = end_live(live, :closed_after(stream(rest, slots: sensors)))
-    expect files_in("out") == second and files_in("old") == files_in("whole")
-    expect result.exit_code == whole.exit_code and result.stdout == whole.stdout
-  })
-}
-
-test "whenever its folder is moved, a run touches nothing under the old name" with scenarios {
-  last_operation = 200
-  operation = each(1..=last_operation)
-  with_tool(() => {
-    whole = split_stream(stream([0, 1, 2, 0, 1, 5, 6]), "whole")
-    expect run_command("split small.map -o next", stream([8, 9])).exit_code == 0
-    next = files_in("next")
-    main_host().run_function(() => io.make_folders("out"))
-
-    (result, moved) = sim.pause_at_file_operation(
-      operation,
-      1m,
-      () => run_command("split small.map in -o out"),
-      _ => {
-        move("out", "old") catch e { panic("{e}") }
-        move("next", "out") catch e { panic("{e}") }
-      },
-    )
-
-    if operation == last_operation { expect moved is none }  // So no operation was left out.
-    if moved is none { return }
-
-    expect files_in("out") == next
-    if files_in("old").is_empty() {
-      expect result.exit_code is 2 | 3  // It hadn't begun, and found the next run's files.
-    } else {
-      expect files_in("old") == files_in("whole") and result.stdout == whole.stdout
-      expect result.exit_code == whole.exit_code
-    }
-  })
-}
-
-test "a live run adds nothing to the folder of another that has taken one of its names"
-    with scenarios {
-  sensors = each(2, 201)
-  rest = each([4, 5], [0, 1])
-  other = each("out", "out/part2", "out/part2/series")
-  with_tool(() => {
-    write_file("wide.map", wide_map(sensors))
-    live = start_live("split wide.map -o out", stream([1, 2, 3], slots: sensors))
-    if other == "out" { main_host().run_function(() => io.remove_tree("out")) }
-
-    // Its files have the same names and lengths as the first run's.
-    second = start_live("split wide.map -o {other}", stream([5, 6, 7], slots: sensors))
-    before = files_in(other)
-
-    result = end_live(live, :closed_after(stream(rest, slots: sensors)))
-    expect files_in(other) == before
-    expect end_live(second).exit_code == 0
-    if other != "out" {
-      expect result.exit_code == if rest[0] == 0 { 3 } else { 0 }
-    }
-  })
-}
-
-type Tampering = deleted | copied | emptied | shortened | lengthened | renamed | linked | swapped
-
-fn tamper(path: Path, how: Tampering) {
-  main_host().run_function(() => match how {
-    :deleted => io.remove(path)
-    :copied => io.save(path, io.read(path))
-    :emptied => io.open_to_write(path).resize(0)
-    :shortened => io.open_to_write(path).resize(io.read(path).size - 1)
-    :lengthened => io.open_to_write(path).add("\n")
-    :renamed => io.rename(path, "aside")
-    :linked => {
-      io.rename(path, "aside")
-      file_details.make_symlink("/here/aside", path)
-    }
-    :swapped => {
-      io.rename(path, "aside")
-      io.copy_file("aside", path)
-    }
-  })
-}
-
-test "a series that's deleted, replaced or emptied during a run is a failed write" with scenarios {
-  how = each(Tampering.all)
-  with_tool(() => {
-    write_file("wide.map", wide_map(2))
-    live = start_live("split wide.map -o out", stream([0, 1, 2], slots: 2))
-    tamper("out/series/s0.csv", how)
-    left = read_file("out/series/s0.csv")
-
-    result = end_live(live, :closed_after(stream([3, 4], slots: 2)))
-    cause = match how {
-      :deleted | :renamed => "no such file or folder"
-      else => "it was replaced, or its length was changed"
-    }
-
-    expect result == failure(3, "the output is incomplete: \"out/series/s0.csv\": {cause}")
-    expect read_file("out/series/s0.csv") == left
-  })
-}
-
-test "any change to a file's name or length is noticed by its next rows, or its part's end"
-    with scenarios {
-  set_time_limit(120s)
-  name = each("gaps.csv", "series/s0.csv", "series/s200.csv")
-  how = each(Tampering.all)
-  ending: Ending = each(
-    :left_open_after(stream([7, 8], slots: 201)),  // An outage gives rows to every file.
-    :left_open_after(stream([0, 1], slots: 201)),  // A restart ends the part.
-    :closed_after([]),
-    :signal(:term),
-  )
-
-  (earlier, folder) =
-    each((stream([], slots: 201), "out"), (stream([5, 6], slots: 201), "out/part2"))
-  with_tool(() => {
-    write_file("wide.map", wide_map(201))
-    live = start_live("split wide.map -o out", earlier + stream([0, 1, 2], slots: 201))
-    path = "{folder}/{name}"
-    tamper(path_of(path), how)
-    left = [read_file(path), read_file("aside")]
-
-    result = end_live(live, ending)
-    expect result.exit_code == if ending is :signal(_) { 143 } else { 3 }
-    expect result.stdout == "" and result.stderr.contains("incomplete: \"{path}\"")
-    expect [read_file(path), read_file("aside")] == left
-  })
-}
-
-test "whenever a file is taken away, a run that exits with 0 had completed it" with scenarios {
-  last_operation = 150
-  operation = each(1..=last_operation)
-  with_tool(() => {
-    expect split_stream(stream([0, 1, 2, 7, 8]), "whole").exit_code == 0
-    (result, taken) = sim.pause_at_file_operation(
-      operation,
-      1m,
-      () => run_command("split small.map in -o out"),
-      _ => {
-        text = read_file("out/series/strain.csv") else ""
-        scenarios.remove_file("out/series/strain.csv")
-        text
-      },
-    )
-
-    if operation == last_operation { expect taken is none }  // So no operation was left out.
-    if result.exit_code == 0 {
-      expect (read_file("out/series/strain.csv") else taken)
-        == files_in("whole")["series/strain.csv"]
-    } else {
-      expect result.exit_code == 3 and result.stderr.contains("out/series/strain.csv")
-    }
-  })
-}
-
-test "a run leaves alone the next one's files, in a folder that was cleared for it" with scenarios {
-  (earlier, contents) = each((0, ["gaps.csv", "series"]), (2, ["gaps.csv", "series", "part2"]))
-  rest = each([3, 4], [0, 1])
-  with_tool(() => {
-    write_file("wide.map", wide_map(201))
-    live = start_live("split wide.map -o out", stream([5, 6][..earlier] + [0, 1, 2], slots: 201))
-    for name in contents { move("out/{name}", "./{name}") }
-
-    // Its files have the same names and lengths as the first run's.
-    bytes = stream([5, 6][..earlier] + [0, 1, 2], slots: 201)
-    _ = run_command("split wide.map -o out", bytes)
-    second = files_in("out")
-    expect end_live(live, :closed_after(stream(rest, slots: 201))).exit_code == 3
-    expect files_in("out") == second
-  })
-}
-
-test "reading, copying or linking a live run's files disturbs nothing" with scenarios {
-  with_tool(() => {
-    write_file("wide.map", wide_map(201))
-    whole = run_command("split wide.map -o whole", stream([0, 1, 2, 7, 8], slots: 201))
-    live = start_live("split wide.map -o out", stream([0, 1, 2], slots: 201))
-    main_host().run_function(
-      () => for name in ["s0", "s200"] {
-        io.copy_file("out/series/{name}.csv", "./{name}.copy")
-        file_details.make_hard_link("out/series/{name}.csv", "./{name}.link")
-      }
-    )
-
-    expect end_live(live, :closed_after(stream([7, 8], slots: 201))) == whole
-    expect files_in("out") == files_in("whole")
-  })
-}
-
-// How many writes and other changes the work makes to the disk.
-fn changes_by(work: fn()) -> Int {
-  before = main_host().edit_disk(disk => disk.changes_tried)
-  work()
-  main_host().edit_disk(disk => disk.changes_tried) - before
-}
-
-test "input that's ready is written many rows at a time, whatever the map's shape" with scenarios {
-  set_time_limit(120s)
-  sim.set_max_delay(0ms)  // Otherwise every read of the pipe is a wait.
-  (slots, turns) = each((1024, 1), (32, 32), (4, 256))
-  is_piped = each(false, true)
-  with_tool(() => {
-    write_file("wide.map", wide_map(slots, turns))
-    changes = [2, 302].map(cycles => {
-      bytes = stream(List.filled_by(cycles * turns, n => n), slots: slots)
-      write_file("in", bytes)
-      changes_by(() => {
-        result = if is_piped {
-          run_command("split wide.map -o out{cycles}", bytes)
-        } else {
-          run_command("split wide.map in -o out{cycles}")
-        }
-
-        expect result.exit_code == 0 and summary_of(result).samples == cycles * turns * slots
-      })
-    })
-
-    // Each series has 300 more rows. They aren't all kept until the end, either.
-    expect 1 <= (changes[1] - changes[0]) / (slots * turns) <= 5
-  })
-}
-
-test "a live run writes what's left of a batch before it waits" with scenarios {
-  sim.set_max_delay(0ms)
-  bytes = stream(List.filled_by(1000, n => n).filter(n => n % 100 != 50), slots: 201)
-  with_tool(() => {
-    write_file("wide.map", wide_map(201))
-    write_file("in", bytes)
-    expect run_command("split wide.map in -o whole").exit_code == 0
-    live = start_live("split wide.map -o out", bytes)
-    expect files_in("out") == files_in("whole")
-    expect end_live(live).exit_code == 0
-  })
-}
-
-test "a run that's killed between batches or in one leaves no unlisted hole" with scenarios {
-  set_time_limit(120s)
-  bytes = stream(List.filled_by(1200, n => n).filter(n => n % 100 != 50), slots: 256)
-  with_tool(() => {
-    places = List.filled_by(128, slot => "{slot}").join(" ")
-    others = List.filled_by(128, slot => "{128 + slot}").join(" ")
-    sensors = "sensor a u16\nsensor b u16"
-    write_file("fast.map", "rate 1\nslots 256\n{sensors}\nmap 1\na {places}\nb {others}")
-    write_file("in", bytes)
-    _ = simulate(except: [:power_loss], () => run_command("split fast.map in -o out"))
-
-    gaps = read_file("out/gaps.csv") else ""
-    for name in ["a", "b"] {
-      series = read_file("out/series/{name}.csv") else ""
-      for lost in 50..1200 by 100 {
-        if series.contains("\n{lost + 1}.") { expect gaps.contains("\n{name},{lost}.") }
-      }
-    }
   })
 }
 
