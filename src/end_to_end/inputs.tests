@@ -21,6 +21,21 @@ pub fn two_slot_map(sensors: [Str], has_map_2: Bool = true, rate: Int = 3) -> Te
   if has_map_2 { text + "map 2\n  sway 0\n  heat 1\n" } else { text }
 }
 
+// Its two maps have a fast sensor, a slow one, and halves in one frame and in two.
+pub const three_slot_map = """
+  rate 4
+  slots 3
+  sensor sway i16 scale 0.05 unit mm
+  sensor strain u32
+  sensor heat i16
+  map 1 turns 2
+    sway 0 2
+    strain 1@0+1@1
+  map 2 turns 2
+    strain 0+1
+    heat 2@1
+  """
+
 // Each slot of each turn has a sensor of its own. Only the first 200 series are kept open.
 pub fn wide_map(slots: Size, turns: Size = 1) -> Text {
   sensors = slots * turns

@@ -118,6 +118,13 @@ test "each of a run's problems is reported once, whatever others it has" with sc
       expect lines.any(line => line.contains(words)) == is_present
     }
 
+    // A lost summary is told before the stream's problems, and a failed write after them.
+    match mishap {
+      :no_mishap => {}
+      :closed_output => expect lines[0].contains("the output is incomplete")
+      :full_disk => expect lines[lines.size - 1].contains("the output is incomplete")
+    }
+
     is_bad = is_undefined or goes_back or is_noisy
     expect result.exit_code == match mishap {
       :no_mishap => if is_bad { 1 } else { 0 }

@@ -1,8 +1,8 @@
 // The plans that `simulate` takes, and how its streams are split.
 import server/scenarios { CommandResult, read_file, run_command, write_file }
 import ../main { with_tool }
-import ./inputs { two_slot_map, wide_map }
-import ./runs { Summary, failure, summary_of, without_stdout }
+import ./inputs { three_slot_map, two_slot_map, wide_map }
+import ./runs { Summary, failure, stats_header, summary_of, without_stdout }
 
 test "simulate refuses a plan that makes no sense" with scenarios {
   with_tool(() => {
@@ -76,5 +76,43 @@ test "a simulated stream that ends in 100 glitches fails, and one with 99 doesn'
       } else {
         failure(1, "an unconfirmed stretch begins at byte 1820, and is 2800 bytes long")
       }
+  })
+}
+
+test "a simulated stream with flips and slips is read by its own slot map, and no other"
+    with scenarios {
+  rows = """
+    1,0.000000000,3.000000000,sway,mm,22,2,0,452.63636,446.82140,-500.00,2.916666666,1000.00,1.250000000
+    1,0.000000000,3.000000000,strain,,5,1,0,10324243.800,543310.794,9465710,2.583333333,10885359,0.083333333
+    1,0.000000000,3.000000000,heat,,0,0,0,,,,,,
+    1,3.000000000,6.000000000,sway,mm,0,0,0,,,,,,
+    1,3.000000000,6.000000000,strain,,9,3,0,9604033.222,544951.074,9022939,3.750000000,10672958,5.750000000
+    1,3.000000000,6.000000000,heat,,6,0,0,-1376.500,12859.217,-18757,3.416666666,17121,5.916666666
+
+    """
+  with_tool(() => {
+    write_file("t.map", three_slot_map)
+    plan = "--frames 24 --change 12:2 --flip 0.15 --slip 0.2 --seed 3"
+    expect run_command("simulate t.map {plan} --out s.bin") == CommandResult {}
+    expect run_command("simulate t.map --frames 4 --out t.map")
+      == failure(2, "--out would overwrite the slot map")
+    expect run_command("stats t.map s.bin --period 3")
+      == CommandResult { stdout: stats_header + rows }
+
+    write_file("four.map", "rate 4\nslots 4\nsensor sway i16\nmap 1\n  sway 0 2\n")
+    result = run_command("split four.map s.bin --out out")
+    expect without_stdout(result)
+      == failure(1, "found no frame with the slot map's number of slots")
+    expect summary_of(result) == Summary { used: 0, stray_bytes: 721, samples: 0 }
+  })
+}
+
+test "only the first 100 simulated runs are split" with scenarios {
+  with_tool(() => {
+    write_file("t.map", three_slot_map)
+    expect run_command("simulate t.map --frames 2 --runs 101 --out s.bin") == CommandResult {}
+    result = run_command("split t.map s.bin --out out")
+    expect result.exit_code == 1 and result.stderr.contains("stopped")
+    expect summary_of(result) == Summary { used: 200, discarded: 2, samples: 500 }
   })
 }
