@@ -1,6 +1,6 @@
 #!/bin/sh
 # Tries the largest map: 65,536 split sensors, in 256 turns of 1,024 slots, at the highest rate.
-set -eu
+. "$(dirname "$0")/helpers.sh"
 
 awk 'BEGIN {
   print "rate 500000\nslots 1024"
@@ -49,16 +49,9 @@ grep -qx 'samples: *0' summary
 [ "$(grep -c ',s[0-9]*,,0,2,0,,,,,,$' dead.csv)" -eq 65536 ]
 
 # The most parts, each with more series than are kept open. A part's files are closed when it ends.
-awk 'BEGIN {
-  print "rate 1\nslots 201"
-  for (s = 0; s < 201; s++) print "sensor s" s " u16"
-  print "map 0"
-  for (s = 0; s < 201; s++) print "s" s, s
-}' > wide.map
-
-code=0
-"$PROGRAM" simulate wide.map --frames 2 --runs 100 |
-  "$PROGRAM" split wide.map --out parts > summary 2> problems || code=$?
+wide_map 201 1 u16 > wide.map
+"$PROGRAM" simulate wide.map --frames 2 --runs 100 --out runs.bin
+attempt "$PROGRAM" split wide.map runs.bin --out parts > summary 2> problems
 [ "$code" -eq 1 ]
 [ "$(wc -l < problems)" -eq 99 ]
 grep -qx 'samples: *40200' summary
@@ -70,7 +63,6 @@ awk 'BEGIN {
   for (i = 0; i < 100000; i++) printf " 0"
 }' > repeats.map
 
-code=0
-"$PROGRAM" actions repeats.map 2> problems || code=$?
+attempt "$PROGRAM" actions repeats.map 2> problems
 [ "$code" -eq 2 ]
 grep -qx 'towersplit: repeats.map:5: slot 0 of turn 0 is used twice' problems

@@ -1,14 +1,8 @@
 #!/bin/sh
 # Splits 26 million samples of 65,536 sensors, which takes seconds.
-set -eu
+. "$(dirname "$0")/helpers.sh"
 
-awk 'BEGIN {
-  print "rate 1\nslots 1024"
-  for (s = 0; s < 65536; s++) print "sensor s" s " i16"
-  print "map 1 turns 64"
-  for (s = 0; s < 65536; s++) print "s" s, s % 1024 "@" int(s / 1024)
-}' > wide.map
-
+wide_map 1024 64 i16 > wide.map
 "$PROGRAM" simulate wide.map --frames 25600 --out wide.bin
 
 # The limit is on the processor's time, so a busy machine or a slow sync doesn't count against it.

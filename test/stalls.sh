@@ -1,11 +1,10 @@
 #!/bin/sh
 # Signals runs while nobody is reading their output, for longer than the runtime gives a canceled
 # task. Each has to print just what it would have printed anyway, and end by the signal.
-set -eu
-map="$(dirname "$0")/../examples/tower.map"
+. "$(dirname "$0")/helpers.sh"
 
 # One read takes all of it. It has two parts, so there's a message too.
-"$PROGRAM" simulate "$map" --frames 51 --runs 2 --out short.bin
+"$PROGRAM" simulate "$tower" --frames 51 --runs 2 --out short.bin
 [ "$(wc -c < short.bin)" -le 4096 ]
 
 # Takes the command, the kind of input, the descriptor that stalls, the signal and its exit code.
@@ -13,7 +12,7 @@ try() {
   mkdir "$1-$2-$3-$4"
   cd "$1-$2-$3-$4"
   if [ "$1" = split ]; then options="--out out"; else options="--period 1"; fi
-  "$PROGRAM" "$1" "$map" ../short.bin $options > expected.1 2> expected.2 || [ $? -eq 1 ]
+  "$PROGRAM" "$1" "$tower" ../short.bin $options > expected.1 2> expected.2 || [ $? -eq 1 ]
   rm -rf out
 
   # The zeros fill the pipe before the run begins.
@@ -23,7 +22,7 @@ try() {
   sleep 1
 
   if [ "$2" = file ]; then input=../short.bin; else input=link; fi
-  "$PROGRAM" "$1" "$map" $options < $input > pipe.1 2> pipe.2 &
+  "$PROGRAM" "$1" "$tower" $options < $input > pipe.1 2> pipe.2 &
   run=$!
   if [ "$2" != file ]; then exec 3> link; cat ../short.bin >&3; fi
   if [ "$2" = ended ]; then exec 3>&-; fi
@@ -32,27 +31,25 @@ try() {
   kill -s "$4" $run
   sleep 7
   tr -d '\000' <&4 > drained
-  code=0
-  wait $run || code=$?
+  attempt wait $run
   mv drained "pipe.$3"
   [ "$code" -eq "$5" ] && cmp -s expected.1 pipe.1 && cmp -s expected.2 pipe.2 ||
-    { echo "$*: ended with $code and $(wc -l < pipe.1) lines, after: $(head -n 1 pipe.2)"; exit 1; }
+    fail "$*: ended with $code and $(wc -l < pipe.1) lines, after: $(head -n 1 pipe.2)"
 }
 
 # Here it's the run's own rows that fill the pipe, with most of the stream still unread.
 try_long() {
-  "$PROGRAM" simulate "$map" --frames 50000 --out long.bin
+  "$PROGRAM" simulate "$tower" --frames 50000 --out long.bin
   mkfifo output
-  "$PROGRAM" stats "$map" long.bin --period 1 > output 2> log &
+  "$PROGRAM" stats "$tower" long.bin --period 1 > output 2> log &
   exec 3< output
   sleep 3
   kill $!
   sleep 7
   cat <&3 > rows.csv
-  code=0
-  wait $! || code=$?
+  attempt wait $!
   [ "$code" -eq 143 ] && [ ! -s log ] && [ -z "$(tail -c 1 rows.csv)" ] ||
-    { echo "a long stream ended with $code, after: $(head -n 1 log)"; exit 1; }
+    fail "a long stream ended with $code, after: $(head -n 1 log)"
 }
 
 try_long &
