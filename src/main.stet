@@ -1,14 +1,14 @@
-// The command line: it reads the files, and turns each failure into a message and an exit code.
+// The command line: it reads the files, and turns each problem into a message and an exit code.
 import cli
 import io
 import sockets
-import system
 import tasks
 import ./channels { Output }
 import ./clock { Counter }
 import ./frame
 import ./listing
 import ./periods { Seconds }
+import ./problem { Problem, bad_input, bad_stream, failed_write, lost_summary, report }
 import ./recorder { Recorder }
 import ./reporter { Reporter }
 import ./simulator { Chance, Change, Faults, Plan, RunCount }
@@ -52,26 +52,23 @@ Split is cli.Cli { out as "-o --out FOLDER" }
 Stats is cli.Cli { period as "--period SECONDS" }
 Simulate is cli.Cli { out as "-o --out", changes as "--change FRAME:MAP" }
 
-// The ways that a run can fail. Each holds the message for the user.
-type Failure = bad_stream(Text) | bad_input(Text) | write_failed(Text)
-
 fn load_slot_map(file: cli.File) -> SlotMap {
-  text = io.read_text(file.path()) catch e { fail Failure.bad_input("{e}") }
+  text = io.read_text(file.path()) catch e { fail bad_input("{e}") }
   slot_map.compile(text) catch e {
     place = if e.line is some(line) { "{file.text()}:{line}" } else { "{file.text()}" }
-    fail Failure.bad_input("{place}: {e.problem}")
+    fail bad_input("{place}: {e.problem}")
   }
 }
 
 fn split(compiled: SlotMap, stream: Path?, folder: Path) -> u8 {
-  var input = io.reader_or_stdin(stream) catch e { fail Failure.bad_input("{e}") }
-  require_empty(folder) catch e { fail Failure.bad_input("{e}") }
+  var input = io.reader_or_stdin(stream) catch e { fail bad_input("{e}") }
+  require_empty(folder) catch e { fail bad_input("{e}") }
   until_signal(() => {
     // A live stream that's still quiet isn't waited for, so that a problem with the output is found
     // before it begins.
     require_readable(edit input, 50ms)
     recorder = tasks.uncanceled(forever, () => Recorder.create(folder, compiled)) catch e {
-      fail write_failed(e)
+      fail failed_write(e)
     }
 
     record(compiled, edit input, :files(recorder))
@@ -79,7 +76,7 @@ fn split(compiled: SlotMap, stream: Path?, folder: Path) -> u8 {
 }
 
 fn stats(compiled: SlotMap, stream: Path?, period: Seconds) -> u8 {
-  var input = io.reader_or_stdin(stream) catch e { fail Failure.bad_input("{e}") }
+  var input = io.reader_or_stdin(stream) catch e { fail bad_input("{e}") }
   until_signal(() => {
     // Not even the header is printed if the first read fails, however long that takes.
     require_readable(edit input, forever)
@@ -89,9 +86,9 @@ fn stats(compiled: SlotMap, stream: Path?, period: Seconds) -> u8 {
 
 // A live stream may never end, so a signal ends the recording just as the stream's end would. It
 // doesn't end the program until the problems are reported, however long that takes.
-fn until_signal(work: fn() -> List<Failure> fails Failure) -> u8 {
+fn until_signal(work: fn() -> List<Problem> fails Problem) -> u8 {
   (exit_code, received) = sockets.until_signal([:int, :term, :hup], forever, () => {
-    report(work() catch failure { [failure] })
+    report(work() catch problem { [problem] })
   })
 
   if received is some(signal) { Signals.exit_with_signal(signal) }
@@ -100,22 +97,22 @@ fn until_signal(work: fn() -> List<Failure> fails Failure) -> u8 {
 
 // Returns the problems that it met. Whatever stops the stream, the output is completed up to that
 // point. So a signal cancels the reading, and never a write.
-fn record(compiled: SlotMap, edit input: io.Reader, take sink: Sink) -> List<Failure> {
+fn record(compiled: SlotMap, edit input: io.Reader, take sink: Sink) -> List<Problem> {
   var splitter = Splitter.new(compiled), outputs: List<Output> = [Output {}]
-  var stop: WentBack? = none, failed_read: Failure? = none
+  var stop: WentBack? = none, failed_read: Problem? = none
   frame_size = frame.size_in_bytes(compiled.timing.slots)
   pump(edit input, frame_size, edit splitter, edit outputs, edit sink) catch e {
     match e {
-      io.Error(error) => return stream_problems(splitter, none, sink) + [write_failed(error)]
+      io.Error(error) => return stream_problems(splitter, none, sink) + [failed_write(error)]
       WentBack(restart) => stop = restart
-      Failure(failure) => failed_read = failure
+      Problem(problem) => failed_read = problem
     }
   }
 
   splitter.finish(edit outputs)
   var problems = stream_problems(splitter, stop, sink)
-  if failed_read is some(failure) {
-    problems.push(failure)
+  if failed_read is some(problem) {
+    problems.push(problem)
   } else if splitter.totals.confirmed == 0 {
     problems.push(nothing_used(splitter))
   }
@@ -124,12 +121,12 @@ fn record(compiled: SlotMap, edit input: io.Reader, take sink: Sink) -> List<Fai
     sink.drain(edit outputs)
     sink.finish()
   }) catch e {
-    return problems + [write_failed(e)]
+    return problems + [failed_write(e)]
   }
 
   if sink is :files(recorder) {
     tasks.uncanceled(forever, () => io.write_stdout("{summary(splitter, recorder)}\n")) catch e {
-      return [write_failed(e)] + problems
+      return problems + [lost_summary(e)]
     }
   }
 
@@ -139,7 +136,7 @@ fn record(compiled: SlotMap, edit input: io.Reader, take sink: Sink) -> List<Fai
 // A folder or a closed standard input can be opened, and fails as soon as it's read.
 fn require_readable(edit input: io.Reader, patience: Duration) {
   _ = tasks.limit_waits(patience, () => input.fill(1)) catch e {
-    if e.reason is not :busy | :canceled { fail Failure.bad_input("{e}") }
+    if e.reason is not :busy | :canceled { fail bad_input("{e}") }
   }
 }
 
@@ -187,7 +184,7 @@ fn read_block(edit input: io.Reader) -> List<u8>? {
 
   input.next() catch e {
     if e.reason is :canceled { return none }
-    fail Failure.bad_input("{e}")
+    fail bad_input("{e}")
   }
 }
 
@@ -203,33 +200,33 @@ fn summary(splitter: Splitter, recorder: Recorder) -> Text {
     """
 }
 
-fn stream_problems(splitter: Splitter, stop: WentBack?, sink: Sink) -> List<Failure> {
-  var problems = List<Failure>()
+fn stream_problems(splitter: Splitter, stop: WentBack?, sink: Sink) -> List<Problem> {
+  var problems = List<Problem>()
   for i, restart in splitter.restarts() {
-    problems.push(:bad_stream("{sink.part_name(i + 1)} begins {where_it_goes_back(restart)}"))
+    problems.push(bad_stream("{sink.part_name(i + 1)} begins {where_it_goes_back(restart)}"))
   }
 
   for stretch in splitter.long_stretches(stop) {
     (start, size) = (stretch.from / 8, (stretch.to - stretch.from) / 8)
     message = "an unconfirmed stretch begins at byte {start}, and is {size} bytes long"
-    problems.push(:bad_stream(message))
+    problems.push(bad_stream(message))
   }
 
   if not splitter.undefined_maps.is_empty() {
     maps = splitter.undefined_maps.map(id => "map {id}").join(", ")
-    problems.push(:bad_stream("the stream uses {maps}, which the slot map doesn't define"))
+    problems.push(bad_stream("the stream uses {maps}, which the slot map doesn't define"))
   }
 
   if stop is some(restart) {
-    problems.push(:bad_stream("stopped {where_it_goes_back(restart)}"))
+    problems.push(bad_stream("stopped {where_it_goes_back(restart)}"))
   }
 
   problems
 }
 
-fn nothing_used(splitter: Splitter) -> Failure {
-  if splitter.totals.intact > 0 { return :bad_stream("the frame counter was never confirmed") }
-  :bad_stream("found no frame with the slot map's number of slots")
+fn nothing_used(splitter: Splitter) -> Problem {
+  if splitter.totals.intact > 0 { return bad_stream("the frame counter was never confirmed") }
+  bad_stream("found no frame with the slot map's number of slots")
 }
 
 fn where_it_goes_back(restart: WentBack) -> Text {
@@ -259,18 +256,18 @@ fn plan_for(compiled: SlotMap, options: Simulate) -> Plan {
   Plan { frames: options.frames, changes, runs: options.runs, faults, seed: options.seed }
 }
 
-fn bad_change(text: Str, problem: Str) -> Failure { :bad_input("--change {text}: {problem}") }
+fn bad_change(text: Str, problem: Str) -> Problem { bad_input("--change {text}: {problem}") }
 
 fn make_stream(map: cli.File, options: Simulate) {
   compiled = load_slot_map(map)
   plan = plan_for(compiled, options)
   if options.out is some(out) {
-    is_map = io.is_same_file(out.path(), map.path()) catch e { fail Failure.bad_input("{e}") }
-    if is_map { fail Failure.bad_input("--out would overwrite the slot map") }
+    is_map = io.is_same_file(out.path(), map.path()) catch e { fail bad_input("{e}") }
+    if is_map { fail bad_input("--out would overwrite the slot map") }
   }
 
   io.save_or_print(options.out?.path(), add => simulator.transmit(compiled, plan, add)) catch e {
-    fail write_failed(e)
+    fail failed_write(e)
   }
 }
 
@@ -286,43 +283,14 @@ fn run(command: Command) -> u8 {
     :stats(map, stream, options) => return stats(load_slot_map(map), stream?.path(), options.period)
     :actions(map) => {
       compiled = load_slot_map(map)
-      io.with_stdout(add => listing.write(compiled, add)) catch e { fail write_failed(e) }
+      io.with_stdout(add => listing.write(compiled, add)) catch e { fail failed_write(e) }
     }
   }
 
   0
 }
 
-fn write_failed(error: io.Error) -> Failure {
-  cause = match error.reason {
-    :changed => "\"{error.path}\": it was replaced, or its length was changed"
-    else => "{error}"
-  }
-
-  :write_failed("the output is incomplete: {cause}")
-}
-
-// Prints the problems, and returns the exit code. The last is the gravest, and decides that.
-fn report(problems: [Failure]) -> u8 {
-  var exit_code: u8 = 0
-  for problem in problems {
-    exit_code = match problem {
-      :bad_stream(message) => complain(1, message)
-      :bad_input(message) => complain(2, message)
-      :write_failed(message) => complain(3, message)
-    }
-  }
-
-  exit_code
-}
-
-// After a signal, `io.report` would drop a line that had waited five seconds for its reader.
-fn complain(exit_code: u8, message: Str) -> u8 {
-  io.print_error("towersplit: {system.unquoted_line(message)}")
-  exit_code
-}
-
 fn main() -> u8 {
   command = cli.read<Command>("towersplit") catch e { return cli.report(e) }
-  run(command) catch failure { report([failure]) }
+  run(command) catch problem { report([problem]) }
 }
