@@ -1,7 +1,9 @@
 // Where a recording's samples and gaps go: the files of `split`, or the rows of `stats`.
+import io
 import ./channels { Output }
 import ./recorder { Recorder }
 import ./reporter { Reporter }
+import ./splitter { Splitter }
 
 pub type Sink = files(Recorder) | statistics(Reporter)
 
@@ -35,6 +37,26 @@ pub fn Sink.finish(edit self) {
     :files(recorder) => recorder.finish()
     :statistics(reporter) => reporter.end_part()
   }
+}
+
+// Only `split` has one, since the rows of `stats` are alone on standard output.
+pub fn Sink.print_summary(self, splitter: Splitter) {
+  match self {
+    :files(recorder) => io.write_stdout("{summary(splitter, recorder)}\n")
+    :statistics(_) => {}
+  }
+}
+
+fn summary(splitter: Splitter, recorder: Recorder) -> Text {
+  totals = splitter.totals
+  """
+    frames used:      {totals.confirmed}
+    frames missing:   {totals.missing}
+    frames discarded: {totals.intact - totals.confirmed}
+    stray bytes:      {splitter.stray_bytes()}
+    samples:          {recorder.sample_count}
+    gaps:             {recorder.gap_count}
+    """
 }
 
 // What a message calls a part after the first.
