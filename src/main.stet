@@ -4,9 +4,9 @@ import io
 import ./clock { Counter }
 import ./listing
 import ./periods { Seconds }
-import ./problem { Problem, bad_input, failed_write, report }
+import ./problem { bad_input, failed_write, report }
 import ./recording
-import ./simulator { Chance, Change, Faults, Plan, RunCount }
+import ./simulator { Chance, Faults, Plan, RunCount }
 import ./slot_map { SlotMap }
 
 // Unweaves a tower's fixed-cycle sensor stream into separate timed channels.
@@ -53,15 +53,8 @@ fn load_slot_map(file: cli.File) -> SlotMap {
 }
 
 fn plan_for(compiled: SlotMap, options: Simulate) -> Plan {
-  var changes = List<Change>()
-  for text in options.changes {
-    change = simulator.parse_change(text) else fail bad_change(text, "expected FRAME:MAP")
-    if not compiled.tables.has(change.to) { fail bad_change(text, "there's no map {change.to}") }
-    if changes.last() is some(previous) and change.at <= previous.at {
-      fail bad_change(text, "it has to be later than the change before it")
-    }
-
-    changes.push(change)
+  changes = simulator.read_changes(options.changes, compiled) catch e {
+    fail bad_input("--change {e.text}: {e.problem}")
   }
 
   faults = Faults {
@@ -73,8 +66,6 @@ fn plan_for(compiled: SlotMap, options: Simulate) -> Plan {
 
   Plan { frames: options.frames, changes, runs: options.runs, faults, seed: options.seed }
 }
-
-fn bad_change(text: Str, problem: Str) -> Problem { bad_input("--change {text}: {problem}") }
 
 fn make_stream(map: cli.File, options: Simulate) {
   compiled = load_slot_map(map)

@@ -25,8 +25,29 @@ pub data Plan {
   seed: Int,
 }
 
+pub data BadChange { text: Text, problem: Text }
+
+// Reads a plan's changes, and checks that they're in order and name maps that exist.
+pub fn read_changes(texts: [Text], slot_map: SlotMap) -> List<Change> {
+  var changes = List<Change>()
+  for text in texts {
+    change = parse_change(text) else fail BadChange { text, problem: "expected FRAME:MAP" }
+    if not slot_map.tables.has(change.to) {
+      fail BadChange { text, problem: "there's no map {change.to}" }
+    }
+
+    if changes.last() is some(previous) and change.at <= previous.at {
+      fail BadChange { text, problem: "it has to be later than the change before it" }
+    }
+
+    changes.push(change)
+  }
+
+  changes
+}
+
 // Reads FRAME:MAP.
-pub fn parse_change(text: Str) -> Change? {
+fn parse_change(text: Str) -> Change? {
   (at, to) = text.cut(':')
   Change {
     at: try Counter.of(try at.parse_digits(10)),
