@@ -143,9 +143,9 @@ fn check(tower: Tower, stream: [u8], heard: [Heard], defined: Int, chunk_size: I
   (parts, restarts) = link.parts_of(heard)
   layouts = tower.layouts[..defined]
   var splitter = Splitter.new(slot_map.compile(map_text(layouts, tower.invalid)))
-  var outputs: List<Output> = [Output {}]
-  for chunk in stream.chunks(chunk_size) { splitter.push(chunk, edit outputs) }
-  splitter.finish(edit outputs)
+  for chunk in stream.chunks(chunk_size) { splitter.push(chunk) }
+  splitter.end_part()
+  outputs = splitter.parts.outputs()
   expect splitter.restarts() == restarts and outputs.size == parts.size
 
   var totals = Totals { intact: heard.size }

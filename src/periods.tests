@@ -26,15 +26,16 @@ fn describe(period: Period) -> Text {
 fn outcome(seconds: Seconds, announcement: Announcement, counters: [Int]) -> Outcome {
   compiled = slot_map.compile(maps)
   var splitter = Splitter.new(compiled), periods = Periods.new(seconds, compiled.timing)
-  var outputs: List<Output> = [Output {}], complete = List<Period>()
+  var complete = List<Period>()
   for counter in counters {
-    splitter.push(Frame { counter, announcement, words: [0] }.encode(), edit outputs)
-    periods.add(replace(edit outputs[0], Output {}), compiled)
+    splitter.push(Frame { counter, announcement, words: [0] }.encode())
+    periods.add(splitter.parts.output, compiled)
+    splitter.clear_output()
     complete.append(periods.take_complete())
   }
 
-  splitter.finish(edit outputs)
-  periods.add(outputs[0], compiled)
+  splitter.end_part()
+  periods.add(splitter.parts.output, compiled)
   Outcome { complete: complete.map(describe), open: periods.take_all().map(describe) }
 }
 

@@ -7,6 +7,7 @@ import io
 import ./channels { Output, Sample }
 import ./clock { Timing }
 import ./csv_file { CsvFile }
+import ./parts
 import ./rows
 import ./slot_map { Sensor, SlotMap }
 
@@ -29,7 +30,6 @@ pub type Recorder {
   folder: io.Folder,
   timing: Timing,
   sensors: List<Sensor>,
-  part: Size = 0,         // The part that's being written, from 0.
   series: List<CsvFile>,  // By sensor.
   gaps: CsvFile,
   pub readonly sample_count: Size = 0,
@@ -75,46 +75,23 @@ fn make_new_folder(parent: io.Folder, name: Str) -> io.Folder {
   parent.subfolder(name)
 }
 
-// Turns each part's output into rows, and empties it.
-pub fn Recorder.drain(edit self, edit outputs: [Output]) {
-  // Unless a part has begun, the files that are open get just their own part's rows.
-  claim if outputs.size == old @part + 1 {
-    @has_added_rows(old self, (old outputs)[old @part].samples)
-  }
-
-  // No part is passed over.
-  claim if succeeds {
-    @part + 1 == outputs.size and every part in old @part..outputs.size {
-      outputs[part].samples.is_empty() and outputs[part].gaps.is_empty()
-    }
-  }
-
-  @drain_part(edit outputs[@part])
-  while @part + 1 < outputs.size {
-    @begin_part()
-    @drain_part(edit outputs[@part])
-  }
-}
-
-fn Recorder.begin_part(edit self) {
+// Completes the files of the part before it, and makes its own.
+pub fn Recorder.begin_part(edit self, part: Size) {
   @flush()
   @check_files()
   @series.clear()  // This closes the files, so that two parts' series are never open at once.
 
-  @part += 1
-  name = part_name(@part)
+  name = parts.name_of(part)
   (@gaps, @series) = create_files(make_new_folder(@folder, name), "{name}/", @sensors)
 }
 
-fn part_name(part: Size) -> Text { "part{part + 1}" }
-
 // Where a part after the first is written, by the name that the folder had when the run began.
-pub fn Recorder.part_folder(self, part: Size) -> Path { "{@path}/{part_name(part)}" }
+pub fn Recorder.part_folder(self, part: Size) -> Path { "{@path}/{parts.name_of(part)}" }
 
-fn Recorder.drain_part(edit self, edit output: Output) {
+// Turns the current part's next output into rows.
+pub fn Recorder.add(edit self, output: Output) {
   // Each series gets the rows of its own sensor's samples, in order, and no others.
-  claim @has_added_rows(old self, old output.samples)
-  claim if succeeds { output == Output {} }
+  claim @has_added_rows(old self, output.samples)
 
   for i, sample in output.samples {
     invariant @has_added_rows(old self, output.samples[..i])
@@ -131,10 +108,9 @@ fn Recorder.drain_part(edit self, edit output: Output) {
 
   @sample_count += output.samples.size
   @gap_count += output.gaps.size
-  output.clear()
 }
 
-spec fn Recorder.has_added_rows(self, before: Recorder, samples: [Sample]) -> Bool {
+pub spec fn Recorder.has_added_rows(self, before: Recorder, samples: [Sample]) -> Bool {
   @series.size == before.series.size and every id, file in before.series {
     if before.sensors.get(id) is some(sensor) {
       own = samples.filter(sample => sample.sensor == id)

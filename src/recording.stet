@@ -3,7 +3,6 @@
 import io
 import sockets
 import tasks
-import ./channels { Output }
 import ./findings
 import ./frame
 import ./input
@@ -60,10 +59,10 @@ fn until_signal(work: fn() -> List<Problem> fails Problem) -> u8 {
 // Returns the problems that it met. Whatever stops the stream, the output is completed up to that
 // point. So a signal cancels the reading, and never a write.
 fn record(compiled: SlotMap, edit reader: io.Reader, take sink: Sink) -> List<Problem> {
-  var splitter = Splitter.new(compiled), outputs: List<Output> = [Output {}]
+  var splitter = Splitter.new(compiled)
   var stop: WentBack? = none, failed_read: Problem? = none
   frame_size = frame.size_in_bytes(compiled.timing.slots)
-  pump(edit reader, frame_size, edit splitter, edit outputs, edit sink) catch e {
+  pump(edit reader, frame_size, edit splitter, edit sink) catch e {
     match e {
       io.Error(error) =>
         return findings.stream_problems(splitter, none, sink) + [failed_write(error)]
@@ -72,7 +71,7 @@ fn record(compiled: SlotMap, edit reader: io.Reader, take sink: Sink) -> List<Pr
     }
   }
 
-  splitter.finish(edit outputs)
+  splitter.end_part()
   var problems = findings.stream_problems(splitter, stop, sink)
   if failed_read is some(problem) {
     problems.push(problem)
@@ -81,7 +80,7 @@ fn record(compiled: SlotMap, edit reader: io.Reader, take sink: Sink) -> List<Pr
   }
 
   tasks.uncanceled(forever, () => {
-    sink.drain(edit outputs)
+    sink.drain(edit splitter)
     sink.finish()
   }) catch e {
     return problems + [failed_write(e)]
@@ -95,19 +94,13 @@ fn record(compiled: SlotMap, edit reader: io.Reader, take sink: Sink) -> List<Pr
 }
 
 // Works a frame's worth at a time, and writes every row before it waits for more input.
-fn pump(
-  edit reader: io.Reader,
-  frame_size: Int,
-  edit splitter: Splitter,
-  edit outputs: List<Output>,
-  edit sink: Sink,
-) {
+fn pump(edit reader: io.Reader, frame_size: Int, edit splitter: Splitter, edit sink: Sink) {
   while input.read_block(edit reader) is some(block) {
     tasks.uncanceled(
       forever,
       () => for piece in block.chunks(frame_size) {
-        splitter.push(piece, edit outputs)
-        sink.drain(edit outputs)
+        splitter.push(piece)
+        sink.drain(edit splitter)
       },
     )
 

@@ -17,7 +17,7 @@ const max_unwritten_bytes = 1 << 16
 pub type Reporter {
   slot_map: SlotMap,
   periods: Periods,
-  part: Size = 0,  // The part that's being counted, from 0.
+  part: Size = 0,  // The part that its rows name, from 0.
   unwritten: List<u8>,
 }
 
@@ -25,23 +25,21 @@ pub fn Reporter.new(take slot_map: SlotMap, seconds: Seconds) -> Reporter {
   Reporter { periods: Periods.new(seconds, slot_map.timing), slot_map, unwritten: header.bytes }
 }
 
-// Counts each part's output, and empties it.
-pub fn Reporter.drain(edit self, edit outputs: [Output]) {
-  @drain_part(edit outputs[@part])
-  while @part + 1 < outputs.size {
-    @end_part()
-    @part += 1
-    @drain_part(edit outputs[@part])
-  }
-}
-
-fn Reporter.drain_part(edit self, edit output: Output) {
+// Counts the current part's next output.
+pub fn Reporter.add(edit self, output: Output) {
   @periods.add(output, @slot_map)
-  output.clear()
   @report(@periods.take_complete())
 }
 
-pub fn Reporter.end_part(edit self) {
+// Prints the rest of the part before it.
+pub fn Reporter.begin_part(edit self, part: Size) {
+  @report_rest()
+  @part = part
+}
+
+pub fn Reporter.finish(edit self) { @report_rest() }
+
+fn Reporter.report_rest(edit self) {
   @report(@periods.take_all())
   @flush()
 }

@@ -7,15 +7,11 @@ fn tower() -> SlotMap { slot_map.compile(tower_text.utf8_lossy()) }
 
 fn received(faults: Faults, seed: Int) -> Output {
   changes: List<Change> = [Change { at: 100, to: 2 }, Change { at: 104, to: 1 }]
-  var splitter = Splitter.new(tower()), outputs: List<Output> = [Output {}]
-  transmit(
-    tower(),
-    Plan { frames: 200, changes, faults, seed },
-    bytes => splitter.push(bytes, edit outputs),
-  )
-  splitter.finish(edit outputs)
-  expect outputs.size == 1
-  outputs[0]
+  var splitter = Splitter.new(tower())
+  transmit(tower(), Plan { frames: 200, changes, faults, seed }, bytes => splitter.push(bytes))
+  splitter.end_part()
+  expect splitter.parts.current == 0
+  splitter.parts.output
 }
 
 test "a clean stream has no gaps" {

@@ -1,17 +1,58 @@
 // Where a recording's samples and gaps go: the files of `split`, or the rows of `stats`.
 import io
-import ./channels { Output }
+import ./channels { Output, Sample }
+import ./parts
 import ./recorder { Recorder }
 import ./reporter { Reporter }
 import ./splitter { Splitter }
 
 pub type Sink = files(Recorder) | statistics(Reporter)
 
-// Takes each part's output, and empties it.
-pub fn Sink.drain(edit self, edit outputs: [Output]) {
+// Takes all the output that the splitter holds, part by part.
+pub fn Sink.drain(edit self, edit splitter: Splitter) {
+  // Unless a part has begun, the files that are open get just their own part's rows.
+  claim if old splitter.parts.ended.is_empty() {
+    @has_added_rows(old self, old splitter.parts.output.samples)
+  }
+
+  // No part is passed over.
+  claim if succeeds {
+    Sink.add.calls.size == old splitter.parts.ended.size + 1
+      and Sink.begin_part.calls.size == old splitter.parts.ended.size
+  }
+
+  claim if succeeds {
+    splitter.parts.ended.is_empty() and splitter.parts.output == Output {}
+  }
+
+  for i, output in splitter.parts.ended {
+    @add(output)
+    @begin_part(splitter.parts.first() + i + 1)
+  }
+
+  @add(splitter.parts.output)
+  splitter.clear_output()
+}
+
+fn Sink.add(edit self, output: Output) {
+  claim @has_added_rows(old self, output.samples)
+
   match edit self {
-    :files(recorder) => recorder.drain(edit outputs)
-    :statistics(reporter) => reporter.drain(edit outputs)
+    :files(recorder) => recorder.add(output)
+    :statistics(reporter) => reporter.add(output)
+  }
+}
+
+spec fn Sink.has_added_rows(self, before: Sink, samples: [Sample]) -> Bool {
+  :files(earlier) = before else return true
+  self is :files(recorder) and recorder.has_added_rows(earlier, samples)
+}
+
+// Completes the output of the part before it.
+fn Sink.begin_part(edit self, part: Size) {
+  match edit self {
+    :files(recorder) => recorder.begin_part(part)
+    :statistics(reporter) => reporter.begin_part(part)
   }
 }
 
@@ -31,11 +72,11 @@ pub fn Sink.flush(edit self) {
   }
 }
 
-// Completes the output, after the last drain.
+// Completes the whole run's output, after the last drain.
 pub fn Sink.finish(edit self) {
   match edit self {
     :files(recorder) => recorder.finish()
-    :statistics(reporter) => reporter.end_part()
+    :statistics(reporter) => reporter.finish()
   }
 }
 
@@ -63,6 +104,6 @@ fn summary(splitter: Splitter, recorder: Recorder) -> Text {
 pub fn Sink.part_name(self, part: Size) -> Text {
   match self {
     :files(recorder) => recorder.part_folder(part).text()
-    :statistics(_) => "part{part + 1}"
+    :statistics(_) => parts.name_of(part)
   }
 }

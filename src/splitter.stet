@@ -1,9 +1,10 @@
 // Turns a stream's bytes into samples and gaps, and follows its changes of map.
 import ./actions { SensorId }
-import ./channels { Channels, Gap, Output, Reason, Sample, Span, Word }
+import ./channels { Channels, Gap, Reason, Sample, Span, Word }
 import ./clock { Tick }
 import ./frame { Announcement, Frame, MapId }
 import ./framer { Framer }
+import ./parts { Parts }
 import ./slot_map { SlotMap }
 import ./tracker { Confirmed, Stretch, Tracker, WentBack }
 
@@ -22,7 +23,7 @@ pub type Splitter {
   framer: Framer,
   tracker: Tracker,
   channels: Channels,
-  part: Size = 0,  // The part that's being split, from 0.
+  pub readonly parts: Parts = Parts.new(),
   progress: Progress? = none,
   mapping: Mapping = :not_begun,
   pub readonly totals: Totals = Totals {},
@@ -36,7 +37,11 @@ pub type Splitter {
   claim channels.are_halves_from(
     @channels.halves,
     [],
-    if @mapping is :known(map) { words_under(@part, map, @history, @slot_map) } else { [] },
+    if @mapping is :known(map) {
+      words_under(@parts.current, map, @history, @slot_map)
+    } else {
+      []
+    },
   )
 
 type Mapping = not_begun | known(MapId) | unknown(since: Tick)
@@ -51,49 +56,47 @@ pub fn Splitter.new(take slot_map: SlotMap) -> Splitter {
   }
 }
 
-// Takes the stream's next bytes. `outputs` has an item for each part so far, and gains one for each
-// that begins. If it fails, they still have all that came before the failure.
-pub fn Splitter.push(edit self, bytes: [u8], edit outputs: List<Output>) {
-  require outputs.size == @part + 1
-
+// Takes the stream's next bytes, and adds what they give to `parts`. If it fails, that still has
+// all that came before the failure.
+pub fn Splitter.push(edit self, bytes: [u8]) {
   // Every new sample has the time and the sensor that a confirmed counter and a slot give it, and
   // is in the output of the one part that its words came from. None is an invalid count.
-  claim @has_added_to_own_parts(old outputs, outputs)
+  claim @has_added_to_own_parts(old @parts)
   claim identical(@slot_map, old @slot_map)
 
   @framer.push(bytes)
   while @framer.next_arrival() is some(arrival) {
-    invariant @has_added_to_own_parts(old outputs, outputs)
+    invariant @has_added_to_own_parts(old @parts)
 
     @totals.intact += 1
     for confirmed in @tracker.admit(arrival) {
-      if confirmed.part != @part {
-        @finish(edit outputs)
-        @part = confirmed.part
-        outputs.push(Output {})
+      if confirmed.part != @parts.current {
+        @end_part()
+        @parts.begin(confirmed.part)
       }
 
-      @split(confirmed, edit outputs[@part])
+      @split(confirmed)
     }
   }
 }
 
-// Ends the part that's being split.
-pub fn Splitter.finish(edit self, edit outputs: [Output]) {
+// Ends the part that's being split. The caller does this for the last one, when the stream ends.
+pub fn Splitter.end_part(edit self) {
   // A frame that's still unconfirmed gives no samples.
-  claim every part, output in outputs { output.samples == (old outputs)[part].samples }
+  claim @parts.has_same_samples(old @parts)
 
   // Nothing is left to carry over to another part.
   claim @progress is none and @mapping is :not_begun
   claim every half in @channels.halves { half is none }
 
-  if @progress.take() is some(progress) {
-    @end_mapping(@start_of(progress.next_counter), edit outputs[@part])
-  }
+  if @progress.take() is some(progress) { @end_mapping(@start_of(progress.next_counter)) }
 
   @channels = Channels.new(@slot_map.sensors.size)
   @mapping = :not_begun
 }
+
+// Forgets the output so far, once a sink has taken it.
+pub fn Splitter.clear_output(edit self) { @parts.clear() }
 
 // How much of the stream so far wasn't in any intact frame.
 pub fn Splitter.stray_bytes(self) -> Int { @framer.stray_bits() / 8 }
@@ -106,41 +109,47 @@ pub fn Splitter.long_stretches(self, stop: WentBack?) -> List<Stretch> {
   @tracker.long_stretches(stop?.bit else @framer.bits_pushed())
 }
 
-fn Splitter.split(edit self, confirmed: Confirmed, edit output: Output) {
-  proved require confirmed.part == @part
+fn Splitter.split(edit self, confirmed: Confirmed) {
+  proved require confirmed.part == @parts.current
 
   claim @history == old @history + [confirmed] and identical(@slot_map, old @slot_map)
-  claim @has_added_sound_samples(@part, old output.samples, output.samples)
+  claim @has_added_sound_samples(@parts.current, old @parts.output.samples, @parts.output.samples)
 
   // No whole word of a confirmed frame is lost: it's a sample, or a gap if it's an invalid count.
   claim every word in words_of(confirmed.frame, @slot_map) {
-    added = output.samples[(old output.samples).size..]
-    channels.is_settled_if_whole(word, @slot_map.sensors, added, output.gaps)
+    added = @parts.output.samples[(old @parts.output.samples).size..]
+    channels.is_settled_if_whole(word, @slot_map.sensors, added, @parts.output.gaps)
   }
 
   // Nor is a low half: it ends a sample, or else its reading is a gap.
   claim every word in words_of(confirmed.frame, @slot_map) {
-    channels.is_settled_if_low(word, @slot_map.sensors, @channels.map_start, output)
+    channels.is_settled_if_low(word, @slot_map.sensors, @channels.map_start, @parts.output)
   }
 
   counter = confirmed.frame.counter
   announcement = confirmed.frame.announcement
   map = confirmed.frame.map_id()
   if @progress is some(progress) and progress.next_counter < counter {
-    @bridge(progress, confirmed, edit output)
+    @bridge(progress, confirmed)
   }
 
-  @use_map(map, counter, edit output)
-  output.spans.push(Span { from: counter, to: counter + 1, is_confirmed: true, map: @known_map() })
+  @use_map(map, counter)
+  @parts.output.spans.push(Span {
+    from: counter,
+    to: counter + 1,
+    is_confirmed: true,
+    map: @known_map(),
+  })
+
   if @progress is none {
     // Only a past change from another map says when this one began.
     has_changed = announcement.from != map
     @channels.backdate(if has_changed { @start_of(announcement.at) } else { 0 })
   }
 
-  spec earlier = words_under(@part, map, @history, @slot_map)
+  spec earlier = words_under(@parts.current, map, @history, @slot_map)
   spec heard = words_of(confirmed.frame, @slot_map)
-  prove words_under(@part, map, @history + [confirmed], @slot_map) == earlier + heard
+  prove words_under(@parts.current, map, @history + [confirmed], @slot_map) == earlier + heard
   if @slot_map.tables.get(map) is some(table) {
     spec waiting = @channels.halves
     proof row_is_that_of_turn(counter, table.actions.size, @slot_map.timing.slots)
@@ -151,10 +160,10 @@ fn Splitter.split(edit self, confirmed: Confirmed, edit output: Output) {
       table,
       @start_of(counter),
       confirmed.frame.words,
-      edit output,
+      edit @parts.output,
     )
     prove channels.are_halves_from(@channels.halves, [], earlier + heard)
-    prove every sample in output.samples[(old output.samples).size..] {
+    prove every sample in @parts.output.samples[(old @parts.output.samples).size..] {
       channels.is_made_of(sample, [], earlier + heard)
     }
   } else {
@@ -168,8 +177,8 @@ fn Splitter.split(edit self, confirmed: Confirmed, edit output: Output) {
 
 // Lists the gaps for the frames that are missing before `next`. What's known of their map can only
 // change at the frames that the announcements on either side name.
-fn Splitter.bridge(edit self, progress: Progress, next: Confirmed, edit output: Output) {
-  claim @has_same_frames(old self) and output.samples == old output.samples
+fn Splitter.bridge(edit self, progress: Progress, next: Confirmed) {
+  claim @has_same_frames(old self) and @parts.has_same_samples(old @parts)
 
   (before, after) = (progress.announcement, next.frame.announcement)
   (from, to) = (progress.next_counter, next.frame.counter)
@@ -178,9 +187,9 @@ fn Splitter.bridge(edit self, progress: Progress, next: Confirmed, edit output: 
   reason: Reason = if next.follows_doubt { :uncertain_counter } else { :lost_frames }
 
   outage = Outage { from, to, before, after }
-  @skip(outage.map_at(from), from, first_change, reason, edit output)
-  @skip(outage.map_at(first_change), first_change, last_change, reason, edit output)
-  @skip(outage.map_at(last_change), last_change, to, reason, edit output)
+  @skip(outage.map_at(from), from, first_change, reason)
+  @skip(outage.map_at(first_change), first_change, last_change, reason)
+  @skip(outage.map_at(last_change), last_change, to, reason)
   @totals.missing += to - from
 }
 
@@ -203,21 +212,21 @@ fn Outage.map_at(self, counter: Int) -> MapId? {
   }
 }
 
-fn Splitter.skip(edit self, map: MapId?, from: Int, to: Int, reason: Reason, edit output: Output) {
-  claim @has_same_frames(old self) and output.samples == old output.samples
+fn Splitter.skip(edit self, map: MapId?, from: Int, to: Int, reason: Reason) {
+  claim @has_same_frames(old self) and @parts.has_same_samples(old @parts)
 
   if from == to { return }
 
-  @use_map(map, from, edit output)
-  output.spans.push(Span { from, to, is_confirmed: false, map: @known_map() })
+  @use_map(map, from)
+  @parts.output.spans.push(Span { from, to, is_confirmed: false, map: @known_map() })
   if map is some(id) and @slot_map.tables.get(id) is some(table) {
-    @channels.skip(table, @start_of(from), @start_of(to), reason, edit output)
+    @channels.skip(table, @start_of(from), @start_of(to), reason, edit @parts.output)
   }
 }
 
 // Changes to `map` at frame `counter`, unless it's already in use.
-fn Splitter.use_map(edit self, map: MapId?, counter: Int, edit output: Output) {
-  claim @has_same_frames(old self) and output.samples == old output.samples
+fn Splitter.use_map(edit self, map: MapId?, counter: Int) {
+  claim @has_same_frames(old self) and @parts.has_same_samples(old @parts)
   claim if map is some(id) and @slot_map.tables.has(id) {
     @mapping == :known(id)
   } else {
@@ -230,27 +239,27 @@ fn Splitter.use_map(edit self, map: MapId?, counter: Int, edit output: Output) {
   now = @start_of(counter)
   if map is some(id) and @slot_map.tables.has(id) {
     if @mapping == :known(id) { return }
-    @end_mapping(now, edit output)
+    @end_mapping(now)
     @channels.begin(now)
     @mapping = :known(id)
   } else if @mapping is not :unknown(_) {
-    @end_mapping(now, edit output)
+    @end_mapping(now)
     @mapping = :unknown(now)
   }
 }
 
-fn Splitter.end_mapping(edit self, end: Tick, edit output: Output) {
-  claim @has_same_frames(old self) and output.samples == old output.samples
+fn Splitter.end_mapping(edit self, end: Tick) {
+  claim @has_same_frames(old self) and @parts.has_same_samples(old @parts)
   claim every half in @channels.halves { half is none }
 
   match @mapping {
     :not_begun => {}
     :known(id) => {
       table = @slot_map.tables.get(id) else panic("a known map has a table")
-      @channels.finish(table, end, edit output)
+      @channels.finish(table, end, edit @parts.output)
     }
     :unknown(since) => for sensor in 0..@slot_map.sensors.size {
-      output.gaps.push(Gap {
+      @parts.output.gaps.push(Gap {
         sensor: SensorId(sensor),
         first: since,
         last: end - 1,
@@ -314,14 +323,12 @@ spec fn Splitter.has_added_sound_samples(
   before.is_prefix_of(after) and every sample in after[before.size..] { @is_sound(part, sample) }
 }
 
-spec fn Splitter.has_added_to_own_parts(self, before: [Output], after: [Output]) -> Bool {
-  before.size <= after.size and every part, output in after {
-    @has_added_sound_samples(part, samples_of(before, part), output.samples)
-  }
-}
-
-spec fn samples_of(outputs: [Output], part: Int) -> [Sample] {
-  if outputs.get(part) is some(output) { output.samples } else { [] }
+spec fn Splitter.has_added_to_own_parts(self, before: Parts) -> Bool {
+  @parts.first() == before.first()
+    and before.current <= @parts.current
+    and every part in before.first()..=@parts.current {
+      @has_added_sound_samples(part, before.samples_of(part), @parts.samples_of(part))
+    }
 }
 
 spec fn Splitter.has_same_frames(self, other: Splitter) -> Bool {

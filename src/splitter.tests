@@ -1,3 +1,4 @@
+import ./channels { Output }
 import ./frame { Frame }
 
 // A frame has one slot, so a tick is a frame's counter.
@@ -31,10 +32,10 @@ fn frames(announcement: Announcement, counters: [Int]) -> List<u8> {
 }
 
 fn parts_of(stream: [u8]) -> List<Output> {
-  var splitter = Splitter.new(slot_map.compile(maps)), outputs: List<Output> = [Output {}]
-  splitter.push(stream, edit outputs)
-  splitter.finish(edit outputs)
-  outputs
+  var splitter = Splitter.new(slot_map.compile(maps))
+  splitter.push(stream)
+  splitter.end_part()
+  splitter.parts.outputs()
 }
 
 fn output_of(stream: [u8]) -> Output {
@@ -187,16 +188,15 @@ test "whatever the headers say, no sensor's rows overlap or go back in time with
   headers: List<Header>,
 ) {
   var splitter = Splitter.new(slot_map.compile(maps))
-  var outputs: List<Output> = [Output {}]
   var counter = 0
   for header in headers {
     counter += header.step
     announcement = change(header.serial, header.from, header.to, header.at)
-    splitter.push(frames(announcement, [counter, counter + 1]), edit outputs) catch _ { break }
+    splitter.push(frames(announcement, [counter, counter + 1])) catch _ { break }
   }
 
-  splitter.finish(edit outputs)
-  for output in outputs { expect_in_order(output) }
+  splitter.end_part()
+  for output in splitter.parts.outputs() { expect_in_order(output) }
 }
 
 fn expect_in_order(output: Output) {
