@@ -2,6 +2,10 @@
 // run made, at the length that the run left it.
 import io
 import unix { FileInfo }
+import ./channels { Gap, Sample }
+import ./clock { Timing }
+import ./rows
+import ./slot_map { Sensor }
 
 pub type CsvFile {
   path: Text,  // From the top of the output.
@@ -9,7 +13,7 @@ pub type CsvFile {
   first_stat: io.Stat,
   created: Int?,
   size: Size,
-  pub unwritten: List<u8> = [],
+  pub readonly unwritten: List<u8> = [],
 }
 
 // `prefix` leads to `folder` from the top of the output.
@@ -29,6 +33,27 @@ pub fn CsvFile.create(
     handle: if stays_open { file } else { none },
     size: header.size,
   }
+}
+
+pub inline fn CsvFile.add_sample(edit self, sample: Sample, sensor: Sensor, timing: Timing) {
+  claim @unwritten == old @unwritten + rows.sample_row(sample, sensor, timing)
+
+  rows.put_sample(edit @unwritten, sample, sensor, timing)
+}
+
+pub fn CsvFile.add_gap(edit self, gap: Gap, sensor_name: Str, timing: Timing) {
+  rows.put_gap(edit @unwritten, gap, sensor_name, timing)
+}
+
+pub fn CsvFile.flush_if_over(edit self, max_bytes: Int, top: io.Folder) {
+  if @unwritten.size > max_bytes { @flush(top) }
+}
+
+// It keeps its buffer for the next rows, unless these took over `max_bytes`.
+pub fn CsvFile.flush_and_trim(edit self, max_bytes: Int, top: io.Folder) {
+  is_oversized = @unwritten.size > max_bytes
+  @flush(top)
+  if is_oversized { @unwritten.shrink_to_fit() }
 }
 
 pub fn CsvFile.flush(edit self, top: io.Folder) {

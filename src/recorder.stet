@@ -4,6 +4,7 @@
 // The folder is opened once, and everything else is reached from it. Its path may come to name
 // another run's folder.
 import io
+import ./batch { Batch, max_gap_bytes }
 import ./channels { Output, Sample }
 import ./clock { Timing }
 import ./csv_file { CsvFile }
@@ -14,17 +15,6 @@ import ./slot_map { Sensor, SlotMap }
 // Some systems allow a program only 256 open files, so any others are opened for each write.
 const max_open_series = 200
 
-// One lost frame can add a gap for every sensor, so gaps don't always wait for a flush.
-const max_unwritten_gap_bytes = 1 << 16
-
-// A write costs as much as making a hundred rows, so rows are saved up while there's input to hand.
-const batch_rows_per_sensor = 64
-const min_batch_rows = 1 << 17
-const usual_row_bytes = 32
-
-// A long stretch of noise doesn't keep back the rows from before it.
-const max_batch_time = 1s
-
 pub type Recorder {
   path: Path,  // Only for messages.
   folder: io.Folder,
@@ -32,10 +22,9 @@ pub type Recorder {
   sensors: List<Sensor>,
   series: List<CsvFile>,  // By sensor.
   gaps: CsvFile,
+  batch: Batch,
   pub readonly sample_count: Size = 0,
   pub readonly gap_count: Size = 0,
-  flushed_count: Size = 0,  // The `sample_count` at the last flush.
-  flushed_at: MonotonicTime,
 }
 
 // It never replaces a file.
@@ -49,7 +38,7 @@ pub fn Recorder.create(path: Path, slot_map: SlotMap) -> Recorder {
     sensors: slot_map.sensors,
     series,
     gaps,
-    flushed_at: Clock.monotonic(),
+    batch: Batch.new(slot_map.sensors.size, Clock.monotonic()),
   }
 }
 
@@ -96,16 +85,13 @@ pub fn Recorder.add(edit self, output: Output) {
   for i, sample in output.samples {
     invariant @has_added_rows(old self, output.samples[..i])
 
-    sensor = @sensors[sample.sensor]
-    rows.put_sample(edit @series[sample.sensor].unwritten, sample, sensor, @timing)
+    @series[sample.sensor].add_sample(sample, @sensors[sample.sensor], @timing)
   }
 
-  for gap in output.gaps {
-    rows.put_gap(edit @gaps.unwritten, gap, @sensors[gap.sensor].name, @timing)
-  }
+  for gap in output.gaps { @gaps.add_gap(gap, @sensors[gap.sensor].name, @timing) }
+  @gaps.flush_if_over(max_gap_bytes, @folder)
 
-  if @gaps.unwritten.size > max_unwritten_gap_bytes { @gaps.flush(@folder) }
-
+  @batch.add(output.samples.size)
   @sample_count += output.samples.size
   @gap_count += output.gaps.size
 }
@@ -120,27 +106,15 @@ pub spec fn Recorder.has_added_rows(self, before: Recorder, samples: [Sample]) -
   }
 }
 
-fn Recorder.batch_rows(self) -> Int { max(batch_rows_per_sensor * @sensors.size, min_batch_rows) }
-
-pub fn Recorder.is_flush_due(self) -> Bool {
-  @sample_count - @flushed_count >= @batch_rows()
-    or Clock.monotonic() - @flushed_at >= max_batch_time
-}
+pub fn Recorder.is_flush_due(self) -> Bool { @batch.is_due(Clock.monotonic()) }
 
 pub fn Recorder.flush(edit self) {
   // The gaps go first, so that a run that's killed never leaves a series with an unlisted hole.
   @gaps.flush(@folder)
 
-  // A series keeps its buffer unless it had over its share of the batch. Otherwise, as the maps
-  // changed, each could end up with room for all of one.
-  batch_bytes = @batch_rows() * usual_row_bytes
-  for edit file in @series {
-    is_oversized = file.unwritten.size * @sensors.size > batch_bytes
-    file.flush(@folder)
-    if is_oversized { file.unwritten.shrink_to_fit() }
-  }
-
-  (@flushed_count, @flushed_at) = (@sample_count, Clock.monotonic())
+  share = @batch.bytes_per_series()
+  for edit file in @series { file.flush_and_trim(share, @folder) }
+  @batch = Batch.new(@sensors.size, Clock.monotonic())
 }
 
 pub fn Recorder.finish(edit self) {
