@@ -4,6 +4,7 @@ import io
 import unix { FileInfo }
 import ./channels { Gap, Sample }
 import ./clock { Timing }
+import ./output_folder { OutputFolder }
 import ./rows
 import ./slot_map { Sensor }
 
@@ -16,24 +17,21 @@ pub type CsvFile {
   pub readonly unwritten: List<u8> = [],
 }
 
-// `prefix` leads to `folder` from the top of the output.
-pub fn CsvFile.create(
-  folder: io.Folder,
-  prefix: Str,
-  name: Str,
-  header: Str,
-  stays_open: Bool,
-) -> CsvFile {
-  file = folder.create_new(name, replacing: none)
+// It never replaces a file.
+pub fn CsvFile.create(folder: OutputFolder, name: Str, header: Str) -> CsvFile {
+  file = folder.handle.create_new(name, replacing: none)
   write_rows(file, 0, header)
   CsvFile {
-    path: prefix + name,
+    path: folder.path_from_top(name),
     first_stat: file.stat(),
     created: creation_time(file),
-    handle: if stays_open { file } else { none },
+    handle: file,
     size: header.size,
   }
 }
+
+// From now on, it's opened again for each write.
+pub fn CsvFile.close(edit self) { @handle = none }
 
 pub inline fn CsvFile.add_sample(edit self, sample: Sample, sensor: Sensor, timing: Timing) {
   claim @unwritten == old @unwritten + rows.sample_row(sample, sensor, timing)
@@ -45,25 +43,25 @@ pub fn CsvFile.add_gap(edit self, gap: Gap, sensor_name: Str, timing: Timing) {
   rows.put_gap(edit @unwritten, gap, sensor_name, timing)
 }
 
-pub fn CsvFile.flush_if_over(edit self, max_bytes: Int, top: io.Folder) {
+pub fn CsvFile.flush_if_over(edit self, max_bytes: Int, top: OutputFolder) {
   if @unwritten.size > max_bytes { @flush(top) }
 }
 
 // It keeps its buffer for the next rows, unless these took over `max_bytes`.
-pub fn CsvFile.flush_and_trim(edit self, max_bytes: Int, top: io.Folder) {
+pub fn CsvFile.flush_and_trim(edit self, max_bytes: Int, top: OutputFolder) {
   is_oversized = @unwritten.size > max_bytes
   @flush(top)
   if is_oversized { @unwritten.shrink_to_fit() }
 }
 
-pub fn CsvFile.flush(edit self, top: io.Folder) {
+pub fn CsvFile.flush(edit self, top: OutputFolder) {
   if @unwritten.is_empty() { return }
 
   if @handle is some(file) {
     @check(top)
     write_rows(file, @size, @unwritten)
   } else {
-    file = top.open_to_write(@path, create: false)
+    file = top.handle.open_to_write(@path, create: false)
     @check_reopened(file)
     write_rows(file, @size, @unwritten)
   }
@@ -73,11 +71,11 @@ pub fn CsvFile.flush(edit self, top: io.Folder) {
 }
 
 // Fails if it has been deleted, replaced or changed in length.
-pub fn CsvFile.check(self, top: io.Folder) {
-  if @handle is none { return @check_reopened(top.open(@path)) }
+pub fn CsvFile.check(self, top: OutputFolder) {
+  if @handle is none { return @check_reopened(top.handle.open(@path)) }
 
-  stat = top.stat(@path) else fail top.error(@path, :missing)
-  if not @matches(stat) { fail top.error(@path, :changed) }
+  stat = top.handle.stat(@path) else fail top.handle.error(@path, :missing)
+  if not @matches(stat) { fail top.handle.error(@path, :changed) }
 }
 
 // Once a file is closed and deleted, the next new one may get its inode.

@@ -1,13 +1,10 @@
 // Writes the output folder: series/NAME.csv for each sensor, and gaps.csv. Each part after the
 // first has the same files in a folder of its own.
-//
-// The folder is opened once, and everything else is reached from it. Its path may come to name
-// another run's folder.
-import io
 import ./batch { Batch, max_gap_bytes }
 import ./channels { Output, Sample }
 import ./clock { Timing }
 import ./csv_file { CsvFile }
+import ./output_folder { OutputFolder }
 import ./parts
 import ./rows
 import ./slot_map { Sensor, SlotMap }
@@ -17,7 +14,7 @@ const max_open_series = 200
 
 pub type Recorder {
   path: Path,  // Only for messages.
-  folder: io.Folder,
+  top: OutputFolder,
   timing: Timing,
   sensors: List<Sensor>,
   series: List<CsvFile>,  // By sensor.
@@ -29,11 +26,11 @@ pub type Recorder {
 
 // It never replaces a file.
 pub fn Recorder.create(path: Path, slot_map: SlotMap) -> Recorder {
-  folder = io.Folder.open_or_create(path)
-  (gaps, series) = create_files(folder, "", slot_map.sensors)
+  top = OutputFolder.open_top(path)
+  (gaps, series) = create_files(top, slot_map.sensors)
   Recorder {
     path,
-    folder,
+    top,
     timing: slot_map.timing,
     sensors: slot_map.sensors,
     series,
@@ -42,26 +39,19 @@ pub fn Recorder.create(path: Path, slot_map: SlotMap) -> Recorder {
   }
 }
 
-// Returns one part's gaps and series. `prefix` leads to `folder` from the top of the output.
-fn create_files(folder: io.Folder, prefix: Str, sensors: [Sensor]) -> (CsvFile, List<CsvFile>) {
+// Returns one part's gaps and series.
+fn create_files(folder: OutputFolder, sensors: [Sensor]) -> (CsvFile, List<CsvFile>) {
   // Of two runs that find the same folder empty, only one gets past this.
-  gaps = CsvFile.create(folder, prefix, "gaps.csv", rows.gaps_header, true)
+  gaps = CsvFile.create(folder, "gaps.csv", rows.gaps_header)
 
-  series_folder = make_new_folder(folder, "series")
+  series_folder = folder.make_subfolder("series")
   series = List.filled_by(sensors.size, id => {
-    (name, stays_open) = ("{sensors[id].name}.csv", id < max_open_series)
-    CsvFile.create(series_folder, "{prefix}series/", name, rows.series_header, stays_open)
+    var file = CsvFile.create(series_folder, "{sensors[id].name}.csv", rows.series_header)
+    if id >= max_open_series { file.close() }
+    file
   })
 
   (gaps, series)
-}
-
-// A folder that's already there could be another run's.
-fn make_new_folder(parent: io.Folder, name: Str) -> io.Folder {
-  if parent.exists(name) { fail parent.error(name, :exists) }
-
-  parent.make_folders(name, durable: false)  // It's synced with the files, when the run ends.
-  parent.subfolder(name)
 }
 
 // Completes the files of the part before it, and makes its own.
@@ -70,8 +60,7 @@ pub fn Recorder.begin_part(edit self, part: Size) {
   @check_files()
   @series.clear()  // This closes the files, so that two parts' series are never open at once.
 
-  name = parts.name_of(part)
-  (@gaps, @series) = create_files(make_new_folder(@folder, name), "{name}/", @sensors)
+  (@gaps, @series) = create_files(@top.make_subfolder(parts.name_of(part)), @sensors)
 }
 
 // Where a part after the first is written, by the name that the folder had when the run began.
@@ -89,7 +78,7 @@ pub fn Recorder.add(edit self, output: Output) {
   }
 
   for gap in output.gaps { @gaps.add_gap(gap, @sensors[gap.sensor].name, @timing) }
-  @gaps.flush_if_over(max_gap_bytes, @folder)
+  @gaps.flush_if_over(max_gap_bytes, @top)
 
   @batch.add(output.samples.size)
   @sample_count += output.samples.size
@@ -110,21 +99,21 @@ pub fn Recorder.is_flush_due(self) -> Bool { @batch.is_due(Clock.monotonic()) }
 
 pub fn Recorder.flush(edit self) {
   // The gaps go first, so that a run that's killed never leaves a series with an unlisted hole.
-  @gaps.flush(@folder)
+  @gaps.flush(@top)
 
   share = @batch.bytes_per_series()
-  for edit file in @series { file.flush_and_trim(share, @folder) }
+  for edit file in @series { file.flush_and_trim(share, @top) }
   @batch = Batch.new(@sensors.size, Clock.monotonic())
 }
 
 pub fn Recorder.finish(edit self) {
   @flush()
-  @folder.sync_tree()
+  @top.handle.sync_tree()
   @check_files()
 }
 
 // A write checks its own file, so this is for those that were changed after their last rows.
 fn Recorder.check_files(self) {
-  @gaps.check(@folder)
-  for file in @series { file.check(@folder) }
+  @gaps.check(@top)
+  for file in @series { file.check(@top) }
 }
