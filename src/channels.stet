@@ -1,5 +1,5 @@
-// Runs an action table over a stretch of the stream that uses one map, and gives each sensor its
-// samples and its gaps.
+// Runs an action table over a mapping, which is the consecutive frames under one map, and gives
+// each sensor its samples and its gaps.
 import ./actions { Action, Reading, SensorId, Table }
 import ./clock { Tick }
 import ./frame { MapId }
@@ -11,7 +11,7 @@ pub data Sample { sensor: SensorId, tick: Tick, bits: u32 }
 pub type Reason = missing_half | lost_frames | uncertain_counter | unknown_map | invalid_count
 
 // `first` and `last` are the times of the first and last readings that are missing. If the map is
-// unknown, they're the first and last ticks of the stretch instead, and there's no count.
+// unknown, they're the first and last ticks of the mapping instead, and there's no count.
 pub data Gap { sensor: SensorId, first: Tick, last: Tick, count: Int?, reason: Reason }
 
 // The frames `from..to`, which are either one confirmed frame or a piece of an outage. Their map is
@@ -42,7 +42,7 @@ pub data Half { tick: Tick, word: u16 }
 
 pub type Channels {
   pub readonly halves: List<Half?>,  // By sensor.
-  start: Tick = 0,                   // Where the stretch begins.
+  start: Tick = 0,                   // Where the mapping begins.
   // When its map took effect. It has no reading that began before then.
   pub readonly map_start: Tick = 0,
 }
@@ -51,7 +51,7 @@ pub fn Channels.new(sensor_count: Size) -> Channels {
   Channels { halves: List.filled_by(sensor_count, _ => none) }
 }
 
-// Begins a stretch, once any earlier one is finished.
+// Begins a mapping, once any earlier one is finished.
 pub fn Channels.begin(edit self, start: Tick) { (@start, @map_start) = (start, start) }
 
 // Says that the map is older than the recording, so that a low half whose high half was sent before
@@ -261,7 +261,7 @@ spec fn is_run_within(gap: Gap, table: Table, from: Tick, to: Tick) -> Bool {
   }
 }
 
-// Ends the stretch just before the tick `end`. A reading that has begun and not ended becomes a
+// Ends the mapping just before the tick `end`. A reading that has begun and not ended becomes a
 // gap, whether or not its high half arrived.
 pub fn Channels.finish(edit self, table: Table, end: Tick, edit output: Output) {
   claim output.samples == old output.samples

@@ -12,8 +12,8 @@ pub fn Layout.place_at(self, tick: Int) -> Place? {
   @places.first_where(place => place.first == tick % (@turns * slots))
 }
 
-// What's known of one frame's time. Its map is none if that's unknown or undefined.
-data Period { map: u8?, content: Content }
+// What's known of one frame, even if it was lost. Its map is none if that's unknown or undefined.
+data KnownFrame { map: u8?, content: Content }
 type Content = words(List<u16>) | missing(Reason)
 
 fn map_by(announcement: Announcement, counter: Int) -> u8 {
@@ -34,51 +34,51 @@ fn map_between(earlier: Frame, later: Frame, counter: Int) -> u8? {
 }
 
 // Has each counter from the first frame that's used to the last.
-fn periods_of(used: [Used], map_count: Int) -> Map<Int, Period> {
-  var periods = Map<Int, Period>()
+fn timeline_of(used: [Used], map_count: Int) -> Map<Int, KnownFrame> {
+  var timeline = Map<Int, KnownFrame>()
   for i, one in used {
     frame = one.heard.frame
     if used.get(i - 1)?.heard.frame is some(before) {
       reason: Reason = if one.follows_doubt { :uncertain_counter } else { :lost_frames }
       for counter in before.counter + 1..frame.counter {
         map = map_between(before, frame, counter)
-        periods[counter] = Period { map, content: :missing(reason) }
+        timeline[counter] = KnownFrame { map, content: :missing(reason) }
       }
     }
 
     map = map_by(frame.announcement, frame.counter)
-    periods[frame.counter] = Period { map, content: :words(frame.words) }
+    timeline[frame.counter] = KnownFrame { map, content: :words(frame.words) }
   }
 
-  for _, edit period in periods {
-    if period.map is some(id) and id >= map_count { period.map = none }
+  for _, edit known in timeline {
+    if known.map is some(id) and id >= map_count { known.map = none }
   }
 
-  periods
+  timeline
 }
 
 // Returns the samples, a span for each frame, a gap for each reading that's missing, and each
-// sensor's gap for each stretch whose map is unknown. They're all in the order in which they begin.
-// `invalid` has an item for each sensor, with the bits of its invalid count.
+// sensor's gap for each run of frames whose map is unknown. They're all in the order in which they
+// begin. `invalid` has an item for each sensor, with the bits of its invalid count.
 pub fn receive(used: [Used], layouts: [Layout], invalid: [u32?]) -> Output {
   opening = used.first() else return Output {}
-  periods = periods_of(used, layouts.size)
+  timeline = timeline_of(used, layouts.size)
   start = opening.heard.frame.counter
   var output = Output {
-    gaps: lone_low_halves(start, opening.heard.frame.announcement, periods, layouts),
+    gaps: lone_low_halves(start, opening.heard.frame.announcement, timeline, layouts),
   }
 
-  for counter, period in periods {
-    is_confirmed = period.content is :words(_)
-    output.spans.push(Span { from: counter, to: counter + 1, is_confirmed, map: period.map })
-    if period.map is some(map) {
+  for counter, known in timeline {
+    is_confirmed = known.content is :words(_)
+    output.spans.push(Span { from: counter, to: counter + 1, is_confirmed, map: known.map })
+    if known.map is some(map) {
       for tick in counter * slots..(counter + 1) * slots {
         place = layouts[map].place_at(tick) else continue
-        add_reading(place, tick, periods, invalid[place.sensor], edit output)
+        add_reading(place, tick, timeline, invalid[place.sensor], edit output)
       }
-    } else if not is_unknown(counter - 1, periods) {
+    } else if not is_unknown(counter - 1, timeline) {
       var end = counter
-      while is_unknown(end, periods) { end += 1 }
+      while is_unknown(end, timeline) { end += 1 }
       for sensor in 0..invalid.size {
         output.gaps.push(Gap {
           sensor: u16(sensor),
@@ -94,14 +94,14 @@ pub fn receive(used: [Used], layouts: [Layout], invalid: [u32?]) -> Output {
   output
 }
 
-fn is_unknown(counter: Int, periods: Map<Int, Period>) -> Bool {
-  periods.get(counter) is some(period) and period.map is none
+fn is_unknown(counter: Int, timeline: Map<Int, KnownFrame>) -> Bool {
+  timeline.get(counter) is some(known) and known.map is none
 }
 
 // Whether the recording runs from one tick to the other with no change of map.
-fn has_one_map(first: Int, last: Int, periods: Map<Int, Period>) -> Bool {
+fn has_one_map(first: Int, last: Int, timeline: Map<Int, KnownFrame>) -> Bool {
   for counter in first / slots..=last / slots {
-    if not periods.has(counter) or periods[counter].map != periods[first / slots].map {
+    if not timeline.has(counter) or timeline[counter].map != timeline[first / slots].map {
       return false
     }
   }
@@ -112,18 +112,18 @@ fn has_one_map(first: Int, last: Int, periods: Map<Int, Period>) -> Bool {
 fn add_reading(
   place: Place,
   tick: Int,
-  periods: Map<Int, Period>,
+  timeline: Map<Int, KnownFrame>,
   invalid: u32?,
   edit output: Output,
 ) {
   sensor = place.sensor
   last = tick + place.last - place.first
-  if not has_one_map(tick, last, periods) {
+  if not has_one_map(tick, last, timeline) {
     output.gaps.push(gap_at(sensor, tick, :missing_half))
     return
   }
 
-  match (periods[tick / slots].content, periods[last / slots].content) {
+  match (timeline[tick / slots].content, timeline[last / slots].content) {
     (:words(highs), :words(lows)) => {
       high = if last == tick { 0 } else { u32(highs[tick % slots]) }
       bits = high * 65_536 + lows[last % slots]
@@ -143,10 +143,10 @@ fn add_reading(
 fn lone_low_halves(
   start: Int,
   announcement: Announcement,
-  periods: Map<Int, Period>,
+  timeline: Map<Int, KnownFrame>,
   layouts: [Layout],
 ) -> List<Gap> {
-  map = periods[start].map else return []
+  map = timeline[start].map else return []
   map_began = if announcement.at <= start and announcement.from != announcement.to {
     announcement.at
   } else {
@@ -158,8 +158,8 @@ fn lone_low_halves(
     place = layouts[map].place_at(tick) else continue
     last = tick + place.last - place.first
     if last >= start * slots
-        and has_one_map(start * slots, last, periods)
-        and periods[last / slots].content is :words(_) {
+        and has_one_map(start * slots, last, timeline)
+        and timeline[last / slots].content is :words(_) {
       gaps.push(gap_at(place.sensor, tick, :missing_half))
     }
   }

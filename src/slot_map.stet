@@ -64,10 +64,8 @@ pub fn SlotMap.drop_calibrations(edit self) {
   for edit sensor in @sensors { sensor.calibration = Calibration {} }
 }
 
-// `line` is none if the mistake is something that the whole file lacks.
-pub data Invalid { line: Int?, problem: Text }
-
-type Mistake { problem: Text }
+// `compile` fills in `line`, unless the mistake is something that the whole file lacks.
+pub data Mistake { line: Int? = none, problem: Text }
 
 // What the lines so far have said.
 type Compiler {
@@ -86,13 +84,11 @@ pub fn compile(text: Str) -> SlotMap {
   var compiler = Compiler {}
   for index, line in text.trim_prefix("\u{feff}").lines() {
     (code, _) = line.cut('#')
-    compiler.add_line(code.words().list()) catch e {
-      fail Invalid { line: index + 1, problem: e.problem }
-    }
+    compiler.add_line(code.words().list()) catch e { fail Mistake { ..e, line: index + 1 } }
   }
 
-  rate = compiler.rate else fail Invalid { line: none, problem: "there's no rate line" }
-  shape = compiler.open_map else fail Invalid { line: none, problem: "there's no map line" }
+  rate = compiler.rate else fail mistake("there's no rate line")
+  shape = compiler.open_map else fail mistake("there's no map line")
   SlotMap {
     timing: Timing { rate, slots: shape.slots },
     sensors: compiler.sensors,

@@ -167,7 +167,7 @@ test "halves aren't joined across two parts, even if their times fit" {
     == [["", "wide 1-1 missing_half"], ["", "wide 1-1 missing_half"]]
 }
 
-test "a stretch under an undefined map ends with its part" {
+test "the gap for an undefined map ends with its part" {
   expect parts_of(frames(change(0, 9, 9, 0), [5, 6, 0, 1])).map(describe) == [
     ["", "a 5-6 unknown_map", "b 5-6 unknown_map", "wide 5-6 unknown_map"],
     ["", "a 0-1 unknown_map", "b 0-1 unknown_map", "wide 0-1 unknown_map"],
