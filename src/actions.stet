@@ -16,88 +16,91 @@ pub type Action =
   | high(SensorId)
   | low(sensor: SensorId, distance: u32)  // Its high half came `distance` ticks earlier.
 
-// The positions of one reading's words. They're equal if the reading fits in one word.
-pub data Reading { first: u32, last: u32 }
+// The positions of one reading's words in the cycle. They're equal if the reading fits in one word.
+pub data Placement { first: u32, last: u32 }
 
 pub type Table {
   pub readonly actions: List<Action>,
-  // Each sensor's readings in one cycle, in order. They say what a lost frame would have held.
-  pub readonly readings: Map<SensorId, List<Reading>>,
+  // Each sensor's placements, in order. They say what a lost frame would have held.
+  pub readonly placements: Map<SensorId, List<Placement>>,
 } where actions.size > 0
-  // Samples come from `actions` and gaps from `readings`, so the two have to tell the same story.
-  claim every sensor, list in @readings {
+  // Samples come from `actions` and gaps from `placements`, so the two have to tell the same story.
+  claim every sensor, list in @placements {
     list.size > 0
       and is_in_order(list)
-      and every reading in list { is_placed(@actions, sensor, reading) }
+      and every placement in list { is_placed(@actions, sensor, placement) }
   }
   claim every position, action in @actions {
     if action.owner() is some(sensor) {
-      @readings.get(sensor) is some(list) and has_word_at(list, position)
+      @placements.get(sensor) is some(list) and has_word_at(list, position)
     }
   }
 
-// Why a sensor's readings can't go in a table. Each case has the position of the word at fault.
+// Why a sensor's placements can't go in a table. Each case has the position of the word at fault.
 pub type Conflict = taken(u32) | low_first(u32) | interleaved(u32)
 
 pub fn Table.new(turns: TurnCount, slots: SlotCount) -> Table {
-  Table { actions: List.filled(turns * slots, Action.skip), readings: Map() }
+  Table { actions: List.filled(turns * slots, Action.skip), placements: Map() }
 }
 
 // Gives a sensor all of its words in the cycle.
-pub fn Table.assign(edit self, sensor: SensorId, take readings: List<Reading>) {
-  require not @readings.has(sensor), readings.size > 0
+pub fn Table.assign(edit self, sensor: SensorId, take placements: List<Placement>) {
+  require not @placements.has(sensor), placements.size > 0
 
-  // It takes the readings exactly when their words are free and none overlaps another.
-  spec sorted = (old readings).sorted_by(reading => reading.first)
+  // It takes the placements exactly when their words are free and none overlaps another.
+  spec sorted = (old placements).sorted_by(placement => placement.first)
   claim succeeds == (is_in_order(sorted) and are_free(old @actions, sorted))
   claim if succeeds {
-    @readings.get(sensor) is some(list) and is_permutation(list, old readings)
+    @placements.get(sensor) is some(list) and is_permutation(list, old placements)
   }
 
   claim every other: SensorId {
-    other == sensor or @readings.get(other) == (old @readings).get(other)
+    other == sensor or @placements.get(other) == (old @placements).get(other)
   }
 
   claim if fails { identical(self, old self) }
 
-  readings.sort_by(reading => reading.first)
-  check_room(@actions, readings)
-  place(edit @actions, sensor, readings)
-  @readings[sensor] = readings
+  placements.sort_by(placement => placement.first)
+  check_room(@actions, placements)
+  place(edit @actions, sensor, placements)
+  @placements[sensor] = placements
 }
 
-fn check_room(actions: [Action], readings: [Reading]) {
-  claim succeeds == (is_in_order(readings) and are_free(actions, readings))
+fn check_room(actions: [Action], placements: [Placement]) {
+  claim succeeds == (is_in_order(placements) and are_free(actions, placements))
 
-  for i, reading in readings {
-    if reading.last < reading.first { fail Conflict.low_first(reading.last) }
+  for i, placement in placements {
+    if placement.last < placement.first { fail Conflict.low_first(placement.last) }
 
     // With this rule, a sensor never has more than one half waiting.
-    if i > 0 and reading.first < readings[i - 1].last { fail Conflict.interleaved(reading.first) }
-    if i > 0 and reading.first == readings[i - 1].last { fail Conflict.taken(reading.first) }
-    if actions[reading.first] is not :skip { fail Conflict.taken(reading.first) }
-    if actions[reading.last] is not :skip { fail Conflict.taken(reading.last) }
+    if i > 0 and placement.first < placements[i - 1].last {
+      fail Conflict.interleaved(placement.first)
+    }
+
+    if i > 0 and placement.first == placements[i - 1].last { fail Conflict.taken(placement.first) }
+    if actions[placement.first] is not :skip { fail Conflict.taken(placement.first) }
+    if actions[placement.last] is not :skip { fail Conflict.taken(placement.last) }
   }
 }
 
-fn place(edit actions: [Action], sensor: SensorId, readings: [Reading]) {
-  proved require is_in_order(readings)
+fn place(edit actions: [Action], sensor: SensorId, placements: [Placement]) {
+  proved require is_in_order(placements)
 
-  claim every reading in readings { is_placed(actions, sensor, reading) }
+  claim every placement in placements { is_placed(actions, sensor, placement) }
   claim every position, action in actions {
-    if has_word_at(readings, position) {
+    if has_word_at(placements, position) {
       action.owner() == sensor
     } else {
       action == (old actions)[position]
     }
   }
 
-  for reading in readings {
-    if reading.first == reading.last {
-      actions[reading.first] = :whole(sensor)
+  for placement in placements {
+    if placement.first == placement.last {
+      actions[placement.first] = :whole(sensor)
     } else {
-      actions[reading.first] = :high(sensor)
-      actions[reading.last] = :low(sensor, reading.last - reading.first)
+      actions[placement.first] = :high(sensor)
+      actions[placement.last] = :low(sensor, placement.last - placement.first)
     }
   }
 }
@@ -109,27 +112,30 @@ spec fn Action.owner(self) -> SensorId? {
   }
 }
 
-// Each reading ends before any later one begins.
-pub spec fn is_in_order(readings: [Reading]) -> Bool {
-  every i, reading in readings {
-    reading.first <= reading.last and every j in 0..i { readings[j].last < reading.first }
+// Each placement ends before any later one begins.
+pub spec fn is_in_order(placements: [Placement]) -> Bool {
+  every i, placement in placements {
+    placement.first <= placement.last and every j in 0..i { placements[j].last < placement.first }
   }
 }
 
-spec fn has_word_at(readings: [Reading], position: Int) -> Bool {
-  any reading in readings { reading.first == position or reading.last == position }
+spec fn has_word_at(placements: [Placement], position: Int) -> Bool {
+  any placement in placements { placement.first == position or placement.last == position }
 }
 
-spec fn are_free(actions: [Action], readings: [Reading]) -> Bool {
-  every reading in readings {
-    actions.get(reading.first) is some(:skip) and actions.get(reading.last) is some(:skip)
+spec fn are_free(actions: [Action], placements: [Placement]) -> Bool {
+  every placement in placements {
+    actions.get(placement.first) is some(:skip) and actions.get(placement.last) is some(:skip)
   }
 }
 
-spec fn is_placed(actions: [Action], sensor: SensorId, reading: Reading) -> Bool {
-  if reading.first == reading.last { return actions.get(reading.first) == Action.whole(sensor) }
-  actions.get(reading.first) == Action.high(sensor)
-    and actions.get(reading.last) is some(:low(owner, distance))
+spec fn is_placed(actions: [Action], sensor: SensorId, placement: Placement) -> Bool {
+  if placement.first == placement.last {
+    return actions.get(placement.first) == Action.whole(sensor)
+  }
+
+  actions.get(placement.first) == Action.high(sensor)
+    and actions.get(placement.last) is some(:low(owner, distance))
     and owner == sensor
-    and reading.first + distance == reading.last
+    and placement.first + distance == placement.last
 }

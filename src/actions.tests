@@ -1,5 +1,5 @@
-fn word(position: u32) -> Reading { Reading { first: position, last: position } }
-fn pair(first: u32, last: u32) -> Reading { Reading { first, last } }
+fn word(position: u32) -> Placement { Placement { first: position, last: position } }
+fn pair(first: u32, last: u32) -> Placement { Placement { first, last } }
 
 test "each word of the cycle gets one action" {
   var table = Table.new(2, 3)

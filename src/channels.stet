@@ -1,6 +1,6 @@
 // Runs an action table over a mapping, which is the consecutive frames under one map, and gives
 // each sensor its samples and its gaps.
-import ./actions { Action, Reading, SensorId, Table }
+import ./actions { Action, Placement, SensorId, Table }
 import ./clock { Tick }
 import ./frame { MapId }
 import ./slot_map { Sensor, exact_count }
@@ -205,10 +205,10 @@ pub fn Channels.skip(
       or (gap.reason == reason and is_run_within(gap, table, from, to))
   }
 
-  for sensor, readings in table.readings {
+  for sensor, placements in table.placements {
     invariant earlier.is_prefix_of(output.gaps)
 
-    schedule = Schedule { readings, cycle: table.actions.size }
+    schedule = Schedule { placements, cycle: table.actions.size }
     var first = schedule.count_ended_before(from)
     end = schedule.count_ended_before(to)
     if first == end { continue }
@@ -247,8 +247,8 @@ spec fn is_dropped_half(gap: Gap, before: [Half?], after: [Half?]) -> Bool {
 }
 
 spec fn is_run_within(gap: Gap, table: Table, from: Tick, to: Tick) -> Bool {
-  readings = table.readings.get(gap.sensor) else return false
-  schedule = Schedule { readings, cycle: table.actions.size }
+  placements = table.placements.get(gap.sensor) else return false
+  schedule = Schedule { placements, cycle: table.actions.size }
   any first: Tick {
     any last: Tick {
       first <= last
@@ -266,10 +266,10 @@ spec fn is_run_within(gap: Gap, table: Table, from: Tick, to: Tick) -> Bool {
 pub fn Channels.finish(edit self, table: Table, end: Tick, edit output: Output) {
   claim output.samples == old output.samples
   claim are_halves_from(@halves, old @halves, [])
-  claim every sensor, _ in table.readings { @halves.get(sensor) is some(none) }
+  claim every sensor, _ in table.placements { @halves.get(sensor) is some(none) }
 
-  for sensor, readings in table.readings {
-    schedule = Schedule { readings, cycle: table.actions.size }
+  for sensor, placements in table.placements {
+    schedule = Schedule { placements, cycle: table.actions.size }
     began = schedule.tick_of(schedule.count_ended_before(end))
     if @start <= began < end { output.gaps.push(missing_half(sensor, began)) }
     @halves[sensor] = none
@@ -284,7 +284,7 @@ fn missing_half(sensor: SensorId, tick: Tick) -> Gap {
 }
 
 // One sensor's readings, repeated in every cycle since tick 0, and numbered from 0.
-pub data Schedule { readings: [Reading], cycle: Int }
+pub data Schedule { placements: [Placement], cycle: Int }
 
 pub fn Schedule.count_ended_before(self, tick: Tick) -> Int {
   proved require @is_valid()
@@ -292,9 +292,9 @@ pub fn Schedule.count_ended_before(self, tick: Tick) -> Int {
   claim 0 <= result <= tick
   claim every number: Tick { (number < result) == (@end_of(number) < tick) }
 
-  in_last_cycle = @readings.partition_point(reading => reading.last < tick % @cycle)
-  proof positions_keep_up(@readings, @readings.size - 1)
-  tick / @cycle * @readings.size + in_last_cycle
+  in_last_cycle = @placements.partition_point(placement => placement.last < tick % @cycle)
+  proof positions_keep_up(@placements, @placements.size - 1)
+  tick / @cycle * @placements.size + in_last_cycle
 }
 
 // Readings don't overlap, so at most one has begun and not ended.
@@ -306,31 +306,31 @@ pub fn Schedule.count_begun_before(self, tick: Tick) -> Int {
 }
 
 pub fn Schedule.tick_of(self, number: Int) -> Int {
-  number / @readings.size * @cycle + @readings[number % @readings.size].first
+  number / @placements.size * @cycle + @placements[number % @placements.size].first
 }
 
 spec fn Schedule.start_of(self, number: Tick) -> Int {
-  if @readings.size == 0 { return 0 }
-  number / @readings.size * @cycle + @readings[number % @readings.size].first
+  if @placements.size == 0 { return 0 }
+  number / @placements.size * @cycle + @placements[number % @placements.size].first
 }
 
 spec fn Schedule.end_of(self, number: Tick) -> Int {
-  if @readings.size == 0 { return 0 }
-  number / @readings.size * @cycle + @readings[number % @readings.size].last
+  if @placements.size == 0 { return 0 }
+  number / @placements.size * @cycle + @placements[number % @placements.size].last
 }
 
 pub spec fn Schedule.is_valid(self) -> Bool {
-  @readings.size > 0
-    and actions.is_in_order(@readings)
-    and every reading in @readings { reading.last < @cycle }
+  @placements.size > 0
+    and actions.is_in_order(@placements)
+    and every placement in @placements { placement.last < @cycle }
 }
 
 // Each reading takes a word at least.
-proof fn positions_keep_up(readings: [Reading], index: Int) {
-  require actions.is_in_order(readings), 0 <= index < readings.size
-  claim readings[index].last >= index
+proof fn positions_keep_up(placements: [Placement], index: Int) {
+  require actions.is_in_order(placements), 0 <= index < placements.size
+  claim placements[index].last >= index
 
-  if index > 0 { positions_keep_up(readings, index - 1) }
+  if index > 0 { positions_keep_up(placements, index - 1) }
 }
 
 // A word of the stream, with its time and what its map says to do with it.

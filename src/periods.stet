@@ -136,7 +136,7 @@ fn schedule_of(gap: Gap, spans: [Span], slot_map: SlotMap) -> Schedule {
   span = spans.first_where(one => counter < one.to) else panic("a gap comes with its outage")
   map = span.map else panic("a gap with a count has a known map")
   table = slot_map.tables[map]
-  Schedule { readings: table.readings[gap.sensor], cycle: table.actions.size }
+  Schedule { placements: table.placements[gap.sensor], cycle: table.actions.size }
 }
 
 // A tick from before the part's first frame is in its first period.

@@ -7,7 +7,7 @@
 //   map 1 turns 2
 //     sway 0 2           # slots 0 and 2 of every frame
 //     strain 1@0+1@1     # slot 1: the high half in turn 0, and the low half in turn 1
-import ./actions { Reading, SensorId, Table, TurnCount, max_turns }
+import ./actions { Placement, SensorId, Table, TurnCount, max_turns }
 import ./clock { Rate, SlotCount, Timing, max_rate, max_slots }
 import ./frame { MapId }
 import ./units { Calibration, Written }
@@ -209,11 +209,11 @@ fn Compiler.place_sensor(edit self, name: Str, places: [Str]) {
   sensor = @ids.get(name) else fail mistake("{name} isn't a declared sensor")
   shape = @open_map else fail mistake("a map line has to come before a sensor's slots")
   edit table = @tables.get(shape.id) else panic("the open map has a table")
-  if table.readings.has(sensor) { fail mistake("{name} is already in map {shape.id}") }
+  if table.placements.has(sensor) { fail mistake("{name} is already in map {shape.id}") }
   if places.is_empty() { fail mistake("{name} needs at least one slot") }
 
-  readings = shape.readings_of(places, @sensors[sensor])
-  table.assign(sensor, readings) catch conflict {
+  placements = shape.placements_of(places, @sensors[sensor])
+  table.assign(sensor, placements) catch conflict {
     fail mistake(match conflict {
       :taken(at) => "{shape.describe(at)} is used twice"
       :low_first(at) => "the low half in {shape.describe(at)} comes before its high half"
@@ -222,35 +222,35 @@ fn Compiler.place_sensor(edit self, name: Str, places: [Str]) {
   }
 }
 
-// Reads all of a line's places. If their readings can't fit, it may return just the earliest.
-fn Shape.readings_of(self, places: [Str], sensor: Sensor) -> List<Reading> {
+// Reads all of a line's places. If their placements can't fit, it may return just the earliest.
+fn Shape.placements_of(self, places: [Str], sensor: Sensor) -> List<Placement> {
   // However long the line is, the list is limited by the size of the map's cycle.
   claim if succeeds { result.size <= 2 * @turns * @slots }
 
   cycle = @turns * @slots
-  var readings = List<Reading>()
+  var placements = List<Placement>()
   for place in places {
-    readings.append(@readings_at(place, sensor))
+    placements.append(@placements_at(place, sensor))
 
-    // A table reports the earliest conflict, and any `cycle + 1` readings are sure to have one.
-    if readings.size > 2 * cycle {
-      readings.sort_by(reading => reading.first)
-      readings.truncate(cycle + 1)
+    // A table reports the earliest conflict, and any `cycle + 1` placements are sure to have one.
+    if placements.size > 2 * cycle {
+      placements.sort_by(placement => placement.first)
+      placements.truncate(cycle + 1)
     }
   }
 
-  readings
+  placements
 }
 
 // Reads a place such as "3", "3@1", "3+4" or "3@0+3@1".
-fn Shape.readings_at(self, place: Str, sensor: Sensor) -> List<Reading> {
+fn Shape.placements_at(self, place: Str, sensor: Sensor) -> List<Placement> {
   (high, rest) = place.cut('+')
   if not sensor.encoding.is_split {
     if rest is not none {
       fail mistake("{sensor.name} has 16 bits, so it takes one word")
     }
 
-    return @positions_of(place).map(at => Reading { first: at, last: at })
+    return @positions_of(place).map(at => Placement { first: at, last: at })
   }
 
   low = rest else fail mistake("{sensor.name} has 32 bits, so it takes two words, as in 3+4")
@@ -261,7 +261,7 @@ fn Shape.readings_at(self, place: Str, sensor: Sensor) -> List<Reading> {
   }
 
   if highs == lows { fail mistake("both halves are in the same word") }
-  List.filled_by(highs.size, i => Reading { first: highs[i], last: lows[i] })
+  List.filled_by(highs.size, i => Placement { first: highs[i], last: lows[i] })
 }
 
 // Reads SLOT@TURN, or a slot by itself, which means that slot in every turn.

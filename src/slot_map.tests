@@ -166,7 +166,7 @@ test "a line that repeats a slot is refused, without a list of every turn of eve
 
   shape = Shape { id: 1, turns: 256, slots: 4 }
   sway = Sensor { name: "sway", encoding: :i16 }
-  expect shape.readings_of(places.words().list(), sway).size <= 2 * 256 * 4
+  expect shape.placements_of(places.words().list(), sway).size <= 2 * 256 * 4
 }
 
 type WordChoice = u8 where it < 9
@@ -174,11 +174,11 @@ type WordChoice = u8 where it < 9
 // Three slots, each in every turn, in turn 0 or in turn 1.
 fn word_text(choice: WordChoice) -> Text { "{choice % 3}{["", "@0", "@1"][choice / 3]}" }
 
-// What becomes of these readings, in a table where another sensor has one word.
-fn assigned(readings: List<Reading>) -> (Table, actions.Conflict?) {
+// What becomes of these placements, in a table where another sensor has one word.
+fn assigned(placements: List<Placement>) -> (Table, actions.Conflict?) {
   var table = Table.new(2, 3)
-  table.assign(0, [Reading { first: 4, last: 4 }])
-  table.assign(1, readings) catch conflict { return (table, conflict) }
+  table.assign(0, [Placement { first: 4, last: 4 }])
+  table.assign(1, placements) catch conflict { return (table, conflict) }
   (table, none)
 }
 
@@ -187,21 +187,21 @@ test "any line gives the table or the conflict that all of its readings would" (
 ) {
   shape = Shape { id: 1, turns: 2, slots: 3 }
   sensor = Sensor { name: "any", encoding: each(:u16, :u32) }
-  var line = "", all = List<Reading>()
+  var line = "", all = List<Placement>()
   for _ in 0..each(1, 10) {
     for (high, low) in choices {
       place = word_text(high) + if sensor.encoding.is_split { "+{word_text(low)}" } else { "" }
-      readings = shape.readings_at(place, sensor) catch _ { continue }
-      all.append(readings)
+      placements = shape.placements_at(place, sensor) catch _ { continue }
+      all.append(placements)
       line += " {place}"
     }
   }
 
   if all.is_empty() { return }
-  expect assigned(shape.readings_of(line.words().list(), sensor)) == assigned(all)
+  expect assigned(shape.placements_of(line.words().list(), sensor)) == assigned(all)
 
   // A place that can't be read is reported ahead of any conflict.
-  expect shape.readings_of("{line} x".words().list(), sensor) fails Mistake { .. }
+  expect shape.placements_of("{line} x".words().list(), sensor) fails Mistake { .. }
 }
 
 const vocabulary: List<Text> = [
