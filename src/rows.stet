@@ -1,11 +1,17 @@
-// Formats samples and gaps as rows of CSV.
+// Formats samples, gaps and statistics as rows of CSV.
+import ./actions { SensorId }
 import ./channels { Gap, Sample }
 import ./clock { Time, Timing }
-import ./slot_map { Sensor, count_of, exact_count }
+import ./periods { Period }
+import ./slot_map { Sensor, SlotMap, count_of, exact_count }
+import ./tally { Tally, extra_decimals }
 import ./units
 
 pub const series_header = "time,value\n"
 pub const gaps_header = "sensor,first,last,readings,reason\n"
+
+pub const statistics_header =
+  "part,start,end,sensor,unit,samples,missing,unknown_frames,mean,std,min,min_time,max,max_time\n"
 
 pub fn put_sample(edit out: List<u8>, sample: Sample, sensor: Sensor, timing: Timing) {
   claim out == old out + sample_row(sample, sensor, timing)
@@ -26,16 +32,51 @@ pub fn put_gap(edit out: List<u8>, gap: Gap, sensor_name: Str, timing: Timing) {
   out.extend(",{gap.reason.name}\n")
 }
 
+// Writes one sensor's row of `stats`.
+pub fn put_statistics(
+  edit out: List<u8>,
+  part: Size,
+  period: Period,
+  id: SensorId,
+  slot_map: SlotMap,
+) {
+  timing = slot_map.timing
+  out.extend_number(part + 1, 10)
+  for counter in [period.from, period.to] {
+    out.push(',')
+    put_time(edit out, timing.time_of(counter * timing.slots))
+  }
+
+  sensor = slot_map.sensors[id]
+  tally = period.tallies.get(id) else Tally.new()
+  missing = period.missing.get(id) else 0
+  out.extend(",{sensor.name},{sensor.unit},{tally.samples},{missing},{period.unknown_frames}")
+  figures = tally.figures(sensor.calibration) else {
+    out.extend(",,,,,,\n")
+    return
+  }
+
+  for digits in [figures.mean, figures.deviation] {
+    out.push(',')
+    units.put_decimal(edit out, digits, sensor.calibration.decimals + extra_decimals)
+  }
+
+  for peak in [figures.least, figures.greatest] {
+    out.push(',')
+    sensor.calibration.put_value(edit out, peak.count)
+    out.push(',')
+    put_time(edit out, timing.time_of(peak.tick))
+  }
+
+  out.push('\n')
+}
+
 // Writes seconds, to nine places.
-pub fn put_time(edit out: List<u8>, time: Time) {
+fn put_time(edit out: List<u8>, time: Time) {
   claim out == old out + seconds_text(time.seconds, time.nanos)
 
   out.extend_number(time.seconds, 10)
-
-  // A leading 1 keeps the fraction's zeros, and the point then takes its place.
-  point = out.size
-  out.extend_number(1_000_000_000 + time.nanos, 10)
-  out[point] = '.'
+  units.put_fraction(edit out, time.nanos, 1_000_000_000)
 }
 
 pub spec fn sample_row(sample: Sample, sensor: Sensor, timing: Timing) -> [u8] {

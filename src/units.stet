@@ -58,10 +58,16 @@ pub inline fn put_decimal(edit out: List<u8>, digits: i128, decimals: Size) {
   one = 10.pow(decimals)
   if digits < 0 { out.push('-') }
   out.extend_number(Int(digits.abs() / one), 10)
+  put_fraction(edit out, Int(digits.abs() % one), one)
+}
+
+// Writes a point and the decimals of `fraction / one`, where `one` is a power of ten.
+pub inline fn put_fraction(edit out: List<u8>, fraction: Int, one: Int) {
+  claim out == old out + ['.'] + signed_decimal(one + fraction)[1..]
 
   // A leading 1 keeps the fraction's zeros, and the point then takes its place.
   point = out.size
-  out.extend_number(one + Int(digits.abs() % one), 10)
+  out.extend_number(one + fraction, 10)
   out[point] = '.'
 }
 
