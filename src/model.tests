@@ -43,13 +43,19 @@ fn place_text(place: Place) -> Text {
   word_text(place.first) + if place.first == place.last { "" } else { "+{word_text(place.last)}" }
 }
 
-fn map_text(layouts: [Layout], invalid: [u32?]) -> Text {
-  var text = "rate 1\nslots {slots}\n"
+// These sensors have no sign or scale, so their counts are their bits.
+fn raw_sensor_lines(invalid: [u32?]) -> Text {
+  var text = ""
   for sensor in 0..sensor_count {
     setting = if invalid[sensor] is some(bits) { " invalid {bits}" } else { "" }
     text += "sensor s{sensor} u{16 + 16 * (sensor % 2)}{setting}\n"
   }
 
+  text
+}
+
+fn map_text(rate: Int, sensor_lines: Str, layouts: [Layout]) -> Text {
+  var text = "rate {rate}\nslots {slots}\n{sensor_lines}"
   for id, layout in layouts {
     text += "map {id} turns {layout.turns}\n"
     for sensor, places in layout.places.group_by(place => place.sensor) {
@@ -142,7 +148,8 @@ fn check_recording(seed: Int) -> Outcome {
 fn check(tower: Tower, stream: [u8], heard: [Heard], defined: Int, chunk_size: Int) -> Outcome {
   (parts, restarts) = link.parts_of(heard)
   layouts = tower.layouts[..defined]
-  var splitter = Splitter.new(slot_map.compile(map_text(layouts, tower.invalid)))
+  text = map_text(1, raw_sensor_lines(tower.invalid), layouts)
+  var splitter = Splitter.new(slot_map.compile(text))
   for chunk in stream.chunks(chunk_size) { splitter.push(chunk) }
   splitter.end_part()
   outputs = splitter.parts.outputs()
@@ -342,5 +349,5 @@ pub fn random_statistics(seed: Int, rate: Int, seconds: Int) -> (Text, List<u8>,
     rows += plain_stats.rows_of(i + 1, plain, rate, seconds)
   }
 
-  (plain_stats.calibrated(map_text(layouts, tower.invalid), rate, tower.invalid), stream, rows)
+  (map_text(rate, plain_stats.sensor_lines(tower.invalid), layouts), stream, rows)
 }

@@ -15,16 +15,12 @@ const gauges: List<Gauge> = [
   Gauge { line: "i32 offset 0.3 scale -2", wrap: 1 << 31, scale: -20, offset: 3, decimals: 1 },
 ]
 
-// Gives the model test's slot map this rate, and the sensors above with these invalid bits.
-pub fn calibrated(map_text: Str, rate: Int, invalid: [u32?]) -> Text {
-  var text = "rate {rate}\n"
+// The slot map's lines for the sensors above, with these invalid bits.
+pub fn sensor_lines(invalid: [u32?]) -> Text {
+  var text = ""
   for id, gauge in gauges {
     setting = if invalid[id] is some(bits) { " invalid {gauge.count_of(bits)}" } else { "" }
     text += "sensor s{id} {gauge.line}{setting}\n"
-  }
-
-  for line in map_text.lines() {
-    if not line.starts_with("rate") and not line.starts_with("sensor") { text += "{line}\n" }
   }
 
   text
