@@ -5,6 +5,7 @@ import random { Rng }
 import ./channels { Gap, Output, Reason, Sample, Span }
 import ./frame { Announcement, Frame }
 import ./link { Heard, slots }
+import ./parts { outputs_of }
 import ./plain_stats
 import ./receiver { Layout, Place }
 import ./slot_map
@@ -152,7 +153,7 @@ fn check(tower: Tower, stream: [u8], heard: [Heard], defined: Int, chunk_size: I
   var splitter = Splitter.new(slot_map.compile(text))
   for chunk in stream.chunks(chunk_size) { splitter.push(chunk) }
   splitter.end_part()
-  outputs = splitter.parts.outputs()
+  outputs = outputs_of(splitter.parts)
   expect splitter.restarts() == restarts and outputs.size == parts.size
 
   var totals = Totals { intact: heard.size }

@@ -13,9 +13,6 @@ pub fn Parts.new() -> Parts { Parts {} }
 // The earliest part whose output is held.
 pub fn Parts.first(self) -> Int { @current - @ended.size }
 
-// The output that's held, for each part from the first.
-pub fn Parts.outputs(self) -> List<Output> { @ended + [@output] }
-
 pub fn Parts.begin(edit self, part: Size) {
   require part == @current + 1
 

@@ -35,7 +35,7 @@ fn parts_of(stream: [u8]) -> List<Output> {
   var splitter = Splitter.new(slot_map.compile(maps))
   splitter.push(stream)
   splitter.end_part()
-  splitter.parts.outputs()
+  parts.outputs_of(splitter.parts)
 }
 
 fn output_of(stream: [u8]) -> Output {
@@ -196,7 +196,7 @@ test "whatever the headers say, no sensor's rows overlap or go back in time with
   }
 
   splitter.end_part()
-  for output in splitter.parts.outputs() { expect_in_order(output) }
+  for output in parts.outputs_of(splitter.parts) { expect_in_order(output) }
 }
 
 fn expect_in_order(output: Output) {
