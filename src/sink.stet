@@ -10,15 +10,18 @@ pub type Sink = files(Recorder) | statistics(Reporter)
 
 // Takes all the output that the splitter holds, part by part.
 pub fn Sink.drain(edit self, edit splitter: Splitter) {
+  spec held = old splitter.parts
+
   // Unless a part has begun, the files that are open get just their own part's rows.
-  claim if old splitter.parts.ended.is_empty() {
-    @has_added_rows(old self, old splitter.parts.output.samples)
-  }
+  claim if held.ended.is_empty() { @has_added_rows(old self, held.output.samples) }
 
   // No part is passed over.
   claim if succeeds {
-    Sink.add.calls.size == old splitter.parts.ended.size + 1
-      and Sink.begin_part.calls.size == old splitter.parts.ended.size
+    Sink.add.calls.size == held.ended.size + 1 and Sink.begin_part.calls.size == held.ended.size
+  }
+
+  claim if succeeds {
+    every begun in held.first() + 1..=held.current { Sink.begin_part(part: begun) called }
   }
 
   claim if succeeds {
@@ -26,6 +29,10 @@ pub fn Sink.drain(edit self, edit splitter: Splitter) {
   }
 
   for i, output in splitter.parts.ended {
+    invariant every begun in held.first() + 1..=held.first() + i {
+      Sink.begin_part(part: begun) called
+    }
+
     @add(output)
     @begin_part(splitter.parts.first() + i + 1)
   }

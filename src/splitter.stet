@@ -70,6 +70,8 @@ pub fn Splitter.push(edit self, bytes: [u8]) {
 
     @totals.intact += 1
     for confirmed in @tracker.admit(arrival) {
+      invariant @has_added_to_own_parts(old @parts)
+
       if confirmed.part != @parts.current {
         @end_part()
         @parts.begin(confirmed.part)
