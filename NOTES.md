@@ -49,7 +49,6 @@ stream can't show that. README.md says when it happens, and what it spoils.
 - The list of gaps is in time order for each sensor, but not across sensors.
 - A reading whose halves are lost in two outages takes the reason of the later one.
 - An announcement of the map that's already in use changes nothing, and cuts no reading.
-- An announcement's serial wraps, so an outage that hides exactly 65,536 of them can seem to hide none.
 - An undefined map gives exit code 1 only if a confirmed frame uses it.
 - A frame that loses its last bits is used if the bits that follow complete it, and so is the next.
 - A `split` that can't write takes back the write that failed, so every file ends with a whole row, unless
