@@ -49,7 +49,8 @@ pub fn wide_map(slots: Size, turns: Size = 1) -> Text {
 pub fn stream(counters: [Int], map: u8 = 1, slots: Size = 4) -> List<u8> {
   announcement = Announcement { serial: 0, at: 0, from: map, to: map }
   counters.flat_map(counter => {
-    words = List.filled_by(slots, slot => u16.wrap(if slot == 2 { -counter } else { counter }))
+    var words = List.filled(slots, u16.wrap(counter))
+    if slots > 2 { words[2] = u16.wrap(-counter) }
     Frame { counter, announcement, words }.encode()
   })
 }
